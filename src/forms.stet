@@ -1,0 +1,52 @@
+// The forms that a technician fills in, and how what's typed becomes an action.
+import unicode
+import ./entries { Action }
+import ./ledger { Tank }
+import ./units { Label, max_number }
+
+pub data Field { title: Text, typed: Text = "", hint: Text = "" }
+
+pub type Purpose = add_tank
+
+pub data Form { purpose: Purpose, title: Text, fields: List<Field> }
+
+// `field` is the position of the field that has to be corrected.
+pub data BadField { field: Size, message: Text }
+
+pub fn add_tank() -> Form {
+  Form {
+    purpose: :add_tank,
+    title: "Add a tank",
+    fields: [
+      Field { title: "Label" },
+      Field { title: "Volume", hint: "liters" },
+      Field { title: "Limit", hint: "grams per liter" },
+    ],
+  }
+}
+
+pub fn Form.action(self) -> Action {
+  match @purpose {
+    :add_tank => :add_tank(Tank { label: @label(0), liters: @number(1, 1), limit: @number(2, 1) })
+  }
+}
+
+fn Form.typed(self, field: Size) -> Str { unicode.trim(@fields[field].typed) }
+
+fn Form.bad_field(self, field: Size, wanted: Str) -> BadField {
+  BadField { field, message: "{@fields[field].title}: enter {wanted}." }
+}
+
+fn Form.label(self, field: Size) -> Label {
+  Label.of(@typed(field)) else fail @bad_field(field, "some printable text")
+}
+
+fn Form.number(self, field: Size, least: Int) -> Int {
+  claim if succeeds { least <= result <= max_number }
+
+  if @typed(field).parse_digits(10) is some(number) and least <= number <= max_number {
+    return Int(number)
+  }
+
+  fail @bad_field(field, "a whole number from {least} to {max_number.with_commas()}")
+}

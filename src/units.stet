@@ -1,0 +1,37 @@
+// Labels and measures. The ranges are far beyond any hatchery's, and keep the arithmetic exact.
+import unicode
+
+pub const max_number = 999_999_999
+
+pub type Label = Text where is_label(it), "must be printable, and not blank"
+pub type Liters = Int where 1 <= it <= max_number
+pub type GramsPerLiter = Int where 1 <= it <= max_number
+
+pub fn is_label(text: Str) -> Bool {
+  not text.is_empty()
+    and unicode.trim(text) == text
+    and not text.chars.any(c => c.is_unsafe_to_print())
+}
+
+// Labels that differ only in case name the same thing.
+pub fn label_key(label: Str) -> Text { unicode.name_key(label) }
+
+// Sorting by this puts T2 before T10, because each run of digits is preceded by its length.
+pub fn label_order(label: Str) -> Text {
+  var order = "", digits = ""
+  for char in "{label_key(label)} ".chars {
+    if char.is_digit() {
+      digits.push_char(char)
+      continue
+    }
+
+    if not digits.is_empty() { order.add("{digits.size.zero_pad(9)}{digits}") }
+    digits.clear()
+    order.push_char(char)
+  }
+
+  order
+}
+
+expect is_label("Bassin é 2") and not is_label(each("", " ", " T1", "T\x1b1"))
+expect ["t10", "U", "T2", "T1b"].sorted_by(label => label_order(label)) == ["T1b", "T2", "t10", "U"]
