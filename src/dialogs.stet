@@ -1,12 +1,13 @@
 // The dialogs that open over the board.
+import time
 import extra/term_ui as ui
 import extra/tui { Style }
 import ./app { App, Notice }
 import ./forms { Form }
 
-pub fn show(edit state: App) {
+pub fn show(edit state: App, today: time.Date) {
   match state.dialog else return {
-    :form(form) => form_dialog(edit state, form)
+    :form(form) => form_dialog(edit state, form, today)
   }
 }
 
@@ -17,14 +18,14 @@ pub fn notice_text(notice: Notice?) {
   }
 }
 
-fn form_dialog(edit state: App, form: Form) {
+fn form_dialog(edit state: App, form: Form, today: time.Date) {
   var edited = form
   ui.dialog("form", form.title, width: :fixed(72), () => {
     is_submitted = form_fields(edit edited)
     state.dialog = :form(edited)
     notice_text(state.notice)
     hint("Enter record   Tab next field   Esc cancel")
-    if is_submitted { submit(edit state, edited) }
+    if is_submitted { submit(edit state, edited, today) }
     if ui.is_pressed(:escape) { state.close() }
   })
 }
@@ -44,13 +45,13 @@ fn form_fields(edit form: Form) -> Bool {
   is_submitted
 }
 
-fn submit(edit state: App, form: Form) {
+fn submit(edit state: App, form: Form, today: time.Date) {
   action = form.action() catch bad {
     state.notice = :problem(bad.message)
     return ui.focus("field {bad.field}")
   }
 
-  state.record(action)
+  state.record(action, today)
 }
 
 fn hint(text: Str) { ui.text(text, style: Style { dim: true }) }

@@ -1,10 +1,15 @@
 // What a technician can record, and what each entry does to the ledger.
+import json { Json }
+import time
 import ./ledger { Ledger, Tank }
 
 pub type Action = add_tank(Tank)
 
-pub fn Action.apply(self, edit state: Ledger) {
-  match self {
+pub data Entry { date: time.Date, action: Action }
+pub Entry is Json { is_saved = true }
+
+pub fn Entry.apply(self, edit state: Ledger) {
+  match @action {
     :add_tank(tank) => _ = state.add_tank(tank)
   }
 }

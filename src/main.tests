@@ -1,37 +1,94 @@
-// These tests run the real main on a fake terminal. Time is simulated, so waiting takes no time.
+// These tests run the real main on a simulated machine.
 import sockets { FakeSignals }
-import system { FakeEnv, FakeLog, FakeStdin, FakeStdout }
+import system { FakeDisk, FakeEnv, FakeLog, FakeStdin, FakeStdout }
 import unix { FakeTerminal }
+import extra/tui
+import server/scenarios {
+  HostProcess, becomes_true, read_file, run_command, start_command, write_file,
+}
 
-with Env = FakeEnv.new(),
-  Log = FakeLog.new(),
-  Signals = FakeSignals.new(),
-  Stdin = FakeStdin { input: [], stays_open: true },
-  Stdout, Console = FakeStdout.new(),
-  Terminal = FakeTerminal.new()
+fn screen(program: HostProcess) -> Text {
+  var pane = tui.Pane.new(80, 24, 0)
+  _ = pane.push(program.terminal_output().bytes)
+  pane.frame(0).text()
+}
 
-test "q quits, and the terminal is put back" {
-  // If the q were lost, the program would rightly keep running.
-  run_as_written()
-  Stdin.after(2s, "q")
+fn shows(program: HostProcess, text: Str) -> Bool { screen(program).contains(text) }
+
+// Types the keys, and waits for the screen to show the text.
+fn press(program: HostProcess, keys: Str, expected: Str) {
+  program.type_text(keys)
+  expect becomes_true(5s, () => shows(program, expected))
+}
+
+fn start() -> HostProcess {
+  program = start_command("ledger", has_terminal: true)
+  press(program, "", "quit")
+  program
+}
+
+test "q quits, and Ctrl-C isn't a success" with scenarios {
+  (key, exit_code) = each(("q", 0), ("\x03", 130))
+  scenarios.run(main, autostart: false, () => {
+    program = start()
+    program.type_text(key)
+    expect program.wait_for_exit(1s) == exit_code
+  })
+}
+
+test "the terminal is put back after q or SIGTERM"
+    with Env = FakeEnv { vars: Map(), arguments: ["ledger"] },
+      Fs, Disk, FileInfo, FileControl = FakeDisk.new(),
+      Log = FakeLog.new(),
+      Signals = FakeSignals.new(),
+      Stdin = FakeStdin { input: [], stays_open: true },
+      Stdout, Console = FakeStdout.new(),
+      Terminal = FakeTerminal.new() {
+  run_as_written()  // If the key or the signal were lost, the program would rightly keep running.
+  Stdin.after(1s, "q")
   expect main() == 0 and Terminal.mode is :normal
-  expect Stdout.out.contains("tanks")
-}
 
-test "Ctrl-C isn't a success" {
-  run_as_written()
-  Stdin.after(1s, "\x03")
-  expect main() == 130
-}
-
-test "the terminal is put back after SIGTERM" {
-  run_as_written()  // If the signal were lost, the program would rightly keep running.
   Signals.after(1s, :term)
   _ = main()
   expect Terminal.mode is :normal and Signals.exit_signal == :term
 }
 
-test "it says so if there's no terminal" {
-  Terminal.attached = false
-  expect main() == 1 and Log.lines.any(line => line.contains("can't use the terminal"))
+test "it says so if there's no terminal" with scenarios {
+  scenarios.run(main, autostart: false, () => {
+    ran = run_command("ledger")
+    expect ran.exit_code == 1 and ran.stderr.contains("can't use the terminal")
+  })
+}
+
+test "a file that isn't a ledger is left alone" with scenarios {
+  scenarios.run(main, autostart: false, () => {
+    write_file("ledger", "shopping list")
+    ran = run_command("ledger")
+    expect ran.exit_code == 1 and ran.stderr.contains("line 1 isn't a valid entry")
+    expect read_file("ledger") == "shopping list"
+  })
+}
+
+test "an entry outlives a kill" with scenarios {
+  scenarios.run(main, autostart: false, () => {
+    first = start()
+    press(first, "tTrough\t1000\t40\r", "Added tank")
+    first.signal(:kill)
+    expect shows(start(), "Trough")
+  })
+}
+
+test "of two terminals that record at once, one is told that it wasn't done" with scenarios {
+  scenarios.run(main, autostart: false, () => {
+    first = start()
+    second = start()
+    first.type_text("tFirst\t1000\t40\r")
+    second.type_text("tSecond\t1000\t40\r")
+    expect becomes_true(10s, () => [first, second].all(program => shows(program, "Added tank")))
+    expect shows(first, "Not done") != shows(second, "Not done")
+
+    saved = read_file("ledger") else panic("nothing was saved")
+    expect saved.contains("First") == shows(second, "Not done")
+    expect saved.contains("Second") == shows(first, "Not done")
+  })
 }

@@ -1,4 +1,5 @@
 // The board of tanks, and its keys.
+import time
 import extra/term_ui as ui
 import extra/tui { Style }
 import ./app { App, Row }
@@ -7,13 +8,13 @@ import ./forms
 import ./ledger { Ledger }
 
 // This runs again after every key, so it changes the state only inside a handler.
-pub fn show(edit state: App) {
+pub fn show(edit state: App, today: time.Date) {
   if state.rows.is_empty() {
     ui.text("There are no tanks yet. Press t to add one.")
     ui.spacer()
   } else {
     state.selected = ui.list("board", state.rows.size, state.selected, i => {
-      board_row(state.ledger, state.rows[i])
+      board_row(state.book.ledger, state.rows[i])
     })
   }
 
@@ -22,7 +23,7 @@ pub fn show(edit state: App) {
 
   if ui.is_pressed(:char('t'), help: "add tank") { state.open(:form(forms.add_tank())) }
   if ui.is_pressed(:char('q'), help: "quit") { ui.quit() }
-  dialogs.show(edit state)
+  dialogs.show(edit state, today)
 }
 
 fn board_row(state: Ledger, row: Row) {

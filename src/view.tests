@@ -1,13 +1,25 @@
 // A Session runs the view with no terminal.
+import system { FakeDisk }
+import ./book
 
-type Desk { state: App, session: ui.Session }
+with Fs, Disk, FileInfo, FileControl = FakeDisk.new()
 
-fn Desk.new() -> Desk { Desk { state: App.new(), session: ui.Session.new((80, 24)) } }
+type Desk { state: App, session: ui.Session, today: time.Date }
+
+fn Desk.new() -> Desk {
+  Desk {
+    state: App.new("ledger", book.load("ledger")),
+    session: ui.Session.new((80, 24)),
+    today: time.Date { year: 2027, month: 1, day: 7 },
+  }
+}
 
 // Types the keys, and returns the text on the screen.
 fn Desk.press(edit self, keys: Str) -> Text {
   @session.send_keys(keys, uses_alt: false)
-  @session.render((edit provider) => with ui.View = edit provider { show(edit @state) }).text()
+  @session
+    .render((edit provider) => with ui.View = edit provider { show(edit @state, @today) })
+    .text()
 }
 
 test "an empty board says how to begin" { expect Desk.new().press("").contains("Press t") }
@@ -35,4 +47,20 @@ test "Esc closes a form, and records nothing" {
   var desk = Desk.new()
   _ = desk.press("tT1\t1000\t40\x1b")
   expect desk.state.rows.is_empty() and desk.state.dialog is none
+}
+
+test "an entry that can't be saved stays in its form, and off the board" {
+  var desk = Desk.new()
+  Fs.free_bytes = 0
+  expect desk.press("tT1\t1000\t40\r").contains("Saving failed") and desk.state.rows.is_empty()
+  Fs.free_bytes = 1 << 20
+  expect desk.press("\r").contains("Added tank T1")
+}
+
+test "a board that's out of date is reloaded, and records nothing" {
+  var first = Desk.new(), second = Desk.new()
+  _ = first.press("tT1\t1000\t40\r")
+  expect second.press("tT2\t1000\t40\r").contains("the file had changed")
+  expect second.state.book.entries == first.state.book.entries
+  expect second.press("tT2\t1000\t40\r").contains("Added tank T2")
 }

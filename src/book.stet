@@ -1,0 +1,68 @@
+// The ledger's file. It has a line of JSON for each entry, and the ledger is what those add up to.
+// So a file that was edited by hand has to pass the same rules as the keyboard.
+import io
+import json
+import ./entries { Entry }
+import ./ledger { Ledger }
+
+// `contents` is what the file held when it was last read or saved.
+pub type Book {
+  pub readonly entries: List<Entry> = [],
+  pub readonly ledger: Ledger = Ledger.new(),
+  contents: List<u8> = [],
+}
+
+pub data BadLine { number: Int, reason: Text }
+
+// The file no longer holds the book that a change was based on.
+pub data Outdated {}
+
+pub fn BadLine.message(self) -> Text { "line {@number} isn't a valid entry: {@reason}" }
+
+// A file that doesn't exist yet is an empty book.
+pub fn load(path: Path) -> Book {
+  contents = io.read(path) catch io.Error { reason: :missing, .. } { return Book {} }
+  parse(contents)
+}
+
+fn parse(contents: [u8]) -> Book {
+  var book = Book { contents }
+  for index, line in contents.split('\n').list() {
+    if line.trim().is_empty() { continue }
+    entry = json.decode_saved<Entry>(line) catch e {
+      fail BadLine { number: index + 1, reason: "{e}" }
+    }
+
+    entry.apply(edit book.ledger) catch refusal {
+      fail BadLine { number: index + 1, reason: refusal.message() }
+    }
+
+    book.entries.push(entry)
+  }
+
+  book
+}
+
+// Returns the book with one more entry, once that's on the disk.
+pub fn Book.record(self, path: Path, entry: Entry) -> Book {
+  var next = copy self
+  entry.apply(edit next.ledger)
+  next.entries.push(entry)
+  if next.contents.last() is some(byte) and byte != '\n' { next.contents.push('\n') }
+  next.contents.extend("{json.encode(entry)}\n")
+  @replace_file(path, next)
+  next
+}
+
+// Another terminal may have the same file open, and its entries mustn't be overwritten.
+fn Book.replace_file(self, path: Path, next: Book) {
+  io.update(path, wait: 5s, found => {
+    if found is some(contents) {
+      if contents != @contents { fail Outdated {} }
+    } else if not @contents.is_empty() {
+      fail io.error(path, :missing)
+    }
+
+    copy next.contents
+  })
+}

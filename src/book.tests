@@ -1,0 +1,61 @@
+import sim
+import system { FakeDisk, FakeLog }
+import time
+import ./ledger { Tank }
+import ./units
+
+with Fs, Disk, FileInfo, FileControl = FakeDisk.new()
+
+const first_line =
+  `{"date":"2027-01-07","action":{"add_tank":{"label":"T1","liters":100,"limit":40}}}`
+
+fn new_tank(label: units.Label) -> Entry {
+  date = time.Date { year: 2027, month: 1, day: 7 }
+  Entry { date, action: :add_tank(Tank { label, liters: 100, limit: 40 }) }
+}
+
+test "an entry is saved as a line, and read back" {
+  _ = load("ledger").record("ledger", new_tank("T1"))
+  expect Fs.files["ledger"] == "{first_line}\n"
+  expect load("ledger").entries == [new_tank("T1")]
+}
+
+test "a file with blank lines or no last newline can be added to" {
+  Fs.files["ledger"] = concat(["\r\n", first_line, each("", "\r\n", "\n\n")])
+  _ = load("ledger").record("ledger", new_tank("T2"))
+  expect load("ledger").entries == [new_tank("T1"), new_tank("T2")]
+}
+
+test "a line that's damaged or breaks a rule is reported" {
+  second = first_line.replace("T1", "T2")
+  bad = each(first_line, "fish", second.replace("100", "0"), second.replace("}}}", `}},"by":"Al"}`))
+  expect parse("{first_line}\n{bad}\n") fails BadLine { number: 2, .. }
+}
+
+test "another terminal's entry isn't overwritten" {
+  stale = load("ledger")
+  _ = load("ledger").record("ledger", new_tank("T1"))
+  expect stale.record("ledger", new_tank("T2")) fails Outdated {}
+  expect load("ledger").entries == [new_tank("T1")]
+}
+
+test "a file that has vanished isn't started afresh" {
+  book = load("ledger").record("ledger", new_tank("T1"))
+  io.remove("ledger")
+  expect book.record("ledger", new_tank("T2")) fails io.Error { reason: :missing, .. }
+}
+
+test "whatever fails, the file is whole and has every entry that was accepted"
+    with Log = FakeLog.new() {
+  simulate(() => sim.with_crashes(() => {
+    for label in ["T1", "T2", "T3"] {
+      entry = new_tank(units.Label.of(label) else panic("that's a label"))
+      _ = load("ledger").record("ledger", entry) catch _ { continue }
+      Log.line(system.unquoted_line(label))  // The log lists the entries that were accepted.
+    }
+  }))
+
+  Disk.restart(Sim.below(9))  // The power fails.
+  saved = load("ledger").entries
+  expect Log.lines.all(line => saved.any(entry => entry.action.describe().contains(line)))
+}
