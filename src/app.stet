@@ -1,15 +1,11 @@
 // The state of the interface, and what the technician can do to it.
-import idmap { Id }
 import io
 import time
+import ./board { Row }
 import ./book { Book }
 import ./entries { Action, Entry }
 import ./forms { Form }
-import ./ledger { Ledger, Refusal, Tank }
-import ./units { label_order }
-
-// A row of the board.
-pub type Row = tank(Id<Tank>)
+import ./refusal { Refusal }
 
 pub type Dialog = form(Form)
 
@@ -27,7 +23,13 @@ pub type App {
 }
 
 pub fn App.new(path: Path, take loaded: Book) -> App {
-  App { path, rows: board_rows(loaded.ledger), book: Frozen.of(loaded) }
+  App { path, rows: board.rows(loaded.ledger), book: Frozen.of(loaded) }
+}
+
+pub fn App.selected_row(self) -> Row? { @rows.get(@selected) }
+
+pub fn App.select(edit self, wanted: Row) {
+  if @rows.find_where(row => row.is_about_same(wanted)) is some(index) { @selected = index }
 }
 
 pub fn App.open(edit self, take dialog: Dialog) { (@dialog, @notice) = (dialog, none) }
@@ -38,14 +40,26 @@ pub fn App.close(edit self) { (@dialog, @notice) = (none, none) }
 pub fn App.record(edit self, action: Action, today: time.Date) {
   next = @book.record(@path, Entry { date: today, action }) catch e {
     return match e {
-      Refusal(refusal) => @notice = :problem(refusal.message())
+      Refusal(reason) => @notice = :problem(reason.message())
       io.Error(error) => @notice = :problem("Saving failed, so this may not be on file: {error}")
       book.Outdated(_) => @reload()
     }
   }
 
   @show_book(next)
+  @select_what_is_new(action)
   @notice = :done(action.describe())
+}
+
+fn App.select_what_is_new(edit self, action: Action) {
+  state = @book.ledger
+  position = @rows.find_where(row => match action {
+    :add_tank(tank) => state.tanks.at(row.tank).label == tank.label
+    :stock(batch) => row.cohort is some(id) and state.cohorts.at(id).label == batch.label
+    else => false
+  })
+
+  if position is some(index) { @selected = index }
 }
 
 // The change isn't tried again, since it may be the very one that the file has gained.
@@ -65,13 +79,12 @@ fn App.reload(edit self) {
   @notice = :problem("Not done, as the file had changed. It's now reloaded. Last entry: {last}")
 }
 
+// The selection follows its tank or cohort. If that's gone, it stays where it was on the board.
 fn App.show_book(edit self, take next: Book) {
-  @rows = board_rows(next.ledger)
+  before = @selected_row()
+  @rows = board.rows(next.ledger)
   @book = Frozen.of(next)
   @dialog = none
-}
-
-fn board_rows(state: Ledger) -> List<Row> {
-  tanks = state.tanks.by_id.ids().sorted_by(id => label_order(state.tanks.at(id).label))
-  tanks.map(id => Row.tank(id))
+  @selected = min(@selected, max(@rows.size - 1, 0))
+  if before is some(row) { @select(row) }
 }

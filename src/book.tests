@@ -1,7 +1,7 @@
 import sim
 import system { FakeDisk, FakeLog }
 import time
-import ./ledger { Tank }
+import ./tank { Tank }
 import ./units
 
 with Fs, Disk, FileInfo, FileControl = FakeDisk.new()

@@ -1,9 +1,15 @@
-// What a technician can record, and what each entry does to the ledger.
+// What a technician can record, and what each entry does to the ledger. Entries name tanks and
+// cohorts by their labels, so that a person can read the file.
 import json { Json }
 import time
-import ./ledger { Ledger, Tank }
+import ./ledger { Ledger }
+import ./tank { Tank }
+import ./units { FishWeight, Label, SomeCount, grams_text }
 
-pub type Action = add_tank(Tank)
+// A new cohort, and the tank that it goes into.
+pub data Batch { label: Label, count: SomeCount, grams: FishWeight, tank: Label }
+
+pub type Action = add_tank(Tank) | retire(Label) | stock(Batch)
 
 pub data Entry { date: time.Date, action: Action }
 pub Entry is Json { is_saved = true }
@@ -11,6 +17,9 @@ pub Entry is Json { is_saved = true }
 pub fn Entry.apply(self, edit state: Ledger) {
   match @action {
     :add_tank(tank) => _ = state.add_tank(tank)
+    :retire(tank) => state.retire(state.find_tank(tank))
+    :stock(batch) =>
+      _ = state.stock(batch.label, batch.count, batch.grams, state.find_tank(batch.tank))
   }
 }
 
@@ -18,5 +27,11 @@ pub fn Action.describe(self) -> Text {
   match self {
     :add_tank(tank) =>
       "Added tank {tank.label}: {tank.liters.with_commas()} L, up to {tank.limit.with_commas()} g/L"
+    :retire(tank) => "Retired tank {tank}"
+    :stock(batch) => "Stocked {batch.describe()}"
   }
+}
+
+fn Batch.describe(self) -> Text {
+  "{@label} ({@count.with_commas()} at {grams_text(@grams)} g) in {@tank}"
 }

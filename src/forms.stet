@@ -1,12 +1,12 @@
 // The forms that a technician fills in, and how what's typed becomes an action.
 import unicode
-import ./entries { Action }
-import ./ledger { Tank }
-import ./units { Label, max_number }
+import ./entries { Action, Batch }
+import ./tank { Tank }
+import ./units { FishWeight, Grams, Label, max_number }
 
 pub data Field { title: Text, typed: Text = "", hint: Text = "" }
 
-pub type Purpose = add_tank
+pub type Purpose = add_tank | stock(tank: Label)
 
 pub data Form { purpose: Purpose, title: Text, fields: List<Field> }
 
@@ -25,9 +25,23 @@ pub fn add_tank() -> Form {
   }
 }
 
+pub fn stock(tank: Tank) -> Form {
+  Form {
+    purpose: :stock(tank.label),
+    title: "Stock a new cohort in {tank.label}",
+    fields: [
+      Field { title: "Label" },
+      Field { title: "Fish" },
+      Field { title: "Mean weight", hint: "grams" },
+    ],
+  }
+}
+
 pub fn Form.action(self) -> Action {
   match @purpose {
     :add_tank => :add_tank(Tank { label: @label(0), liters: @number(1, 1), limit: @number(2, 1) })
+    :stock(tank) =>
+      :stock(Batch { label: @label(0), count: @number(1, 1), grams: @weight(2), tank })
   }
 }
 
@@ -49,4 +63,12 @@ fn Form.number(self, field: Size, least: Int) -> Int {
   }
 
   fail @bad_field(field, "a whole number from {least} to {max_number.with_commas()}")
+}
+
+fn Form.weight(self, field: Size) -> FishWeight {
+  if Grams.read(@typed(field)) is some(grams) and FishWeight.of(grams) is some(weight) {
+    return weight
+  }
+
+  fail @bad_field(field, "grams from 0.001 to 999999.999")
 }

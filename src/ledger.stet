@@ -1,22 +1,61 @@
-// The tanks and the rules for changing them. This module knows nothing about the screen or the
-// file.
-import idmap { Id, NamedIdMap }
-import ./units { GramsPerLiter, Label, Liters, label_key }
+// The tanks, the cohorts in them, and the rules for changing both. This module knows nothing about
+// the screen or the file. A change that's refused fails with a Refusal, and changes nothing.
+import idmap { Groups, Id, NamedIdMap }
+import ./cohort { Cohort }
+import ./refusal { Refusal }
+import ./tank { Tank }
+import ./units { FishWeight, Label, Milligrams, SomeCount, label_key }
 
-pub data Tank { label: Label, liters: Liters, limit: GramsPerLiter }
-
-pub type Refusal = label_taken(Label)
-
-pub fn Refusal.message(self) -> Text {
-  match self {
-    :label_taken(label) => "The label {label} is already in use."
-  }
+// Tanks and cohorts are named by their `label_key`.
+pub type Ledger {
+  pub readonly tanks: NamedIdMap<Text, Tank> = NamedIdMap.new(),
+  pub readonly cohorts: NamedIdMap<Text, Cohort> = NamedIdMap.new(),
+  pub readonly placements: Groups<Tank, Cohort> = Groups.new(),
 }
-
-pub type Ledger { pub readonly tanks: NamedIdMap<Text, Tank> = NamedIdMap.new() }
 
 pub fn Ledger.new() -> Ledger { Ledger {} }
 
+pub fn Ledger.find_tank(self, label: Label) -> Id<Tank> {
+  @tanks.find(label_key(label)) else fail Refusal.no_such_tank(label)
+}
+
+pub fn Ledger.biomass(self, tank: Id<Tank>) -> Milligrams {
+  @placements.members_of(tank).sum(id => @cohorts.at(id).biomass())
+}
+
 pub fn Ledger.add_tank(edit self, tank: Tank) -> Id<Tank> {
   @tanks.add(label_key(tank.label), tank) else fail Refusal.label_taken(tank.label)
+}
+
+pub fn Ledger.retire(edit self, tank: Id<Tank>) {
+  require @tanks.has(tank)
+
+  if not @placements.members_of(tank).is_empty() { fail Refusal.not_empty(@tanks.at(tank).label) }
+  _ = @tanks.remove(tank)
+}
+
+// Adds a cohort that has come from outside the hatchery's tanks.
+pub fn Ledger.stock(
+  edit self,
+  label: Label,
+  count: SomeCount,
+  weight: FishWeight,
+  tank: Id<Tank>,
+) -> Id<Cohort> {
+  require @tanks.has(tank)
+
+  cohort = Cohort.new(label, count, weight)
+  @check_room(tank, cohort.biomass())
+  id = @cohorts.add(label_key(label), cohort) else fail Refusal.label_taken(label)
+  @placements.put(tank, id)
+  id
+}
+
+// A tank that its fish have outgrown may still take a change that adds no weight.
+fn Ledger.check_room(self, id: Id<Tank>, gain: Milligrams) {
+  require @tanks.has(id)
+
+  tank = @tanks.at(id)
+  after = @biomass(id) + gain
+  if gain > 0 and tank.is_over_limit(after) { fail Refusal.over_limit(tank, tank.density(after)) }
 }

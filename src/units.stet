@@ -6,6 +6,21 @@ pub const max_number = 999_999_999
 pub type Label = Text where is_label(it), "must be printable, and not blank"
 pub type Liters = Int where 1 <= it <= max_number
 pub type GramsPerLiter = Int where 1 <= it <= max_number
+pub type Count = Int where 0 <= it <= max_number
+pub type SomeCount = Int where 1 <= it <= max_number
+
+// A fish's weight is kept to the milligram, since fry weigh less than a gram.
+pub type Grams = Decimal(3)
+pub type FishWeight = Grams where 0.001 <= it <= 999_999.999
+pub type Milligrams = i128
+
+pub fn grams_text(weight: Grams) -> Text { weight.text().without_trailing_zeros() }
+
+// Rounds up to a tenth, so that a tank with fish in it never reads 0.0.
+pub fn kilograms_text(mass: Milligrams) -> Text {
+  tenths = (mass + 99_999) / 100_000
+  "{"{tenths / 10}".with_commas()}.{tenths % 10}"
+}
 
 pub fn is_label(text: Str) -> Bool {
   not text.is_empty()
@@ -35,3 +50,6 @@ pub fn label_order(label: Str) -> Text {
 
 expect is_label("Bassin é 2") and not is_label(each("", " ", " T1", "T\x1b1"))
 expect ["t10", "U", "T2", "T1b"].sorted_by(label => label_order(label)) == ["T1b", "T2", "t10", "U"]
+
+expect [0, 1, 100_000, 1_234_500_001].map(mass => kilograms_text(mass))
+  == ["0.0", "0.1", "0.1", "1,234.6"]

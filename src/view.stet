@@ -1,11 +1,11 @@
-// The board of tanks, and its keys.
+// The screen, and its keys.
 import time
 import extra/term_ui as ui
 import extra/tui { Style }
-import ./app { App, Row }
+import ./app { App }
+import ./board_view
 import ./dialogs
 import ./forms
-import ./ledger { Ledger }
 
 // This runs again after every key, so it changes the state only inside a handler.
 pub fn show(edit state: App, today: time.Date) {
@@ -13,21 +13,28 @@ pub fn show(edit state: App, today: time.Date) {
     ui.text("There are no tanks yet. Press t to add one.")
     ui.spacer()
   } else {
-    state.selected = ui.list("board", state.rows.size, state.selected, i => {
-      board_row(state.book.ledger, state.rows[i])
+    board_view.heading()
+    state.selected = ui.list("board", state.rows.size, state.selected, index => {
+      board_view.line(state.book.ledger, state.rows[index])
     })
   }
 
+  ui.separator()
   if state.dialog is none { dialogs.notice_text(state.notice) }
-  ui.key_help()
+  ui.text(key_help, style: Style { dim: true })
 
-  if ui.is_pressed(:char('t'), help: "add tank") { state.open(:form(forms.add_tank())) }
-  if ui.is_pressed(:char('q'), help: "quit") { ui.quit() }
+  tank_keys(edit state, today)
+  if ui.is_pressed(:char('t')) { state.open(:form(forms.add_tank())) }
+  if ui.is_pressed(:char('q')) { ui.quit() }
   dialogs.show(edit state, today)
 }
 
-fn board_row(state: Ledger, row: Row) {
-  match row {
-    :tank(id) => ui.label(state.tanks.at(id).label, style: Style { bold: true })
-  }
+const key_help = "t add tank  n new cohort  r retire tank  q quit"
+
+// These act on the selected tank, or on the tank that holds the selected cohort.
+fn tank_keys(edit state: App, today: time.Date) {
+  row = state.selected_row() else return
+  tank = state.book.ledger.tanks.at(row.tank)
+  if ui.is_pressed(:char('n')) { state.open(:form(forms.stock(tank))) }
+  if ui.is_pressed(:char('r')) { state.record(:retire(tank.label), today) }
 }

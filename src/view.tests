@@ -64,3 +64,41 @@ test "a board that's out of date is reloaded, and records nothing" {
   expect second.state.book.entries == first.state.book.entries
   expect second.press("tT2\t1000\t40\r").contains("Added tank T2")
 }
+
+// T1 and T2 may each hold 40 kg. T1 has A, with 1,000 fish of 10 g, which is selected.
+fn Desk.stocked() -> Desk {
+  var desk = Desk.new()
+  _ = desk.press("tT2\t1000\t40\rtT1\t1000\t40\rnA\t1000\t10\r")
+  desk
+}
+
+// Returns the board's lines, with one space between words.
+fn Desk.board(edit self) -> List<Text> {
+  @press("").lines()[1..1 + @state.rows.size].map(line => line.words().list().join(" "))
+}
+
+test "the board shows each tank's biomass against its limit" {
+  expect Desk.stocked().board() == [
+    "T1 1,000 10.0 / 40.0 10 / 40 g/L ██░░░░░░░░",
+    "A 1,000 10.0 10 g each",
+    "T2 0 0.0 / 40.0 0 / 40 g/L ░░░░░░░░░░",
+  ]
+}
+
+test "a tank can be stocked up to its limit, and no further" {
+  var desk = Desk.stocked()
+  expect desk.press("nB\t1\t30000.001\r").contains("T1 would be at 41 g/L, above its limit of 40.")
+  expect desk.press("\x1530000\r").contains("Stocked B (1 at 30000 g) in T1")
+  expect desk.board()[0] == "T1 1,001 40.0 / 40.0 40 / 40 g/L ██████████"
+}
+
+test "a weight has to be a whole number of milligrams" {
+  weight = each("", "0", "-1", "0.0005", "1.2345", "1,5", "1000000", "fat")
+  expect Desk.stocked().press("nB\t5\t{weight}\r").contains("Mean weight: enter grams")
+}
+
+test "only an empty tank can be retired" {
+  var desk = Desk.stocked()
+  expect desk.press("r").contains("T1 can't be retired while it holds a cohort.")
+  expect desk.press("\x1b[Br").contains("Retired tank T2") and desk.state.rows.size == 2
+}

@@ -1,0 +1,19 @@
+// Why the ledger refused a change.
+import ./tank { Tank }
+import ./units { Label }
+
+pub type Refusal =
+  | label_taken(Label)
+  | no_such_tank(Label)
+  | not_empty(Label)
+  | over_limit(tank: Tank, density: i128)
+
+pub fn Refusal.message(self) -> Text {
+  match self {
+    :label_taken(label) => "The label {label} is already in use."
+    :no_such_tank(label) => "There's no tank {label}."
+    :not_empty(label) => "{label} can't be retired while it holds a cohort."
+    :over_limit(tank, density) =>
+      "{tank.label} would be at {density} g/L, above its limit of {tank.limit}."
+  }
+}
