@@ -1,13 +1,18 @@
 // The state of the interface, and what the technician can do to it.
+import idmap { Id }
 import io
 import time
 import ./board { Row }
 import ./book { Book }
+import ./cohort { Cohort }
 import ./entries { Action, Entry }
 import ./forms { Form }
 import ./refusal { Refusal }
 
-pub type Dialog = form(Form)
+// A list that's narrowed by typing. `selected` is a position among the matches.
+pub data Picker { typed: Text = "", selected: Size = 0 }
+
+pub type Dialog = form(Form) | move(Id<Cohort>, Picker)
 
 // What came of the last thing that the technician did.
 pub type Notice = done(Text) | problem(Text)

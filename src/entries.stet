@@ -9,7 +9,9 @@ import ./units { FishWeight, Label, SomeCount, grams_text }
 // A new cohort, and the tank that it goes into.
 pub data Batch { label: Label, count: SomeCount, grams: FishWeight, tank: Label }
 
-pub type Action = add_tank(Tank) | retire(Label) | stock(Batch)
+pub data Move { cohort: Label, to: Label }
+
+pub type Action = add_tank(Tank) | retire(Label) | stock(Batch) | move(Move)
 
 pub data Entry { date: time.Date, action: Action }
 pub Entry is Json { is_saved = true }
@@ -20,6 +22,7 @@ pub fn Entry.apply(self, edit state: Ledger) {
     :retire(tank) => state.retire(state.find_tank(tank))
     :stock(batch) =>
       _ = state.stock(batch.label, batch.count, batch.grams, state.find_tank(batch.tank))
+    :move(move) => state.move(state.find_cohort(move.cohort), state.find_tank(move.to))
   }
 }
 
@@ -29,6 +32,7 @@ pub fn Action.describe(self) -> Text {
       "Added tank {tank.label}: {tank.liters.with_commas()} L, up to {tank.limit.with_commas()} g/L"
     :retire(tank) => "Retired tank {tank}"
     :stock(batch) => "Stocked {batch.describe()}"
+    :move(move) => "Moved {move.cohort} to {move.to}"
   }
 }
 

@@ -19,6 +19,10 @@ pub fn Ledger.find_tank(self, label: Label) -> Id<Tank> {
   @tanks.find(label_key(label)) else fail Refusal.no_such_tank(label)
 }
 
+pub fn Ledger.find_cohort(self, label: Label) -> Id<Cohort> {
+  @cohorts.find(label_key(label)) else fail Refusal.no_such_cohort(label)
+}
+
 pub fn Ledger.biomass(self, tank: Id<Tank>) -> Milligrams {
   @placements.members_of(tank).sum(id => @cohorts.at(id).biomass())
 }
@@ -49,6 +53,14 @@ pub fn Ledger.stock(
   id = @cohorts.add(label_key(label), cohort) else fail Refusal.label_taken(label)
   @placements.put(tank, id)
   id
+}
+
+pub fn Ledger.move(edit self, cohort: Id<Cohort>, to: Id<Tank>) {
+  require @cohorts.has(cohort) and @tanks.has(to)
+
+  if @placements.owner_of(cohort) == to { fail Refusal.already_there(@tanks.at(to).label) }
+  @check_room(to, @cohorts.at(cohort).biomass())
+  @placements.put(to, cohort)
 }
 
 // A tank that its fish have outgrown may still take a change that adds no weight.

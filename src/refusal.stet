@@ -5,6 +5,8 @@ import ./units { Label }
 pub type Refusal =
   | label_taken(Label)
   | no_such_tank(Label)
+  | no_such_cohort(Label)
+  | already_there(Label)
   | not_empty(Label)
   | over_limit(tank: Tank, density: i128)
 
@@ -12,6 +14,8 @@ pub fn Refusal.message(self) -> Text {
   match self {
     :label_taken(label) => "The label {label} is already in use."
     :no_such_tank(label) => "There's no tank {label}."
+    :no_such_cohort(label) => "There's no cohort {label}."
+    :already_there(label) => "That cohort is already in {label}."
     :not_empty(label) => "{label} can't be retired while it holds a cohort."
     :over_limit(tank, density) =>
       "{tank.label} would be at {density} g/L, above its limit of {tank.limit}."

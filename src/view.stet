@@ -1,9 +1,11 @@
 // The screen, and its keys.
+import idmap { Id }
 import time
 import extra/term_ui as ui
 import extra/tui { Style }
-import ./app { App }
+import ./app { App, Dialog, Picker }
 import ./board_view
+import ./cohort { Cohort }
 import ./dialogs
 import ./forms
 
@@ -23,13 +25,14 @@ pub fn show(edit state: App, today: time.Date) {
   if state.dialog is none { dialogs.notice_text(state.notice) }
   ui.text(key_help, style: Style { dim: true })
 
+  cohort_keys(edit state)
   tank_keys(edit state, today)
   if ui.is_pressed(:char('t')) { state.open(:form(forms.add_tank())) }
   if ui.is_pressed(:char('q')) { ui.quit() }
   dialogs.show(edit state, today)
 }
 
-const key_help = "t add tank  n new cohort  r retire tank  q quit"
+const key_help = "m move  t add tank  n new cohort  r retire tank  q quit"
 
 // These act on the selected tank, or on the tank that holds the selected cohort.
 fn tank_keys(edit state: App, today: time.Date) {
@@ -37,4 +40,16 @@ fn tank_keys(edit state: App, today: time.Date) {
   tank = state.book.ledger.tanks.at(row.tank)
   if ui.is_pressed(:char('n')) { state.open(:form(forms.stock(tank))) }
   if ui.is_pressed(:char('r')) { state.record(:retire(tank.label), today) }
+}
+
+fn cohort_keys(edit state: App) {
+  if cohort_for_key(edit state, 'm') is some(id) { state.open(:move(id, Picker {})) }
+}
+
+// Returns the selected cohort when this key is pressed, or says that there's none.
+fn cohort_for_key(edit state: App, key: Char) -> Id<Cohort>? {
+  if not ui.is_pressed(:char(key)) { return none }
+  if state.selected_row() is some(row) and row.cohort is some(id) { return id }
+  state.notice = :problem("Select a cohort first.")
+  none
 }

@@ -102,3 +102,31 @@ test "only an empty tank can be retired" {
   expect desk.press("r").contains("T1 can't be retired while it holds a cohort.")
   expect desk.press("\x1b[Br").contains("Retired tank T2") and desk.state.rows.size == 2
 }
+
+test "a cohort is moved, and stays selected" {
+  var desk = Desk.stocked()
+  expect desk.press("m").contains("would be 10 / 40 g/L")
+  expect desk.press("\r").contains("Moved A to T2")
+  expect desk.board()[1].starts_with("T2 1,000 10.0") and desk.state.selected == 2
+}
+
+test "a move's tank is chosen by typing or by the arrows" {
+  var desk = Desk.stocked()
+  _ = desk.press("tT3\t1000\t40\r\x1b[H\x1b[B")
+  expect desk.press("m" + each("3", "\x1b[B", "\x1b[Bt3") + "\r").contains("Moved A to T3")
+}
+
+test "a move that would overfill a tank is refused" {
+  var desk = Desk.stocked()
+  _ = desk.press("tT3\t249\t40\r\x1b[H\x1b[B")
+  before = desk.board()
+  expect desk.press("mt3").contains("no room")
+  expect desk.press("\r").contains("T3 would be at 41 g/L, above its limit of 40.")
+  _ = desk.press("\x1b")
+  expect desk.board() == before
+}
+
+test "a move needs a cohort, and a tank that matches" {
+  expect Desk.new().press("m").contains("Select a cohort first.")
+  expect Desk.stocked().press("mzz\r").contains("Nothing matches.")
+}

@@ -1,0 +1,22 @@
+// Finding a label from part of it.
+import extra/fuzzy
+import ./units { Label, label_key }
+
+// Returns the positions of the labels that match, with the best first. A label that's typed in full
+// always comes first, and with nothing typed they all match, in their own order.
+pub fn matches(labels: [Text], typed: Str) -> List<Size> {
+  wanted = label_key(typed)
+  positions: List<Size> = List.filled_by(labels.size, index => index)
+  if wanted.is_empty() { return positions }
+
+  ranked = fuzzy.query(wanted).best_match_indexes(labels, labels.size)
+  exact = positions.filter(index => label_key(labels[index]) == wanted)
+  exact + ranked.filter(index => not exact.has(index))
+}
+
+expect matches(["Raceway 1", "Trough", "Raceway 2"], " ") == [0, 1, 2]
+expect matches(["Raceway 1", "Trough", "Raceway 2"], "RW2") == [2]
+expect matches(["Raceway 1"], "x") == []
+expect matches(["T10", "AT1", "T1"], "t1").first() == 2
+
+test "any label can be found by typing it" (label: Label) { expect matches([label], label) == [0] }
