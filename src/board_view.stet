@@ -1,5 +1,6 @@
 // How the board's rows are drawn. Whatever a color says is also said in words.
 import idmap { Id }
+import time
 import extra/term_ui as ui
 import extra/tui { Style }
 import ./board { Row }
@@ -14,9 +15,9 @@ pub fn heading() {
   cells(["Tank / cohort", "Fish", "Biomass, kg", "Density", ""], Style { dim: true })
 }
 
-pub fn line(state: Ledger, row: Row) {
+pub fn line(state: Ledger, row: Row, today: time.Date) {
   if row.cohort is some(id) {
-    cohort_line(state.cohorts.at(id))
+    cohort_line(state.cohorts.at(id), today)
   } else {
     tank_line(state, row.tank)
   }
@@ -46,16 +47,40 @@ fn gauge(biomass: Milligrams, capacity: Milligrams) -> Text {
   "█".repeat(filled) + "░".repeat(gauge_cells - filled)
 }
 
-fn cohort_line(cohort: Cohort) {
+fn cohort_line(cohort: Cohort, today: time.Date) {
   cells(
     [
       "  {cohort.label}",
       cohort.live.with_commas(),
       kilograms_text(cohort.biomass()),
       "{grams_text(cohort.weight)} g each",
-      "",
+      if cohort.losses_date == today { "losses done" } else { "losses due" },
     ],
     Style {},
+  )
+}
+
+// Says more about the selected row.
+pub fn details(state: Ledger, row: Row) {
+  if row.cohort is some(id) { return cohort_details(state, id) }
+  tank = state.tanks.at(row.tank)
+  held = state.placements.members_of(row.tank).size.with_noun("cohort", "cohorts")
+  ui.label("Tank {tank.label}", style: Style { bold: true })
+  ui.label("{tank.liters.with_commas()} L, up to {tank.limit.with_commas()} g/L, holding {held}")
+}
+
+fn cohort_details(state: Ledger, id: Id<Cohort>) {
+  cohort = state.cohorts.at(id)
+  ui.label("Cohort {cohort.label}", style: Style { bold: true })
+  terms = [(cohort.live, "live"), (cohort.dead, "dead"), (cohort.culled, "culled")]
+  sum = terms.map(((count, name)) => "{count.with_commas()} {name}").join(" + ")
+  ui.label("Start {cohort.start.with_commas()} = {sum}")
+  ui.label(
+    if cohort.losses_date is some(date) {
+      "Losses were last recorded on {date}."
+    } else {
+      "No losses have been recorded."
+    }
   )
 }
 

@@ -2,6 +2,7 @@
 // cohorts by their labels, so that a person can read the file.
 import json { Json }
 import time
+import ./cohort { Losses }
 import ./ledger { Ledger }
 import ./tank { Tank }
 import ./units { FishWeight, Label, SomeCount, grams_text }
@@ -10,8 +11,9 @@ import ./units { FishWeight, Label, SomeCount, grams_text }
 pub data Batch { label: Label, count: SomeCount, grams: FishWeight, tank: Label }
 
 pub data Move { cohort: Label, to: Label }
+pub data Loss { cohort: Label, losses: Losses }
 
-pub type Action = add_tank(Tank) | retire(Label) | stock(Batch) | move(Move)
+pub type Action = add_tank(Tank) | retire(Label) | stock(Batch) | move(Move) | lose(Loss)
 
 pub data Entry { date: time.Date, action: Action }
 pub Entry is Json { is_saved = true }
@@ -23,6 +25,7 @@ pub fn Entry.apply(self, edit state: Ledger) {
     :stock(batch) =>
       _ = state.stock(batch.label, batch.count, batch.grams, state.find_tank(batch.tank))
     :move(move) => state.move(state.find_cohort(move.cohort), state.find_tank(move.to))
+    :lose(loss) => state.lose(state.find_cohort(loss.cohort), loss.losses, @date)
   }
 }
 
@@ -33,9 +36,14 @@ pub fn Action.describe(self) -> Text {
     :retire(tank) => "Retired tank {tank}"
     :stock(batch) => "Stocked {batch.describe()}"
     :move(move) => "Moved {move.cohort} to {move.to}"
+    :lose(loss) => "Losses in {loss.cohort}: {describe_losses(loss.losses)}"
   }
 }
 
 fn Batch.describe(self) -> Text {
   "{@label} ({@count.with_commas()} at {grams_text(@grams)} g) in {@tank}"
+}
+
+fn describe_losses(losses: Losses) -> Text {
+  "{losses.deaths.with_commas()} dead, {losses.culls.with_commas()} culled"
 }

@@ -1,12 +1,13 @@
 // The forms that a technician fills in, and how what's typed becomes an action.
 import unicode
-import ./entries { Action, Batch }
+import ./cohort { Cohort, Losses }
+import ./entries { Action, Batch, Loss }
 import ./tank { Tank }
-import ./units { FishWeight, Grams, Label, max_number }
+import ./units { Count, FishWeight, Grams, Label, max_number }
 
 pub data Field { title: Text, typed: Text = "", hint: Text = "" }
 
-pub type Purpose = add_tank | stock(tank: Label)
+pub type Purpose = add_tank | stock(tank: Label) | lose(cohort: Label)
 
 pub data Form { purpose: Purpose, title: Text, fields: List<Field> }
 
@@ -37,11 +38,21 @@ pub fn stock(tank: Tank) -> Form {
   }
 }
 
+pub fn lose(cohort: Cohort) -> Form {
+  Form {
+    purpose: :lose(cohort.label),
+    title: "Losses in {cohort.label}",
+    fields: [Field { title: "Deaths", hint: "0" }, Field { title: "Culls", hint: "0" }],
+  }
+}
+
 pub fn Form.action(self) -> Action {
   match @purpose {
     :add_tank => :add_tank(Tank { label: @label(0), liters: @number(1, 1), limit: @number(2, 1) })
     :stock(tank) =>
       :stock(Batch { label: @label(0), count: @number(1, 1), grams: @weight(2), tank })
+    :lose(cohort) =>
+      :lose(Loss { cohort, losses: Losses { deaths: @count_or_zero(0), culls: @count_or_zero(1) } })
   }
 }
 
@@ -63,6 +74,10 @@ fn Form.number(self, field: Size, least: Int) -> Int {
   }
 
   fail @bad_field(field, "a whole number from {least} to {max_number.with_commas()}")
+}
+
+fn Form.count_or_zero(self, field: Size) -> Count {
+  if @typed(field).is_empty() { 0 } else { @number(field, 0) }
 }
 
 fn Form.weight(self, field: Size) -> FishWeight {

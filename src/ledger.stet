@@ -1,7 +1,8 @@
 // The tanks, the cohorts in them, and the rules for changing both. This module knows nothing about
 // the screen or the file. A change that's refused fails with a Refusal, and changes nothing.
 import idmap { Groups, Id, NamedIdMap }
-import ./cohort { Cohort }
+import time
+import ./cohort { Cohort, Losses }
 import ./refusal { Refusal }
 import ./tank { Tank }
 import ./units { FishWeight, Label, Milligrams, SomeCount, label_key }
@@ -58,9 +59,33 @@ pub fn Ledger.stock(
 pub fn Ledger.move(edit self, cohort: Id<Cohort>, to: Id<Tank>) {
   require @cohorts.has(cohort) and @tanks.has(to)
 
-  if @placements.owner_of(cohort) == to { fail Refusal.already_there(@tanks.at(to).label) }
+  if @home(cohort) == to { fail Refusal.already_there(@tanks.at(to).label) }
   @check_room(to, @cohorts.at(cohort).biomass())
   @placements.put(to, cohort)
+}
+
+pub fn Ledger.lose(edit self, cohort: Id<Cohort>, losses: Losses, date: time.Date) {
+  require @cohorts.has(cohort)
+
+  _ = @home(cohort)
+  var changed = @cohorts.at(cohort)
+  changed.lose(losses, date)
+  @update(cohort, changed)
+}
+
+// Returns the tank that a cohort is in. A closed cohort has none, and can't be changed.
+fn Ledger.home(self, cohort: Id<Cohort>) -> Id<Tank> {
+  require @cohorts.has(cohort)
+
+  @placements.owner_of(cohort) else fail Refusal.closed(@cohorts.at(cohort).label)
+}
+
+// Stores a live cohort's new counts, and takes it out of its tank if they close it.
+fn Ledger.update(edit self, id: Id<Cohort>, take changed: Cohort) {
+  require @cohorts.has(id)
+
+  if not changed.is_live() { _ = @placements.remove_member(id) }
+  @cohorts.at(id) = changed
 }
 
 // A tank that its fish have outgrown may still take a change that adds no weight.

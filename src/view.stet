@@ -17,9 +17,14 @@ pub fn show(edit state: App, today: time.Date) {
   } else {
     board_view.heading()
     state.selected = ui.list("board", state.rows.size, state.selected, index => {
-      board_view.line(state.book.ledger, state.rows[index])
+      board_view.line(state.book.ledger, state.rows[index], today)
     })
   }
+
+  ui.separator()
+  ui.column(height: :fixed(3), () => {
+    if state.selected_row() is some(row) { board_view.details(state.book.ledger, row) }
+  })
 
   ui.separator()
   if state.dialog is none { dialogs.notice_text(state.notice) }
@@ -32,7 +37,7 @@ pub fn show(edit state: App, today: time.Date) {
   dialogs.show(edit state, today)
 }
 
-const key_help = "m move  t add tank  n new cohort  r retire tank  q quit"
+const key_help = "l losses  m move  t add tank  n new cohort  r retire tank  q quit"
 
 // These act on the selected tank, or on the tank that holds the selected cohort.
 fn tank_keys(edit state: App, today: time.Date) {
@@ -44,6 +49,9 @@ fn tank_keys(edit state: App, today: time.Date) {
 
 fn cohort_keys(edit state: App) {
   if cohort_for_key(edit state, 'm') is some(id) { state.open(:move(id, Picker {})) }
+  if cohort_for_key(edit state, 'l') is some(id) {
+    state.open(:form(forms.lose(state.book.ledger.cohorts.at(id))))
+  }
 }
 
 // Returns the selected cohort when this key is pressed, or says that there's none.

@@ -80,7 +80,7 @@ fn Desk.board(edit self) -> List<Text> {
 test "the board shows each tank's biomass against its limit" {
   expect Desk.stocked().board() == [
     "T1 1,000 10.0 / 40.0 10 / 40 g/L ██░░░░░░░░",
-    "A 1,000 10.0 10 g each",
+    "A 1,000 10.0 10 g each losses due",
     "T2 0 0.0 / 40.0 0 / 40 g/L ░░░░░░░░░░",
   ]
 }
@@ -129,4 +129,23 @@ test "a move that would overfill a tank is refused" {
 test "a move needs a cohort, and a tank that matches" {
   expect Desk.new().press("m").contains("Select a cohort first.")
   expect Desk.stocked().press("mzz\r").contains("Nothing matches.")
+}
+
+test "deaths and culls come off the live count" {
+  var desk = Desk.stocked()
+  expect desk.press("l7\t3\r").contains("Start 1,000 = 990 live + 7 dead + 3 culled")
+  expect desk.press("l990\t1\r").contains("A has only 990 fish.")
+}
+
+test "losses are due every day, even when there are none" {
+  var desk = Desk.stocked()
+  expect desk.press("l\r").contains("losses done")
+  desk.today = time.Date { year: 2027, month: 1, day: 8 }
+  expect desk.press("").contains("losses due")
+}
+
+test "a cohort with no fish left leaves its tank" {
+  var desk = Desk.stocked()
+  _ = desk.press("l400\t600\r")
+  expect desk.state.rows.size == 2 and desk.press("\x1b[Hr").contains("Retired tank T1")
 }
