@@ -10,6 +10,25 @@ import ./tank { Tank }
 import ./units { Milligrams, grams_text, kilograms_text }
 
 const gauge_cells = 10
+const unbalanced_style = Style { color: :yellow, bold: true }
+const over_limit_style = Style { color: :red, bold: true }
+
+// Counts what needs attention, since it may be scrolled out of sight.
+pub fn summary(state: Ledger, rows: [Row], today: time.Date) {
+  cohorts = rows.filter_map(row => row.cohort)
+  due = cohorts.count(id => state.cohorts.at(id).losses_date != today)
+  unbalanced = cohorts.count(id => not state.cohorts.at(id).balances())
+  over = rows.count(
+    row => row.cohort is none and state.tanks.at(row.tank).is_over_limit(state.biomass(row.tank))
+  )
+  ui.row(gap: 3, () => {
+    ui.label("Tank ledger, {today}", style: Style { color: :cyan, bold: true })
+    ui.spacer()
+    if due > 0 { ui.label("{due} due") }
+    if unbalanced > 0 { ui.label("{unbalanced} unbalanced", style: unbalanced_style) }
+    if over > 0 { ui.label("{over} over limit", style: over_limit_style) }
+  })
+}
 
 pub fn heading() {
   cells(["Tank / cohort", "Fish", "Biomass, kg", "Density", ""], Style { dim: true })
@@ -36,7 +55,7 @@ fn tank_line(state: Ledger, id: Id<Tank>) {
       "{tank.density(biomass)} / {tank.limit} g/L",
       if is_over { "! OVER LIMIT" } else { gauge(biomass, tank.capacity()) },
     ],
-    Style { bold: true, color: if is_over { :red } else { :usual } },
+    if is_over { over_limit_style } else { Style { bold: true } },
   )
 }
 
@@ -54,10 +73,20 @@ fn cohort_line(cohort: Cohort, today: time.Date) {
       cohort.live.with_commas(),
       kilograms_text(cohort.biomass()),
       "{grams_text(cohort.weight)} g each",
-      if cohort.losses_date == today { "losses done" } else { "losses due" },
+      cohort_status(cohort, today),
     ],
-    Style {},
+    if cohort.balances() { Style {} } else { unbalanced_style },
   )
+}
+
+fn cohort_status(cohort: Cohort, today: time.Date) -> Text {
+  if not cohort.balances() { return "! {discrepancy(cohort)}" }
+  if cohort.losses_date == today { "losses done" } else { "losses due" }
+}
+
+fn discrepancy(cohort: Cohort) -> Text {
+  gap = (cohort.counted - cohort.live).abs().with_commas()
+  if cohort.missing() > 0 { "{gap} missing" } else { "{gap} extra" }
 }
 
 // Says more about the selected row.
@@ -75,13 +104,20 @@ fn cohort_details(state: Ledger, id: Id<Cohort>) {
   terms = [(cohort.live, "live"), (cohort.dead, "dead"), (cohort.culled, "culled")]
   sum = terms.map(((count, name)) => "{count.with_commas()} {name}").join(" + ")
   ui.label("Start {cohort.start.with_commas()} = {sum}")
-  ui.label(
-    if cohort.losses_date is some(date) {
-      "Losses were last recorded on {date}."
+  if not cohort.balances() {
+    remedy = if cohort.missing() > 0 {
+      "Count again, or write off under losses."
     } else {
-      "No losses have been recorded."
+      "Count again."
     }
-  )
+
+    ui.label(
+      "{cohort.counted.with_commas()} by count, so {discrepancy(cohort)}. {remedy}",
+      style: unbalanced_style,
+    )
+  } else if cohort.losses_date is some(date) {
+    ui.label("Losses were last recorded on {date}.")
+  }
 }
 
 fn cells(texts: [Text; 5], style: Style) {

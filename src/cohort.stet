@@ -3,7 +3,9 @@ import time
 import ./refusal { Refusal }
 import ./units { Count, FishWeight, Label, Milligrams, SomeCount }
 
-pub data Losses { deaths: Count = 0, culls: Count = 0 }
+// Deaths and culls are fish that were taken out of the tank. Fish that are written off are ones
+// that a count has already shown to be missing, and they go down as dead too.
+pub data Losses { deaths: Count = 0, culls: Count = 0, written_off: Count = 0 }
 
 pub type Cohort {
   pub readonly label: Label,
@@ -11,6 +13,8 @@ pub type Cohort {
   pub readonly live: Count,
   pub readonly dead: Count = 0,
   pub readonly culled: Count = 0,
+  // The latest count, less the fish that have been taken out since. It should equal `live`.
+  pub readonly counted: Count,
   // The mean for one fish.
   pub readonly weight: FishWeight,
   // When losses were last recorded, even if there were none.
@@ -20,19 +24,33 @@ pub type Cohort {
   claim @start == @live + @dead + @culled
 
 pub fn Cohort.new(label: Label, count: SomeCount, weight: FishWeight) -> Cohort {
-  Cohort { label, start: count, live: count, weight }
+  Cohort { label, start: count, live: count, counted: count, weight }
 }
 
-pub fn Cohort.biomass(self) -> Milligrams { i128(@live) * @weight.units }
+pub fn Cohort.balances(self) -> Bool { @counted == @live }
+
+pub fn Cohort.missing(self) -> Count { max(@live - @counted, 0) }
+
+// The fish that both the books and the count agree are there. No more than these can be taken out.
+pub fn Cohort.on_hand(self) -> Count { min(@live, @counted) }
+
+// While the counts disagree, a tank has to have room for the larger one.
+pub fn Cohort.biomass(self) -> Milligrams { i128(max(@live, @counted)) * @weight.units }
 
 // A cohort that isn't live is closed. It leaves its tank, and only its record stays.
-pub fn Cohort.is_live(self) -> Bool { @live > 0 }
+pub fn Cohort.is_live(self) -> Bool { @live > 0 or @counted > 0 }
 
 pub fn Cohort.lose(edit self, losses: Losses, date: time.Date) {
-  gone = losses.deaths + losses.culls
-  if gone > @live { fail Refusal.too_few_fish(@label, @live) }
-  @live -= gone
-  @dead += losses.deaths
+  taken_out = losses.deaths + losses.culls
+  if taken_out > @on_hand() { fail Refusal.too_few_fish(@label, @on_hand()) }
+  if losses.written_off > @missing() { fail Refusal.too_few_missing(@label, @missing()) }
+  @live -= taken_out + losses.written_off
+  @counted -= taken_out
+  @dead += losses.deaths + losses.written_off
   @culled += losses.culls
   @losses_date = date
 }
+
+pub fn Cohort.count(edit self, counted: Count) { @counted = counted }
+
+pub fn Cohort.weigh(edit self, weight: FishWeight) { @weight = weight }

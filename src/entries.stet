@@ -5,15 +5,24 @@ import time
 import ./cohort { Losses }
 import ./ledger { Ledger }
 import ./tank { Tank }
-import ./units { FishWeight, Label, SomeCount, grams_text }
+import ./units { Count, FishWeight, Label, SomeCount, grams_text }
 
 // A new cohort, and the tank that it goes into.
 pub data Batch { label: Label, count: SomeCount, grams: FishWeight, tank: Label }
 
 pub data Move { cohort: Label, to: Label }
 pub data Loss { cohort: Label, losses: Losses }
+pub data FreshCount { cohort: Label, counted: Count }
+pub data Weighing { cohort: Label, grams: FishWeight }
 
-pub type Action = add_tank(Tank) | retire(Label) | stock(Batch) | move(Move) | lose(Loss)
+pub type Action =
+  | add_tank(Tank)
+  | retire(Label)
+  | stock(Batch)
+  | move(Move)
+  | lose(Loss)
+  | count(FreshCount)
+  | weigh(Weighing)
 
 pub data Entry { date: time.Date, action: Action }
 pub Entry is Json { is_saved = true }
@@ -26,6 +35,8 @@ pub fn Entry.apply(self, edit state: Ledger) {
       _ = state.stock(batch.label, batch.count, batch.grams, state.find_tank(batch.tank))
     :move(move) => state.move(state.find_cohort(move.cohort), state.find_tank(move.to))
     :lose(loss) => state.lose(state.find_cohort(loss.cohort), loss.losses, @date)
+    :count(fresh) => state.count(state.find_cohort(fresh.cohort), fresh.counted)
+    :weigh(weighing) => state.weigh(state.find_cohort(weighing.cohort), weighing.grams)
   }
 }
 
@@ -37,6 +48,8 @@ pub fn Action.describe(self) -> Text {
     :stock(batch) => "Stocked {batch.describe()}"
     :move(move) => "Moved {move.cohort} to {move.to}"
     :lose(loss) => "Losses in {loss.cohort}: {describe_losses(loss.losses)}"
+    :count(fresh) => "Counted {fresh.counted.with_commas()} in {fresh.cohort}"
+    :weigh(weighing) => "Weighed {weighing.cohort} at {grams_text(weighing.grams)} g"
   }
 }
 
@@ -45,5 +58,7 @@ fn Batch.describe(self) -> Text {
 }
 
 fn describe_losses(losses: Losses) -> Text {
-  "{losses.deaths.with_commas()} dead, {losses.culls.with_commas()} culled"
+  taken_out = "{losses.deaths.with_commas()} dead, {losses.culls.with_commas()} culled"
+  if losses.written_off == 0 { return taken_out }
+  "{taken_out}, {losses.written_off.with_commas()} missing written off"
 }

@@ -1,13 +1,18 @@
 // The forms that a technician fills in, and how what's typed becomes an action.
 import unicode
 import ./cohort { Cohort, Losses }
-import ./entries { Action, Batch, Loss }
+import ./entries { Action, Batch, FreshCount, Loss, Weighing }
 import ./tank { Tank }
-import ./units { Count, FishWeight, Grams, Label, max_number }
+import ./units { Count, FishWeight, Grams, Label, grams_text, max_number }
 
 pub data Field { title: Text, typed: Text = "", hint: Text = "" }
 
-pub type Purpose = add_tank | stock(tank: Label) | lose(cohort: Label)
+pub type Purpose =
+  | add_tank
+  | stock(tank: Label)
+  | lose(cohort: Label)
+  | count(cohort: Label)
+  | weigh(cohort: Label)
 
 pub data Form { purpose: Purpose, title: Text, fields: List<Field> }
 
@@ -39,10 +44,31 @@ pub fn stock(tank: Tank) -> Form {
 }
 
 pub fn lose(cohort: Cohort) -> Form {
+  var fields: List<Field> = [
+    Field { title: "Deaths", hint: "0" },
+    Field { title: "Culls", hint: "0" },
+  ]
+  if cohort.missing() > 0 {
+    hint = "0 of the {cohort.missing().with_commas()} missing"
+    fields.push(Field { title: "Write off as dead", hint })
+  }
+
+  Form { purpose: :lose(cohort.label), title: "Losses in {cohort.label}", fields }
+}
+
+pub fn count(cohort: Cohort) -> Form {
   Form {
-    purpose: :lose(cohort.label),
-    title: "Losses in {cohort.label}",
-    fields: [Field { title: "Deaths", hint: "0" }, Field { title: "Culls", hint: "0" }],
+    purpose: :count(cohort.label),
+    title: "Fresh count of {cohort.label}",
+    fields: [Field { title: "Fish counted" }],
+  }
+}
+
+pub fn weigh(cohort: Cohort) -> Form {
+  Form {
+    purpose: :weigh(cohort.label),
+    title: "Weigh {cohort.label}",
+    fields: [Field { title: "Mean weight", hint: "grams, last {grams_text(cohort.weight)}" }],
   }
 }
 
@@ -51,8 +77,17 @@ pub fn Form.action(self) -> Action {
     :add_tank => :add_tank(Tank { label: @label(0), liters: @number(1, 1), limit: @number(2, 1) })
     :stock(tank) =>
       :stock(Batch { label: @label(0), count: @number(1, 1), grams: @weight(2), tank })
-    :lose(cohort) =>
-      :lose(Loss { cohort, losses: Losses { deaths: @count_or_zero(0), culls: @count_or_zero(1) } })
+    :lose(cohort) => :lose(Loss { cohort, losses: @losses() })
+    :count(cohort) => :count(FreshCount { cohort, counted: @number(0, 0) })
+    :weigh(cohort) => :weigh(Weighing { cohort, grams: @weight(0) })
+  }
+}
+
+fn Form.losses(self) -> Losses {
+  Losses {
+    deaths: @count_or_zero(0),
+    culls: @count_or_zero(1),
+    written_off: if @fields.size > 2 { @count_or_zero(2) } else { 0 },
   }
 }
 

@@ -5,7 +5,7 @@ import time
 import ./cohort { Cohort, Losses }
 import ./refusal { Refusal }
 import ./tank { Tank }
-import ./units { FishWeight, Label, Milligrams, SomeCount, label_key }
+import ./units { Count, FishWeight, Label, Milligrams, SomeCount, label_key }
 
 // Tanks and cohorts are named by their `label_key`.
 pub type Ledger {
@@ -67,10 +67,34 @@ pub fn Ledger.move(edit self, cohort: Id<Cohort>, to: Id<Tank>) {
 pub fn Ledger.lose(edit self, cohort: Id<Cohort>, losses: Losses, date: time.Date) {
   require @cohorts.has(cohort)
 
-  _ = @home(cohort)
-  var changed = @cohorts.at(cohort)
+  var changed = @live_cohort(cohort)
   changed.lose(losses, date)
   @update(cohort, changed)
+}
+
+// A count and a weight are facts, so they're accepted even if they put a tank over its limit.
+pub fn Ledger.count(edit self, cohort: Id<Cohort>, counted: Count) {
+  require @cohorts.has(cohort)
+
+  var changed = @live_cohort(cohort)
+  changed.count(counted)
+  @update(cohort, changed)
+}
+
+pub fn Ledger.weigh(edit self, cohort: Id<Cohort>, weight: FishWeight) {
+  require @cohorts.has(cohort)
+
+  var changed = @live_cohort(cohort)
+  changed.weigh(weight)
+  @update(cohort, changed)
+}
+
+fn Ledger.live_cohort(self, id: Id<Cohort>) -> Cohort {
+  require @cohorts.has(id)
+
+  cohort = @cohorts.at(id)
+  if not cohort.is_live() { fail Refusal.closed(cohort.label) }
+  cohort
 }
 
 // Returns the tank that a cohort is in. A closed cohort has none, and can't be changed.

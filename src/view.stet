@@ -11,6 +11,7 @@ import ./forms
 
 // This runs again after every key, so it changes the state only inside a handler.
 pub fn show(edit state: App, today: time.Date) {
+  board_view.summary(state.book.ledger, state.rows, today)
   if state.rows.is_empty() {
     ui.text("There are no tanks yet. Press t to add one.")
     ui.spacer()
@@ -37,7 +38,8 @@ pub fn show(edit state: App, today: time.Date) {
   dialogs.show(edit state, today)
 }
 
-const key_help = "l losses  m move  t add tank  n new cohort  r retire tank  q quit"
+const key_help =
+  "l losses  c count  w weigh  m move  t add tank  n new cohort  r retire tank  q quit"
 
 // These act on the selected tank, or on the tank that holds the selected cohort.
 fn tank_keys(edit state: App, today: time.Date) {
@@ -48,10 +50,12 @@ fn tank_keys(edit state: App, today: time.Date) {
 }
 
 fn cohort_keys(edit state: App) {
+  book = copy state.book
+  cohorts = book.ledger.cohorts
   if cohort_for_key(edit state, 'm') is some(id) { state.open(:move(id, Picker {})) }
-  if cohort_for_key(edit state, 'l') is some(id) {
-    state.open(:form(forms.lose(state.book.ledger.cohorts.at(id))))
-  }
+  if cohort_for_key(edit state, 'l') is some(id) { state.open(:form(forms.lose(cohorts.at(id)))) }
+  if cohort_for_key(edit state, 'c') is some(id) { state.open(:form(forms.count(cohorts.at(id)))) }
+  if cohort_for_key(edit state, 'w') is some(id) { state.open(:form(forms.weigh(cohorts.at(id)))) }
 }
 
 // Returns the selected cohort when this key is pressed, or says that there's none.

@@ -15,11 +15,11 @@ fn Desk.new() -> Desk {
 }
 
 // Types the keys, and returns the text on the screen.
-fn Desk.press(edit self, keys: Str) -> Text {
+fn Desk.press(edit self, keys: Str) -> Text { @frame_after(keys).text() }
+
+fn Desk.frame_after(edit self, keys: Str) -> tui.Frame {
   @session.send_keys(keys, uses_alt: false)
-  @session
-    .render((edit provider) => with ui.View = edit provider { show(edit @state, @today) })
-    .text()
+  @session.render((edit provider) => with ui.View = edit provider { show(edit @state, @today) })
 }
 
 test "an empty board says how to begin" { expect Desk.new().press("").contains("Press t") }
@@ -74,7 +74,7 @@ fn Desk.stocked() -> Desk {
 
 // Returns the board's lines, with one space between words.
 fn Desk.board(edit self) -> List<Text> {
-  @press("").lines()[1..1 + @state.rows.size].map(line => line.words().list().join(" "))
+  @press("").lines()[2..2 + @state.rows.size].map(line => line.words().list().join(" "))
 }
 
 test "the board shows each tank's biomass against its limit" {
@@ -148,4 +148,40 @@ test "a cohort with no fish left leaves its tank" {
   var desk = Desk.stocked()
   _ = desk.press("l400\t600\r")
   expect desk.state.rows.size == 2 and desk.press("\x1b[Hr").contains("Retired tank T1")
+}
+
+fn Desk.is_highlighted(edit self, row: Size) -> Bool {
+  @frame_after("").runs()[2 + row].any(run => run.style.color is :yellow)
+}
+
+test "a count that disagrees is highlighted until another agrees" {
+  (counted, status) = each((980, "! 20 missing"), (1001, "! 1 extra"), (0, "! 1,000 missing"))
+  var desk = Desk.stocked()
+  expect not desk.is_highlighted(1)
+  expect desk.press("c{counted}\r").contains("1 unbalanced")
+  expect desk.is_highlighted(1) and desk.board()[1].ends_with(status)
+  expect not desk.press("c1000\r").contains("unbalanced") and not desk.is_highlighted(1)
+}
+
+test "missing fish are settled by writing them off, and not by later deaths" {
+  var desk = Desk.stocked()
+  expect desk.press("c980\rl20\r").contains("960 by count, so 20 missing")
+  expect desk.press("l\t\t21\r").contains("A has only 20 missing.")
+  expect desk.press("\x1520\r").contains("Start 1,000 = 960 live + 40 dead")
+  expect not desk.is_highlighted(1)
+}
+
+test "extra fish keep a cohort in its tank" {
+  var desk = Desk.stocked()
+  _ = desk.press("c1020\rl1000\r")
+  expect desk.board()[1] == "A 0 0.2 10 g each ! 20 extra"
+  _ = desk.press("c0\r")
+  expect desk.state.rows.size == 2
+}
+
+test "fish can outgrow their tank, and the board says so" {
+  var desk = Desk.stocked()
+  expect desk.press("w40.5\r").contains("1 over limit")
+  expect desk.board()[0] == "T1 1,000 40.5 / 40.0 41 / 40 g/L ! OVER LIMIT"
+  expect not desk.press("tT3\t2000\t40\r\x1b[H\x1b[Bmt3\r").contains("over limit")
 }
