@@ -100,8 +100,13 @@ pub fn details(state: Ledger, row: Row) {
 
 fn cohort_details(state: Ledger, id: Id<Cohort>) {
   cohort = state.cohorts.at(id)
-  ui.label("Cohort {cohort.label}", style: Style { bold: true })
-  terms = [(cohort.live, "live"), (cohort.dead, "dead"), (cohort.culled, "culled")]
+  ui.label("Cohort {cohort.label}{family(state, id)}", style: Style { bold: true })
+  terms = [
+    (cohort.live, "live"),
+    (cohort.dead, "dead"),
+    (cohort.culled, "culled"),
+    (cohort.passed, "split off"),
+  ]
   sum = terms.map(((count, name)) => "{count.with_commas()} {name}").join(" + ")
   ui.label("Start {cohort.start.with_commas()} = {sum}")
   if not cohort.balances() {
@@ -118,6 +123,17 @@ fn cohort_details(state: Ledger, id: Id<Cohort>) {
   } else if cohort.losses_date is some(date) {
     ui.label("Losses were last recorded on {date}.")
   }
+}
+
+fn family(state: Ledger, id: Id<Cohort>) -> Text {
+  var text = ""
+  if state.families.owner_of(id) is some(parent) {
+    text.add(", split from {state.cohorts.at(parent).label}")
+  }
+
+  children = state.families.members_of(id).map(child => Text(state.cohorts.at(child).label))
+  if not children.is_empty() { text.add(", parent of {children.join(", ")}") }
+  text
 }
 
 fn cells(texts: [Text; 5], style: Style) {

@@ -13,6 +13,8 @@ pub type Cohort {
   pub readonly live: Count,
   pub readonly dead: Count = 0,
   pub readonly culled: Count = 0,
+  // The fish that have gone to its children.
+  pub readonly passed: Count = 0,
   // The latest count, less the fish that have been taken out since. It should equal `live`.
   pub readonly counted: Count,
   // The mean for one fish.
@@ -21,7 +23,7 @@ pub type Cohort {
   pub readonly losses_date: time.Date? = none,
 }
   // No fish goes unaccounted for.
-  claim @start == @live + @dead + @culled
+  claim @start == @live + @dead + @culled + @passed
 
 pub fn Cohort.new(label: Label, count: SomeCount, weight: FishWeight) -> Cohort {
   Cohort { label, start: count, live: count, counted: count, weight }
@@ -49,6 +51,14 @@ pub fn Cohort.lose(edit self, losses: Losses, date: time.Date) {
   @dead += losses.deaths + losses.written_off
   @culled += losses.culls
   @losses_date = date
+}
+
+pub fn Cohort.pass_on(edit self, count: Count) {
+  require count <= @on_hand()
+
+  @live -= count
+  @counted -= count
+  @passed += count
 }
 
 pub fn Cohort.count(edit self, counted: Count) { @counted = counted }

@@ -3,7 +3,7 @@
 import json { Json }
 import time
 import ./cohort { Losses }
-import ./ledger { Ledger }
+import ./ledger { Child, Ledger }
 import ./tank { Tank }
 import ./units { Count, FishWeight, Label, SomeCount, grams_text }
 
@@ -11,6 +11,7 @@ import ./units { Count, FishWeight, Label, SomeCount, grams_text }
 pub data Batch { label: Label, count: SomeCount, grams: FishWeight, tank: Label }
 
 pub data Move { cohort: Label, to: Label }
+pub data Split { cohort: Label, children: List<Batch>, rest_grams: FishWeight }
 pub data Loss { cohort: Label, losses: Losses }
 pub data FreshCount { cohort: Label, counted: Count }
 pub data Weighing { cohort: Label, grams: FishWeight }
@@ -20,6 +21,7 @@ pub type Action =
   | retire(Label)
   | stock(Batch)
   | move(Move)
+  | split(Split)
   | lose(Loss)
   | count(FreshCount)
   | weigh(Weighing)
@@ -34,10 +36,18 @@ pub fn Entry.apply(self, edit state: Ledger) {
     :stock(batch) =>
       _ = state.stock(batch.label, batch.count, batch.grams, state.find_tank(batch.tank))
     :move(move) => state.move(state.find_cohort(move.cohort), state.find_tank(move.to))
+    :split(split) => {
+      children = split.children.map(batch => batch.as_child(state))
+      state.split(state.find_cohort(split.cohort), children, split.rest_grams)
+    }
     :lose(loss) => state.lose(state.find_cohort(loss.cohort), loss.losses, @date)
     :count(fresh) => state.count(state.find_cohort(fresh.cohort), fresh.counted)
     :weigh(weighing) => state.weigh(state.find_cohort(weighing.cohort), weighing.grams)
   }
+}
+
+fn Batch.as_child(self, state: Ledger) -> Child {
+  Child { label: @label, count: @count, weight: @grams, tank: state.find_tank(@tank) }
 }
 
 pub fn Action.describe(self) -> Text {
@@ -47,6 +57,8 @@ pub fn Action.describe(self) -> Text {
     :retire(tank) => "Retired tank {tank}"
     :stock(batch) => "Stocked {batch.describe()}"
     :move(move) => "Moved {move.cohort} to {move.to}"
+    :split(split) =>
+      "Split from {split.cohort}: {split.children.map(batch => batch.describe()).join(", ")}"
     :lose(loss) => "Losses in {loss.cohort}: {describe_losses(loss.losses)}"
     :count(fresh) => "Counted {fresh.counted.with_commas()} in {fresh.cohort}"
     :weigh(weighing) => "Weighed {weighing.cohort} at {grams_text(weighing.grams)} g"

@@ -7,11 +7,18 @@ import ./refusal { Refusal }
 import ./tank { Tank }
 import ./units { Count, FishWeight, Label, Milligrams, SomeCount, label_key }
 
+// One of the cohorts that a split makes, such as a size class.
+pub data Child { label: Label, count: SomeCount, weight: FishWeight, tank: Id<Tank> }
+
+fn Child.biomass(self) -> Milligrams { i128(@count) * @weight.units }
+
 // Tanks and cohorts are named by their `label_key`.
 pub type Ledger {
   pub readonly tanks: NamedIdMap<Text, Tank> = NamedIdMap.new(),
   pub readonly cohorts: NamedIdMap<Text, Cohort> = NamedIdMap.new(),
   pub readonly placements: Groups<Tank, Cohort> = Groups.new(),
+  // Links each parent with its children.
+  pub readonly families: Groups<Cohort, Cohort> = Groups.new(),
 }
 
 pub fn Ledger.new() -> Ledger { Ledger {} }
@@ -62,6 +69,56 @@ pub fn Ledger.move(edit self, cohort: Id<Cohort>, to: Id<Tank>) {
   if @home(cohort) == to { fail Refusal.already_there(@tanks.at(to).label) }
   @check_room(to, @cohorts.at(cohort).biomass())
   @placements.put(to, cohort)
+}
+
+// Makes all of the children or none. Grading changes the mean weight of the fish that stay in the
+// parent too, which becomes `rest_weight`.
+pub fn Ledger.split(edit self, parent: Id<Cohort>, children: [Child], rest_weight: FishWeight) {
+  require @cohorts.has(parent) and children.all(child => @tanks.has(child.tank))
+
+  home = @home(parent)
+  before = @cohorts.at(parent)
+  if children.is_empty() { fail Refusal.no_children }
+  leaving = children.sum(child => i128(child.count))
+  if leaving > before.on_hand() { fail Refusal.too_few_fish(before.label, before.on_hand()) }
+  @check_labels(children)
+
+  var rest = copy before
+  rest.pass_on(Int(leaving))
+  rest.weigh(rest_weight)
+  @check_room(home, arriving(children, home) + rest.biomass() - before.biomass())
+  for child in children {
+    if child.tank != home { @check_room(child.tank, arriving(children, child.tank)) }
+  }
+
+  @cohorts.at(parent).weigh(rest_weight)
+  for child in children { @split_off(parent, child) }
+}
+
+// The biomass that these children bring to a tank.
+fn arriving(children: [Child], tank: Id<Tank>) -> Milligrams {
+  children.sum(child => if child.tank == tank { child.biomass() } else { 0 })
+}
+
+fn Ledger.check_labels(self, children: [Child]) {
+  var seen = Set<Text>()
+  for child in children {
+    key = label_key(child.label)
+    if @cohorts.find(key) is not none or not seen.add(key) { fail Refusal.label_taken(child.label) }
+  }
+}
+
+fn Ledger.split_off(edit self, parent: Id<Cohort>, child: Child) {
+  require @cohorts.has(parent) and @tanks.has(child.tank)
+
+  var rest = @cohorts.at(parent)
+  rest.pass_on(child.count)
+  id = @cohorts.add(label_key(child.label), Cohort.new(child.label, child.count, child.weight))
+    else panic("a split checks its labels first")
+  @placements.put(child.tank, id)
+  @families.put(parent, id)
+  @cohorts.at(parent) = rest
+  if not rest.is_live() { _ = @placements.remove_member(parent) }
 }
 
 pub fn Ledger.lose(edit self, cohort: Id<Cohort>, losses: Losses, date: time.Date) {

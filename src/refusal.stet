@@ -10,6 +10,7 @@ pub type Refusal =
   | closed(Label)
   | too_few_fish(cohort: Label, held: Count)
   | too_few_missing(cohort: Label, missing: Count)
+  | no_children
   | not_empty(Label)
   | over_limit(tank: Tank, density: i128)
 
@@ -22,6 +23,7 @@ pub fn Refusal.message(self) -> Text {
     :closed(label) => "{label} has no fish left."
     :too_few_fish(cohort, held) => "{cohort} has only {held.with_commas()} fish."
     :too_few_missing(cohort, missing) => "{cohort} has only {missing.with_commas()} missing."
+    :no_children => "A split needs at least one new cohort."
     :not_empty(label) => "{label} can't be retired while it holds a cohort."
     :over_limit(tank, density) =>
       "{tank.label} would be at {density} g/L, above its limit of {tank.limit}."
