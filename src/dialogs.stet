@@ -6,7 +6,7 @@ import extra/tui { Style }
 import ./app { App, Notice, Picker }
 import ./cohort { Cohort }
 import ./entries { Move }
-import ./forms { Form }
+import ./forms { Form, fields_per_child }
 import ./search
 
 pub fn show(edit state: App, today: time.Date) {
@@ -35,19 +35,63 @@ fn form_dialog(edit state: App, form: Form, today: time.Date) {
   })
 }
 
-// Returns true when Enter is pressed in any field.
+// This and the next three return true when Enter is pressed in a field.
 fn form_fields(edit form: Form) -> Bool {
+  if form.purpose is :split(parent, _) { return split_fields(edit form, parent) }
   var is_submitted = false
-  for index, edit field in form.fields {
-    ui.row(gap: 1, () => {
-      ui.label(field.title, width: :fixed(22))
-      if ui.text_input("field {index}", edit field.typed, placeholder: field.hint) {
-        is_submitted = true
-      }
-    })
+  for index in 0..form.fields.size {
+    if titled_input(edit form, index) { is_submitted = true }
   }
 
   is_submitted
+}
+
+// A table with a row for each child.
+fn split_fields(edit form: Form, parent: Cohort) -> Bool {
+  var is_submitted = false
+  ui.row(gap: 1, () => {
+    for field in form.fields[1..1 + fields_per_child] {
+      ui.label(field.title, style: Style { bold: true }, width: :fill)
+    }
+  })
+
+  // The children scroll, so that the total and any refusal stay in view.
+  ui.scroll("children", takes_focus: false, height: :at_most(10), () => {
+    for start in form.child_starts() {
+      ui.row(gap: 1, () => {
+        for index in start..start + fields_per_child {
+          if input(edit form, index) { is_submitted = true }
+        }
+      })
+    }
+  })
+
+  form.keep_a_blank_child()
+  ui.separator()
+  staying = parent.on_hand() - form.leaving()
+  rest = if staying < 0 {
+    "which is {(-staying).with_commas()} too many"
+  } else {
+    "and {staying.with_commas()} stay in {parent.label}"
+  }
+
+  ui.label("{form.leaving().with_commas()} leave, {rest}.")
+  titled_input(edit form, 0) or is_submitted
+}
+
+fn titled_input(edit form: Form, index: Size) -> Bool {
+  var is_submitted = false
+  ui.row(gap: 1, () => {
+    ui.label(form.fields[index].title, width: :fixed(23))
+    is_submitted = input(edit form, index)
+  })
+
+  is_submitted
+}
+
+fn input(edit form: Form, index: Size) -> Bool {
+  edit field = form.fields[index]
+  ui.text_input("field {index}", edit field.typed, placeholder: field.hint)
 }
 
 fn submit(edit state: App, form: Form, today: time.Date) {

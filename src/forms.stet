@@ -1,7 +1,7 @@
 // The forms that a technician fills in, and how what's typed becomes an action.
 import unicode
 import ./cohort { Cohort, Losses }
-import ./entries { Action, Batch, FreshCount, Loss, Weighing }
+import ./entries { Action, Batch, FreshCount, Loss, Split, Weighing }
 import ./tank { Tank }
 import ./units { Count, FishWeight, Grams, Label, grams_text, max_number }
 
@@ -10,6 +10,7 @@ pub data Field { title: Text, typed: Text = "", hint: Text = "" }
 pub type Purpose =
   | add_tank
   | stock(tank: Label)
+  | split(parent: Cohort, home: Label)
   | lose(cohort: Label)
   | count(cohort: Label)
   | weigh(cohort: Label)
@@ -41,6 +42,46 @@ pub fn stock(tank: Tank) -> Form {
       Field { title: "Mean weight", hint: "grams" },
     ],
   }
+}
+
+// A split's first field is about the fish that stay. After it, each child has this many.
+pub const fields_per_child = 4
+
+pub fn split(parent: Cohort, home: Tank) -> Form {
+  var form = Form {
+    purpose: :split(parent, home.label),
+    title: "Split {parent.label}, which has {parent.on_hand().with_commas()} fish",
+    fields: [Field { title: "Grams each of the rest", hint: grams_text(parent.weight) }],
+  }
+
+  form.keep_a_blank_child()
+  form
+}
+
+// A split always has room for one more child, so there's no key to add one.
+pub fn Form.keep_a_blank_child(edit self) {
+  :split(parent, home) = @purpose else return
+  if @child_starts().last() is some(last) and @is_blank_child(last) { return }
+  @fields.append([
+    Field { title: "Label", hint: "a size class" },
+    Field { title: "Fish" },
+    Field { title: "Grams each", hint: grams_text(parent.weight) },
+    Field { title: "Tank", hint: home },
+  ])
+}
+
+// Returns the position of each child's first field.
+pub fn Form.child_starts(self) -> List<Size> {
+  List.filled_by((@fields.size - 1) / fields_per_child, child => 1 + child * fields_per_child)
+}
+
+fn Form.is_blank_child(self, start: Size) -> Bool {
+  @fields[start..start + fields_per_child].all(field => unicode.trim(field.typed).is_empty())
+}
+
+// Adds up the children's counts, as far as they've been typed.
+pub fn Form.leaving(self) -> Int {
+  @child_starts().sum(start => @count_or_zero(start + 1) catch _ { 0 })
 }
 
 pub fn lose(cohort: Cohort) -> Form {
@@ -77,10 +118,23 @@ pub fn Form.action(self) -> Action {
     :add_tank => :add_tank(Tank { label: @label(0), liters: @number(1, 1), limit: @number(2, 1) })
     :stock(tank) =>
       :stock(Batch { label: @label(0), count: @number(1, 1), grams: @weight(2), tank })
+    :split(parent, home) => :split(@split(parent, home))
     :lose(cohort) => :lose(Loss { cohort, losses: @losses() })
     :count(cohort) => :count(FreshCount { cohort, counted: @number(0, 0) })
     :weigh(cohort) => :weigh(Weighing { cohort, grams: @weight(0) })
   }
+}
+
+// A blank weight is the parent's, and so is a blank tank.
+fn Form.split(self, parent: Cohort, home: Label) -> Split {
+  children = @child_starts().filter(start => not @is_blank_child(start)).map(start => Batch {
+    label: @label(start),
+    count: @number(start + 1, 1),
+    grams: @weight_or(start + 2, parent.weight),
+    tank: if @typed(start + 3).is_empty() { home } else { @label(start + 3) },
+  })
+
+  Split { cohort: parent.label, children, rest_grams: @weight_or(0, parent.weight) }
 }
 
 fn Form.losses(self) -> Losses {
@@ -113,6 +167,10 @@ fn Form.number(self, field: Size, least: Int) -> Int {
 
 fn Form.count_or_zero(self, field: Size) -> Count {
   if @typed(field).is_empty() { 0 } else { @number(field, 0) }
+}
+
+fn Form.weight_or(self, field: Size, usual: FishWeight) -> FishWeight {
+  if @typed(field).is_empty() { usual } else { @weight(field) }
 }
 
 fn Form.weight(self, field: Size) -> FishWeight {

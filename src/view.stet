@@ -39,7 +39,7 @@ pub fn show(edit state: App, today: time.Date) {
 }
 
 const key_help =
-  "l losses  c count  w weigh  m move  t add tank  n new cohort  r retire tank  q quit"
+  "l losses  c count  w weigh  m move  s split  t add tank  n new cohort  r retire tank  q quit"
 
 // These act on the selected tank, or on the tank that holds the selected cohort.
 fn tank_keys(edit state: App, today: time.Date) {
@@ -53,6 +53,11 @@ fn cohort_keys(edit state: App) {
   book = copy state.book
   cohorts = book.ledger.cohorts
   if cohort_for_key(edit state, 'm') is some(id) { state.open(:move(id, Picker {})) }
+  if cohort_for_key(edit state, 's') is some(id) {
+    home = book.ledger.placements.owner_of(id) else panic("a cohort on the board is in a tank")
+    state.open(:form(forms.split(cohorts.at(id), book.ledger.tanks.at(home))))
+  }
+
   if cohort_for_key(edit state, 'l') is some(id) { state.open(:form(forms.lose(cohorts.at(id)))) }
   if cohort_for_key(edit state, 'c') is some(id) { state.open(:form(forms.count(cohorts.at(id)))) }
   if cohort_for_key(edit state, 'w') is some(id) { state.open(:form(forms.weigh(cohorts.at(id)))) }

@@ -185,3 +185,45 @@ test "fish can outgrow their tank, and the board says so" {
   expect desk.board()[0] == "T1 1,000 40.5 / 40.0 41 / 40 g/L ! OVER LIMIT"
   expect not desk.press("tT3\t2000\t40\r\x1b[H\x1b[Bmt3\r").contains("over limit")
 }
+
+test "a cohort is graded into size classes" {
+  var desk = Desk.stocked()
+  expect desk.press("sA small\t300\t6\t\tA large\t200\t\tt2")
+    .contains("500 leave, and 500 stay in A.")
+  screen = desk.press("\t\t\t\t\t12\r")
+  expect screen.contains("Cohort A, parent of A small, A large")
+  expect screen.contains("Start 1,000 = 500 live + 0 dead + 0 culled + 500 split off")
+  expect desk.board() == [
+    "T1 800 7.8 / 40.0 8 / 40 g/L █░░░░░░░░░",
+    "A 500 6.0 12 g each losses due",
+    "A small 300 1.8 6 g each losses due",
+    "T2 200 2.0 / 40.0 2 / 40 g/L ░░░░░░░░░░",
+    "A large 200 2.0 10 g each losses due",
+  ]
+}
+
+test "a split that's refused says why, and stays open" {
+  (keys, reason) = each(
+    ("", "A split needs at least one new cohort."),
+    ("\t5", "Label: enter some printable text."),
+    ("B", "Fish: enter a whole number"),
+    ("B\t1001", "1,001 leave, which is 1 too many."),
+    ("B\t5\t\tT9", "There's no tank T9."),
+    ("B\t1000\t41\tT2", "T2 would be at 41 g/L"),
+  )
+  var desk = Desk.stocked()
+  expect desk.press("s{keys}\r").contains(reason)
+  expect desk.state.dialog is not none and desk.state.rows.size == 3
+}
+
+test "a split can have more children than the screen has rows" {
+  var desk = Desk.stocked()
+  _ = desk.press("s" + List.filled_by(40, n => "class {n}\t25").join("\t\t\t") + "\r")
+  expect desk.state.rows.size == 42
+}
+
+test "a long split still shows why it was refused" {
+  screen =
+    Desk.stocked().press("s" + List.filled_by(40, n => "class {n}\t26").join("\t\t\t") + "\r")
+  expect screen.contains("A has only 1,000 fish.")
+}
