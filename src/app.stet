@@ -12,7 +12,7 @@ import ./refusal { Refusal }
 // A list that's narrowed by typing. `selected` is a position among the matches.
 pub data Picker { typed: Text = "", selected: Size = 0 }
 
-pub type Dialog = form(Form) | move(Id<Cohort>, Picker)
+pub type Dialog = form(Form) | move(Id<Cohort>, Picker) | jump(Picker)
 
 // What came of the last thing that the technician did.
 pub type Notice = done(Text) | problem(Text)

@@ -3,7 +3,7 @@ import idmap { Id }
 import ./cohort { Cohort }
 import ./ledger { Ledger }
 import ./tank { Tank }
-import ./units { Label, label_order }
+import ./units { label_order }
 
 // `cohort` is none in the tank's own row.
 pub data Row { tank: Id<Tank>, cohort: Id<Cohort>? = none }
@@ -19,6 +19,10 @@ pub fn rows(state: Ledger) -> List<Row> {
   }
 
   found
+}
+
+pub fn Row.label(self, state: Ledger) -> Text {
+  if @cohort is some(id) { state.cohorts.at(id).label } else { state.tanks.at(@tank).label }
 }
 
 // Two rows are about the same thing even if a cohort has changed tanks.

@@ -13,6 +13,7 @@ pub fn show(edit state: App, today: time.Date) {
   match state.dialog else return {
     :form(form) => form_dialog(edit state, form, today)
     :move(cohort, picker) => move_dialog(edit state, cohort, picker, today)
+    :jump(picker) => jump_dialog(edit state, picker)
   }
 }
 
@@ -107,14 +108,14 @@ fn move_dialog(edit state: App, id: Id<Cohort>, picker: Picker, today: time.Date
   book = copy state.book
   cohort = book.ledger.cohorts.at(id)
   home = book.ledger.placements.owner_of(id)
-  others = state.rows.filter(row => row.cohort is none and row.tank != home).map(row => row.tank)
-  labels: List<Text> = others.map(tank => Text(book.ledger.tanks.at(tank).label))
+  others = state.rows.filter(row => row.cohort is none and row.tank != home)
+  labels = others.map(row => row.label(book.ledger))
 
   var edited = picker
   ui.dialog("move", "Move {cohort.label} to", width: :fixed(72), () => {
     chosen = pick(edit edited, labels, index => {
-      tank = book.ledger.tanks.at(others[index])
-      after = book.ledger.biomass(others[index]) + cohort.biomass()
+      tank = book.ledger.tanks.at(others[index].tank)
+      after = book.ledger.biomass(others[index].tank) + cohort.biomass()
       verdict = if tank.is_over_limit(after) { "no room: " } else { "" }
       "{verdict}would be {tank.density(after)} / {tank.limit} g/L"
     })
@@ -124,12 +125,29 @@ fn move_dialog(edit state: App, id: Id<Cohort>, picker: Picker, today: time.Date
     hint("Enter move   ↑↓ choose   Esc cancel")
     if chosen is some(index) {
       state.record(
-        :move(Move { cohort: cohort.label, to: book.ledger.tanks.at(others[index]).label }),
+        :move(Move { cohort: cohort.label, to: book.ledger.tanks.at(others[index].tank).label }),
         today,
       )
     }
 
     if ui.is_pressed(:escape) { state.close() }
+  })
+}
+
+fn jump_dialog(edit state: App, picker: Picker) {
+  book = copy state.book
+  rows = copy state.rows
+  var edited = picker
+  ui.dialog("jump", "Jump to a tank or cohort", width: :fixed(72), () => {
+    chosen = pick(edit edited, rows.map(row => row.label(book.ledger)), index => {
+      row = rows[index]
+      if row.cohort is none { "tank" } else { "cohort in {book.ledger.tanks.at(row.tank).label}" }
+    })
+
+    state.dialog = :jump(edited)
+    hint("Enter jump   ↑↓ choose   Esc cancel")
+    if chosen is some(index) { state.selected = index }
+    if chosen is not none or ui.is_pressed(:escape) { state.close() }
   })
 }
 

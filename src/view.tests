@@ -227,3 +227,13 @@ test "a long split still shows why it was refused" {
     Desk.stocked().press("s" + List.filled_by(40, n => "class {n}\t26").join("\t\t\t") + "\r")
   expect screen.contains("A has only 1,000 fish.")
 }
+
+test "part of a label jumps to its tank or cohort" {
+  var desk = Desk.stocked()
+  _ = desk.press("tRaceway 7\t1000\t40\rnSteelhead 2026\t50\t2\r")
+  expect desk.press("/t2\r").contains("Tank T2")
+  expect desk.press("/stl26").contains("cohort in Raceway 7")
+  expect desk.press("\r").contains("Cohort Steelhead 2026")
+  expect desk.press("/rw7\r").contains("Tank Raceway 7")
+  expect desk.press("/zz\r\x1b").contains("Tank Raceway 7")
+}
