@@ -12,7 +12,7 @@ import ./refusal { Refusal }
 // A list that's narrowed by typing. `selected` is a position among the matches.
 pub data Picker { typed: Text = "", selected: Size = 0 }
 
-pub type Dialog = form(Form) | move(Id<Cohort>, Picker) | jump(Picker)
+pub type Dialog = form(Form) | move(Id<Cohort>, Picker) | jump(Picker) | undo(Entry)
 
 // What came of the last thing that the technician did.
 pub type Notice = done(Text) | problem(Text)
@@ -46,7 +46,7 @@ pub fn App.record(edit self, action: Action, today: time.Date) {
   next = @book.record(@path, Entry { date: today, action }) catch e {
     return match e {
       Refusal(reason) => @notice = :problem(reason.message())
-      io.Error(error) => @notice = :problem("Saving failed, so this may not be on file: {error}")
+      io.Error(error) => @report_unsaved(error)
       book.Outdated(_) => @reload()
     }
   }
@@ -65,6 +65,30 @@ fn App.select_what_is_new(edit self, action: Action) {
   })
 
   if position is some(index) { @selected = index }
+}
+
+pub fn App.ask_to_undo(edit self) {
+  if @book.entries.last() is some(last) {
+    @open(:undo(last))
+  } else {
+    @notice = :problem("There's nothing to undo.")
+  }
+}
+
+pub fn App.undo(edit self, last: Entry) {
+  next = @book.undo(@path) catch e {
+    return match e {
+      io.Error(error) => @report_unsaved(error)
+      book.Outdated(_) => @reload()
+    }
+  }
+
+  @show_book(next)
+  @notice = :done("Undone: {last.action.describe()}")
+}
+
+fn App.report_unsaved(edit self, error: io.Error) {
+  @notice = :problem("Saving failed, so this may not be on file: {error}")
 }
 
 // The change isn't tried again, since it may be the very one that the file has gained.

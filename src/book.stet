@@ -54,6 +54,17 @@ pub fn Book.record(self, path: Path, entry: Entry) -> Book {
   next
 }
 
+// Returns the book without its last entry, once that's gone from the disk.
+pub fn Book.undo(self, path: Path) -> Book {
+  require not @entries.is_empty()
+
+  (_, last_line) = @contents.trim_end().cut_last('\n')
+  kept = if last_line is some(line) { @contents.trim_end().size - line.size } else { 0 }
+  next = parse(@contents[..kept]) catch _ { panic("these lines have been replayed before") }
+  @replace_file(path, next)
+  next
+}
+
 // Another terminal may have the same file open, and its entries mustn't be overwritten.
 fn Book.replace_file(self, path: Path, next: Book) {
   io.update(path, wait: 5s, found => {

@@ -59,3 +59,17 @@ test "whatever fails, the file is whole and has every entry that was accepted"
   saved = load("ledger").entries
   expect Log.lines.all(line => saved.any(entry => entry.action.describe().contains(line)))
 }
+
+test "undo removes the last entry, and no other" {
+  Fs.files["ledger"] =
+    concat([first_line, "\n", first_line.replace("T1", "T2"), each("", "\n", "\r\n \n")])
+  book = load("ledger").undo("ledger")
+  expect book.entries == [new_tank("T1")] and Fs.files["ledger"] == "{first_line}\n"
+  expect book.undo("ledger").entries.is_empty() and Fs.files["ledger"].is_empty()
+}
+
+test "undo doesn't remove another terminal's entry" {
+  stale = load("ledger").record("ledger", new_tank("T1"))
+  _ = stale.record("ledger", new_tank("T2"))
+  expect stale.undo("ledger") fails Outdated {}
+}

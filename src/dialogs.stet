@@ -5,7 +5,7 @@ import extra/term_ui as ui
 import extra/tui { Style }
 import ./app { App, Notice, Picker }
 import ./cohort { Cohort }
-import ./entries { Move }
+import ./entries { Entry, Move }
 import ./forms { Form, fields_per_child }
 import ./search
 
@@ -14,6 +14,7 @@ pub fn show(edit state: App, today: time.Date) {
     :form(form) => form_dialog(edit state, form, today)
     :move(cohort, picker) => move_dialog(edit state, cohort, picker, today)
     :jump(picker) => jump_dialog(edit state, picker)
+    :undo(last) => undo_dialog(edit state, last)
   }
 }
 
@@ -177,6 +178,16 @@ fn pick(edit picker: Picker, labels: [Text], detail: fn(Size) -> Text) -> Size? 
     },
   )
   if is_submitted { found[picker.selected] } else { none }
+}
+
+fn undo_dialog(edit state: App, last: Entry) {
+  ui.dialog("undo", "Remove the last entry?", width: :fixed(72), () => {
+    ui.text("{last.date}  {last.action.describe()}")
+    notice_text(state.notice)
+    hint("y remove it   Esc keep it")
+    if ui.is_pressed(:char('y')) { state.undo(last) }
+    if ui.is_pressed(:escape) or ui.is_pressed(:char('n')) { state.close() }
+  })
 }
 
 fn hint(text: Str) { ui.text(text, style: Style { dim: true }) }

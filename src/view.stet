@@ -35,11 +35,12 @@ pub fn show(edit state: App, today: time.Date) {
   tank_keys(edit state, today)
   if ui.is_pressed(:char('t')) { state.open(:form(forms.add_tank())) }
   if ui.is_pressed(:char('/')) { state.open(:jump(Picker {})) }
+  if ui.is_pressed(:char('u')) { state.ask_to_undo() }
   if ui.is_pressed(:char('q')) { ui.quit() }
   dialogs.show(edit state, today)
 }
 
-const key_help = "l losses  c count  w weigh  m move  s split  t add tank  n new cohort  r retire tank  / jump  q quit"
+const key_help = "l losses  c count  w weigh  m move  s split  t add tank  n new cohort  r retire tank  / jump  u undo  q quit"
 
 // These act on the selected tank, or on the tank that holds the selected cohort.
 fn tank_keys(edit state: App, today: time.Date) {

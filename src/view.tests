@@ -237,3 +237,20 @@ test "part of a label jumps to its tank or cohort" {
   expect desk.press("/rw7\r").contains("Tank Raceway 7")
   expect desk.press("/zz\r\x1b").contains("Tank Raceway 7")
 }
+
+test "a slip can be undone, even after a restart" {
+  var desk = Desk.stocked()
+  before = desk.board()
+  _ = desk.press(each("l1000\r", "c5\r", "w99\r", "m\r", "sB\t1000\r", "/t2\rr"))
+
+  var later = Desk.new()
+  expect later.press("u").contains("Remove the last entry?")
+  _ = later.press("\x1b")
+  expect later.board() != before
+  expect later.press("uy").contains("Undone: ")
+  expect later.board() == before and Desk.new().board() == before
+}
+
+test "an empty ledger has nothing to undo" {
+  expect Desk.new().press("tT1\t1\t1\ruyu").contains("There's nothing to undo.")
+}
