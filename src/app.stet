@@ -12,7 +12,15 @@ import ./refusal { Refusal }
 // A list that's narrowed by typing. `selected` is a position among the matches.
 pub data Picker { typed: Text = "", selected: Size = 0 }
 
-pub type Dialog = form(Form) | move(Id<Cohort>, Picker) | jump(Picker) | undo(Entry)
+// `shown` has positions in the book's entries.
+pub data History { title: Text, shown: Frozen<List<Size>> }
+
+pub type Dialog =
+  | form(Form)
+  | move(Id<Cohort>, Picker)
+  | jump(Picker)
+  | undo(Entry)
+  | history(History)
 
 // What came of the last thing that the technician did.
 pub type Notice = done(Text) | problem(Text)
@@ -65,6 +73,19 @@ fn App.select_what_is_new(edit self, action: Action) {
   })
 
   if position is some(index) { @selected = index }
+}
+
+// With no cohort, this shows every entry, including those about closed cohorts and retired tanks.
+pub fn App.open_history(edit self, cohort: Id<Cohort>?) {
+  var title = "Every entry"
+  var shown: List<Size> = List.filled_by(@book.entries.size, index => index)
+  if cohort is some(id) {
+    label = @book.ledger.cohorts.at(id).label
+    title = "History of {label}"
+    shown.retain(index => @book.entries[index].action.involves(label))
+  }
+
+  @open(:history(History { title, shown: Frozen.of(shown) }))
 }
 
 pub fn App.ask_to_undo(edit self) {

@@ -3,7 +3,7 @@ import idmap { Id }
 import time
 import extra/term_ui as ui
 import extra/tui { Style }
-import ./app { App, Notice, Picker }
+import ./app { App, History, Notice, Picker }
 import ./cohort { Cohort }
 import ./entries { Entry, Move }
 import ./forms { Form, fields_per_child }
@@ -15,6 +15,7 @@ pub fn show(edit state: App, today: time.Date) {
     :move(cohort, picker) => move_dialog(edit state, cohort, picker, today)
     :jump(picker) => jump_dialog(edit state, picker)
     :undo(last) => undo_dialog(edit state, last)
+    :history(history) => history_dialog(edit state, history)
   }
 }
 
@@ -187,6 +188,21 @@ fn undo_dialog(edit state: App, last: Entry) {
     hint("y remove it   Esc keep it")
     if ui.is_pressed(:char('y')) { state.undo(last) }
     if ui.is_pressed(:escape) or ui.is_pressed(:char('n')) { state.close() }
+  })
+}
+
+fn history_dialog(edit state: App, history: History) {
+  ui.dialog("history", history.title, width: :percent(95), height: :percent(90), () => {
+    ui.scroll_list("entries", history.shown.size, follows_end: true, row => {
+      entry = state.book.entries[history.shown[row]]
+      ui.row(gap: 2, () => {
+        ui.label("{entry.date}", style: Style { dim: true }, width: :fixed(10))
+        ui.text(entry.action.describe(), width: :fill)
+      })
+    })
+
+    hint("↑↓ scroll   Esc close")
+    if ui.is_pressed(:escape) { state.close() }
   })
 }
 

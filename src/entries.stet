@@ -5,7 +5,7 @@ import time
 import ./cohort { Losses }
 import ./ledger { Child, Ledger }
 import ./tank { Tank }
-import ./units { Count, FishWeight, Label, SomeCount, grams_text }
+import ./units { Count, FishWeight, Label, SomeCount, grams_text, label_key }
 
 // A new cohort, and the tank that it goes into.
 pub data Batch { label: Label, count: SomeCount, grams: FishWeight, tank: Label }
@@ -48,6 +48,21 @@ pub fn Entry.apply(self, edit state: Ledger) {
 
 fn Batch.as_child(self, state: Ledger) -> Child {
   Child { label: @label, count: @count, weight: @grams, tank: state.find_tank(@tank) }
+}
+
+// Returns true if the action is about the cohort with this label.
+pub fn Action.involves(self, cohort: Label) -> Bool {
+  labels: List<Label> = match self {
+    :add_tank(_) | :retire(_) => []
+    :stock(batch) => [batch.label]
+    :move(move) => [move.cohort]
+    :split(split) => split.children.map(batch => batch.label) + [split.cohort]
+    :lose(loss) => [loss.cohort]
+    :count(fresh) => [fresh.cohort]
+    :weigh(weighing) => [weighing.cohort]
+  }
+
+  labels.any(label => label_key(label) == label_key(cohort))
 }
 
 pub fn Action.describe(self) -> Text {

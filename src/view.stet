@@ -35,12 +35,16 @@ pub fn show(edit state: App, today: time.Date) {
   tank_keys(edit state, today)
   if ui.is_pressed(:char('t')) { state.open(:form(forms.add_tank())) }
   if ui.is_pressed(:char('/')) { state.open(:jump(Picker {})) }
+  if ui.is_pressed(:char('a')) { state.open_history(none) }
   if ui.is_pressed(:char('u')) { state.ask_to_undo() }
   if ui.is_pressed(:char('q')) { ui.quit() }
   dialogs.show(edit state, today)
 }
 
-const key_help = "l losses  c count  w weigh  m move  s split  t add tank  n new cohort  r retire tank  / jump  u undo  q quit"
+const key_help = """
+  l losses  c count  w weigh  m move  s split  h history  n new cohort
+  t add tank  r retire tank  / jump  a all entries  u undo  q quit
+  """
 
 // These act on the selected tank, or on the tank that holds the selected cohort.
 fn tank_keys(edit state: App, today: time.Date) {
@@ -59,6 +63,7 @@ fn cohort_keys(edit state: App) {
     state.open(:form(forms.split(cohorts.at(id), book.ledger.tanks.at(home))))
   }
 
+  if cohort_for_key(edit state, 'h') is some(id) { state.open_history(id) }
   if cohort_for_key(edit state, 'l') is some(id) { state.open(:form(forms.lose(cohorts.at(id)))) }
   if cohort_for_key(edit state, 'c') is some(id) { state.open(:form(forms.count(cohorts.at(id)))) }
   if cohort_for_key(edit state, 'w') is some(id) { state.open(:form(forms.weigh(cohorts.at(id)))) }

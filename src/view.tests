@@ -254,3 +254,12 @@ test "a slip can be undone, even after a restart" {
 test "an empty ledger has nothing to undo" {
   expect Desk.new().press("tT1\t1\t1\ruyu").contains("There's nothing to undo.")
 }
+
+test "a cohort's history has its own entries, and the whole ledger's has them all" {
+  var desk = Desk.stocked()
+  _ = desk.press("l7\rsB\t993\r/b\rc990\r")
+  history = desk.press("h")
+  expect history.contains("2027-01-07  Split from A: B (993 at 10 g) in T1")
+  expect history.contains("Counted 990 in B") and not history.contains("Losses in A")
+  expect desk.press("\x1ba").contains("Losses in A: 7 dead, 0 culled")
+}
