@@ -263,3 +263,28 @@ test "a cohort's history has its own entries, and the whole ledger's has them al
   expect history.contains("Counted 990 in B") and not history.contains("Losses in A")
   expect desk.press("\x1ba").contains("Losses in A: 7 dead, 0 culled")
 }
+
+const keystrokes = [
+  "l", "c", "w", "m", "s", "h", "n", "t", "r", "/", "a", "u", "uy", "5", "1000", "999999999", "B",
+  "T2", "é", "\t", "\r", "\r", "\x1b", "\x1b[A", "\x1b[B", "\x7f", "sB\t400\r", "nC\t9\t9\r",
+]
+
+test "whatever is typed, at any size, the board matches the file" (
+  choices: List<u8>,
+  columns: u8,
+  rows: u8,
+) {
+  var desk = Desk.stocked()
+  desk.session.resize((columns % 100, rows % 30))
+  for choice in choices { _ = desk.press(keystrokes[choice % keystrokes.size]) }
+  restarted = Desk.new()
+  expect desk.state.book.entries == restarted.state.book.entries
+    and desk.state.rows == restarted.state.rows
+}
+
+test "a file that's damaged while it's open is reported, and left alone" {
+  var desk = Desk.stocked()
+  Fs.files["ledger"] = copy "shopping list".bytes
+  expect desk.press(each("l5\r", "uy")).contains("The file has changed, and can't be read")
+  expect Fs.files["ledger"] == "shopping list"
+}
