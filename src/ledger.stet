@@ -20,6 +20,15 @@ pub type Ledger {
   // Links each parent with its children.
   pub readonly families: Groups<Cohort, Cohort> = Groups.new(),
 }
+  // No cohort is in a tank that has been retired, and no link dangles.
+  claim @placements.joins(@tanks.by_id, @cohorts.by_id)
+  claim @families.joins(@cohorts.by_id, @cohorts.by_id)
+  // Every live cohort is in a tank, and no other is. A member of Groups can't have two owners.
+  claim every id: Id<Cohort> {
+    if @cohorts.get(id) is some(cohort) {
+      (cohort.live > 0 or cohort.counted > 0) == (@placements.owner_of(id) is not none)
+    }
+  }
 
 pub fn Ledger.new() -> Ledger { Ledger {} }
 
@@ -41,6 +50,8 @@ pub fn Ledger.add_tank(edit self, tank: Tank) -> Id<Tank> {
 
 pub fn Ledger.retire(edit self, tank: Id<Tank>) {
   require @tanks.has(tank)
+  claim fails == any id: Id<Cohort> { (old @placements).owner_of(id) == tank }
+  claim if fails { identical(self, old self) } else { not @tanks.has(tank) }
 
   if not @placements.members_of(tank).is_empty() { fail Refusal.not_empty(@tanks.at(tank).label) }
   _ = @tanks.remove(tank)
@@ -163,7 +174,7 @@ fn Ledger.home(self, cohort: Id<Cohort>) -> Id<Tank> {
 
 // Stores a live cohort's new counts, and takes it out of its tank if they close it.
 fn Ledger.update(edit self, id: Id<Cohort>, take changed: Cohort) {
-  require @cohorts.has(id)
+  proved require @cohorts.has(id) and @cohorts.at(id).is_live()
 
   if not changed.is_live() { _ = @placements.remove_member(id) }
   @cohorts.at(id) = changed
