@@ -1,8 +1,11 @@
 // The tanks, the cohorts in them, and the rules for changing both. This module knows nothing about
 // the screen or the file. A change that's refused fails with a Refusal, and changes nothing.
+part proofs/ledger
+
 import idmap { Groups, Id, NamedIdMap }
 import time
 import ./cohort { Cohort, Losses }
+import ./proofs/group_sums { one_member_changed, share }
 import ./refusal { Refusal }
 import ./tank { Tank }
 import ./units { Count, FishWeight, Label, Milligrams, SomeCount, label_key }
@@ -12,10 +15,12 @@ pub data Child { label: Label, count: SomeCount, weight: FishWeight, tank: Id<Ta
 
 fn Child.biomass(self) -> Milligrams { i128(@count) * @weight.units }
 
+pub type Cohorts = NamedIdMap<Text, Cohort>
+
 // Tanks and cohorts are named by their `label_key`.
 pub type Ledger {
   pub readonly tanks: NamedIdMap<Text, Tank> = NamedIdMap.new(),
-  pub readonly cohorts: NamedIdMap<Text, Cohort> = NamedIdMap.new(),
+  pub readonly cohorts: Cohorts = NamedIdMap.new(),
   pub readonly placements: Groups<Tank, Cohort> = Groups.new(),
   // Links each parent with its children.
   pub readonly families: Groups<Cohort, Cohort> = Groups.new(),
@@ -29,6 +34,22 @@ pub type Ledger {
       (cohort.live > 0 or cohort.counted > 0) == (@placements.owner_of(id) is not none)
     }
   }
+  // A parent's children began with exactly the fish that left it.
+  claim every id: Id<Cohort> {
+    if @cohorts.get(id) is some(parent) { parent.passed == children_total(@families, @cohorts, id) }
+  }
+
+spec fn start_of(cohorts: Cohorts, id: Id<Cohort>) -> Int {
+  if cohorts.get(id) is some(cohort) { cohort.start } else { 0 }
+}
+
+spec fn children_total(
+  families: Groups<Cohort, Cohort>,
+  cohorts: Cohorts,
+  parent: Id<Cohort>,
+) -> Int {
+  families.members_of(parent).sum(child => start_of(cohorts, child))
+}
 
 pub fn Ledger.new() -> Ledger { Ledger {} }
 
@@ -71,6 +92,7 @@ pub fn Ledger.stock(
   @check_room(tank, cohort.biomass())
   id = @cohorts.add(label_key(label), cohort) else fail Refusal.label_taken(label)
   @placements.put(tank, id)
+  proof one_child_changed(old @families, old @cohorts, @families, @cohorts, id)
   id
 }
 
@@ -102,7 +124,7 @@ pub fn Ledger.split(edit self, parent: Id<Cohort>, children: [Child], rest_weigh
     if child.tank != home { @check_room(child.tank, arriving(children, child.tank)) }
   }
 
-  @cohorts.at(parent).weigh(rest_weight)
+  @weigh(parent, rest_weight)
   for child in children { @split_off(parent, child) }
 }
 
@@ -130,6 +152,7 @@ fn Ledger.split_off(edit self, parent: Id<Cohort>, child: Child) {
   @families.put(parent, id)
   @cohorts.at(parent) = rest
   if not rest.is_live() { _ = @placements.remove_member(parent) }
+  proof one_child_changed(old @families, old @cohorts, @families, @cohorts, id)
 }
 
 pub fn Ledger.lose(edit self, cohort: Id<Cohort>, losses: Losses, date: time.Date) {
@@ -175,9 +198,11 @@ fn Ledger.home(self, cohort: Id<Cohort>) -> Id<Tank> {
 // Stores a live cohort's new counts, and takes it out of its tank if they close it.
 fn Ledger.update(edit self, id: Id<Cohort>, take changed: Cohort) {
   proved require @cohorts.has(id) and @cohorts.at(id).is_live()
+  proved require changed.start == @cohorts.at(id).start and changed.passed == @cohorts.at(id).passed
 
   if not changed.is_live() { _ = @placements.remove_member(id) }
   @cohorts.at(id) = changed
+  proof one_child_changed(old @families, old @cohorts, @families, @cohorts, id)
 }
 
 // A tank that its fish have outgrown may still take a change that adds no weight.
