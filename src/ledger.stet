@@ -51,6 +51,32 @@ spec fn children_total(
   families.members_of(parent).sum(child => start_of(cohorts, child))
 }
 
+spec fn mass_of(cohorts: Cohorts, id: Id<Cohort>) -> Int {
+  if cohorts.get(id) is some(cohort) {
+    max(cohort.live, cohort.counted) * cohort.weight.units
+  } else {
+    0
+  }
+}
+
+// The milligrams of fish in a tank.
+spec fn load(placements: Groups<Tank, Cohort>, cohorts: Cohorts, tank: Id<Tank>) -> Int {
+  placements.members_of(tank).sum(id => mass_of(cohorts, id))
+}
+
+spec fn Ledger.load(self, tank: Id<Tank>) -> Int { load(@placements, @cohorts, tank) }
+
+spec fn Ledger.has_room_for(self, id: Id<Tank>, milligrams: Int) -> Bool {
+  @tanks.get(id) is some(tank) and milligrams <= tank.limit * tank.liters * 1000
+}
+
+// Every tank that has gained weight is within its limit.
+spec fn overfills_no_tank(before: Ledger, after: Ledger) -> Bool {
+  every tank: Id<Tank> {
+    after.load(tank) <= before.load(tank) or before.has_room_for(tank, after.load(tank))
+  }
+}
+
 pub fn Ledger.new() -> Ledger { Ledger {} }
 
 pub fn Ledger.find_tank(self, label: Label) -> Id<Tank> {
@@ -62,6 +88,8 @@ pub fn Ledger.find_cohort(self, label: Label) -> Id<Cohort> {
 }
 
 pub fn Ledger.biomass(self, tank: Id<Tank>) -> Milligrams {
+  claim result == @load(tank)
+
   @placements.members_of(tank).sum(id => @cohorts.at(id).biomass())
 }
 
@@ -87,21 +115,33 @@ pub fn Ledger.stock(
   tank: Id<Tank>,
 ) -> Id<Cohort> {
   require @tanks.has(tank)
+  claim overfills_no_tank(old self, self)
+  claim if fails { identical(self, old self) }
 
   cohort = Cohort.new(label, count, weight)
   @check_room(tank, cohort.biomass())
   id = @cohorts.add(label_key(label), cohort) else fail Refusal.label_taken(label)
   @placements.put(tank, id)
   proof one_child_changed(old @families, old @cohorts, @families, @cohorts, id)
+  proof one_mass_changed(old @placements, old @cohorts, @placements, @cohorts, id)
   id
 }
 
 pub fn Ledger.move(edit self, cohort: Id<Cohort>, to: Id<Tank>) {
   require @cohorts.has(cohort) and @tanks.has(to)
+  claim overfills_no_tank(old self, self)
+  claim if fails { identical(self, old self) } else { @placements.owner_of(cohort) == to }
+
+  // A move that fits is never refused.
+  claim succeeds
+    == ((old @placements).owner_of(cohort) is some(from)
+      and from != to
+      and (old self).has_room_for(to, (old self).load(to) + mass_of(old @cohorts, cohort)))
 
   if @home(cohort) == to { fail Refusal.already_there(@tanks.at(to).label) }
   @check_room(to, @cohorts.at(cohort).biomass())
   @placements.put(to, cohort)
+  proof one_mass_changed(old @placements, old @cohorts, @placements, @cohorts, cohort)
 }
 
 // Makes all of the children or none. Grading changes the mean weight of the fish that stay in the
@@ -208,6 +248,7 @@ fn Ledger.update(edit self, id: Id<Cohort>, take changed: Cohort) {
 // A tank that its fish have outgrown may still take a change that adds no weight.
 fn Ledger.check_room(self, id: Id<Tank>, gain: Milligrams) {
   require @tanks.has(id)
+  claim succeeds == (gain <= 0 or @has_room_for(id, @load(id) + gain))
 
   tank = @tanks.at(id)
   after = @biomass(id) + gain

@@ -12,7 +12,11 @@ pub fn Tank.density(self, biomass: Milligrams) -> i128 {
   biomass / per_step + i128(biomass % per_step > 0)
 }
 
-pub fn Tank.is_over_limit(self, biomass: Milligrams) -> Bool { @density(biomass) > @limit }
+pub fn Tank.is_over_limit(self, biomass: Milligrams) -> Bool {
+  claim result == (biomass > @limit * @liters * 1000)
+
+  @density(biomass) > @limit
+}
 
 test "a milligram past the limit is over it" {
   tank = Tank { label: "T1", liters: 3, limit: 40 }

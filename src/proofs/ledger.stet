@@ -30,3 +30,33 @@ proof fn one_child_changed(
     )
   }
 }
+
+proof fn one_mass_changed(
+  placements: Groups<Tank, Cohort>,
+  cohorts: Cohorts,
+  new_placements: Groups<Tank, Cohort>,
+  new_cohorts: Cohorts,
+  changed: Id<Cohort>,
+) {
+  require every id: Id<Cohort> {
+    id == changed
+      or (placements.owner_of(id) == new_placements.owner_of(id)
+        and mass_of(cohorts, id) == mass_of(new_cohorts, id))
+  }
+
+  claim every tank: Id<Tank> {
+    load(new_placements, new_cohorts, tank)
+        - share(new_placements, tank, changed, mass_of(new_cohorts, changed))
+      == load(placements, cohorts, tank)
+        - share(placements, tank, changed, mass_of(cohorts, changed))
+  } by {
+    one_member_changed(
+      placements,
+      new_placements,
+      tank,
+      changed,
+      id => mass_of(cohorts, id),
+      id => mass_of(new_cohorts, id),
+    )
+  }
+}
