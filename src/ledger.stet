@@ -148,6 +148,13 @@ pub fn Ledger.move(edit self, cohort: Id<Cohort>, to: Id<Tank>) {
 // parent too, which becomes `rest_weight`.
 pub fn Ledger.split(edit self, parent: Id<Cohort>, children: [Child], rest_weight: FishWeight) {
   require @cohorts.has(parent) and children.all(child => @tanks.has(child.tank))
+  claim overfills_no_tank(old self, self)
+  claim if fails { identical(self, old self) }
+  claim if succeeds {
+    @cohorts.get(parent) is some(now)
+      and (old @cohorts).get(parent) is some(was)
+      and has_passed_on(was, now, total(children))
+  }
 
   home = @home(parent)
   before = @cohorts.at(parent)
@@ -156,20 +163,61 @@ pub fn Ledger.split(edit self, parent: Id<Cohort>, children: [Child], rest_weigh
   if leaving > before.on_hand() { fail Refusal.too_few_fish(before.label, before.on_hand()) }
   @check_labels(children)
 
-  var rest = copy before
+  var weighed = copy before
+  weighed.weigh(rest_weight)
+  var rest = copy weighed
   rest.pass_on(Int(leaving))
-  rest.weigh(rest_weight)
   @check_room(home, arriving(children, home) + rest.biomass() - before.biomass())
-  for child in children {
+  for at, child in children {
+    invariant every done in children[..at] {
+      done.tank == home or @has_room_for(done.tank, @load(done.tank) + brought(children, done.tank))
+    }
+
     if child.tank != home { @check_room(child.tank, arriving(children, child.tank)) }
   }
 
-  @weigh(parent, rest_weight)
-  for child in children { @split_off(parent, child) }
+  spec was = before
+  @update(parent, weighed)
+  for at, child in children {
+    invariant identical(@tanks, old @tanks)
+    invariant @cohorts.get(parent) is some(now)
+      and now.weight == rest_weight
+      and has_passed_on(was, now, total(children[..at]))
+    invariant @placements.owner_of(parent) is none or @placements.owner_of(parent) == home
+    invariant every tank: Id<Tank> {
+      @load_besides(tank, parent)
+        == (old self).load_besides(tank, parent) + brought(children[..at], tank)
+    }
+
+    @split_off(parent, child)
+  }
+
+  prove mass_of(@cohorts, parent) == rest.biomass()
+  prove every tank: Id<Tank> {
+    brought(children, tank) == 0 or children.any(child => child.tank == tank)
+  }
+}
+
+spec fn total(children: [Child]) -> Int { children.sum(child => child.count) }
+
+spec fn has_passed_on(was: Cohort, now: Cohort, count: Int) -> Bool {
+  now.live == was.live - count
+    and now.counted == was.counted - count
+    and now.passed == was.passed + count
+}
+
+spec fn brought(children: [Child], tank: Id<Tank>) -> Int {
+  children.sum(child => if child.tank == tank { child.count * child.weight.units } else { 0 })
+}
+
+spec fn Ledger.load_besides(self, tank: Id<Tank>, cohort: Id<Cohort>) -> Int {
+  @load(tank) - share(@placements, tank, cohort, mass_of(@cohorts, cohort))
 }
 
 // The biomass that these children bring to a tank.
 fn arriving(children: [Child], tank: Id<Tank>) -> Milligrams {
+  claim result == brought(children, tank)
+
   children.sum(child => if child.tank == tank { child.biomass() } else { 0 })
 }
 
@@ -183,15 +231,31 @@ fn Ledger.check_labels(self, children: [Child]) {
 
 fn Ledger.split_off(edit self, parent: Id<Cohort>, child: Child) {
   require @cohorts.has(parent) and @tanks.has(child.tank)
+  claim identical(@tanks, old @tanks)
+  claim @cohorts.get(parent) is some(now)
+    and (old @cohorts).get(parent) is some(was)
+    and now.weight == was.weight
+    and has_passed_on(was, now, child.count)
+  claim @placements.owner_of(parent) is none
+    or @placements.owner_of(parent) == (old @placements).owner_of(parent)
+  claim every tank: Id<Tank> {
+    @load_besides(tank, parent)
+      == (old self).load_besides(tank, parent)
+        + if tank == child.tank { child.count * child.weight.units } else { 0 }
+  }
 
   var rest = @cohorts.at(parent)
   rest.pass_on(child.count)
   id = @cohorts.add(label_key(child.label), Cohort.new(child.label, child.count, child.weight))
     else panic("a split checks its labels first")
   @placements.put(child.tank, id)
+  proof one_mass_changed(old @placements, old @cohorts, @placements, @cohorts, id)
+  spec placements = @placements
+  spec cohorts = @cohorts
   @families.put(parent, id)
   @cohorts.at(parent) = rest
   if not rest.is_live() { _ = @placements.remove_member(parent) }
+  proof one_mass_changed(placements, cohorts, @placements, @cohorts, parent)
   proof one_child_changed(old @families, old @cohorts, @families, @cohorts, id)
 }
 
@@ -239,9 +303,14 @@ fn Ledger.home(self, cohort: Id<Cohort>) -> Id<Tank> {
 fn Ledger.update(edit self, id: Id<Cohort>, take changed: Cohort) {
   proved require @cohorts.has(id) and @cohorts.at(id).is_live()
   proved require changed.start == @cohorts.at(id).start and changed.passed == @cohorts.at(id).passed
+  claim identical(@tanks, old @tanks) and @cohorts.get(id) == changed
+  claim @placements.owner_of(id) is none
+    or @placements.owner_of(id) == (old @placements).owner_of(id)
+  claim every tank: Id<Tank> { @load_besides(tank, id) == (old self).load_besides(tank, id) }
 
   if not changed.is_live() { _ = @placements.remove_member(id) }
   @cohorts.at(id) = changed
+  proof one_mass_changed(old @placements, old @cohorts, @placements, @cohorts, id)
   proof one_child_changed(old @families, old @cohorts, @families, @cohorts, id)
 }
 
