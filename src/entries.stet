@@ -30,6 +30,8 @@ pub data Entry { date: time.Date, action: Action }
 pub Entry is Json { is_saved = true }
 
 pub fn Entry.apply(self, edit state: Ledger) {
+  claim if fails { identical(state, old state) }
+
   match @action {
     :add_tank(tank) => _ = state.add_tank(tank)
     :retire(tank) => state.retire(state.find_tank(tank))

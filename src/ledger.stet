@@ -38,6 +38,19 @@ pub type Ledger {
   claim every id: Id<Cohort> {
     if @cohorts.get(id) is some(parent) { parent.passed == children_total(@families, @cohorts, id) }
   }
+  // Nothing makes the counts balance by dropping a cohort, changing its start or forgetting a loss.
+  claim every method { keeps_records(old @cohorts, @cohorts) }
+
+spec fn keeps_records(before: Cohorts, after: Cohorts) -> Bool {
+  every id: Id<Cohort> {
+    if before.get(id) is some(was) {
+      after.get(id) is some(now)
+        and now.start == was.start
+        and now.dead >= was.dead
+        and now.culled >= was.culled
+    }
+  }
+}
 
 spec fn start_of(cohorts: Cohorts, id: Id<Cohort>) -> Int {
   if cohorts.get(id) is some(cohort) { cohort.start } else { 0 }
@@ -179,7 +192,7 @@ pub fn Ledger.split(edit self, parent: Id<Cohort>, children: [Child], rest_weigh
   spec was = before
   @update(parent, weighed)
   for at, child in children {
-    invariant identical(@tanks, old @tanks)
+    invariant identical(@tanks, old @tanks) and keeps_records(old @cohorts, @cohorts)
     invariant @cohorts.get(parent) is some(now)
       and now.weight == rest_weight
       and has_passed_on(was, now, total(children[..at]))
@@ -303,6 +316,7 @@ fn Ledger.home(self, cohort: Id<Cohort>) -> Id<Tank> {
 fn Ledger.update(edit self, id: Id<Cohort>, take changed: Cohort) {
   proved require @cohorts.has(id) and @cohorts.at(id).is_live()
   proved require changed.start == @cohorts.at(id).start and changed.passed == @cohorts.at(id).passed
+  proved require changed.dead >= @cohorts.at(id).dead and changed.culled >= @cohorts.at(id).culled
   claim identical(@tanks, old @tanks) and @cohorts.get(id) == changed
   claim @placements.owner_of(id) is none
     or @placements.owner_of(id) == (old @placements).owner_of(id)
