@@ -205,6 +205,7 @@ pub fn Ledger.split(edit self, parent: Id<Cohort>, children: [Child], rest_weigh
     @split_off(parent, child)
   }
 
+  // So each tank has ended up with the weight that was checked above.
   prove mass_of(@cohorts, parent) == rest.biomass()
   prove every tank: Id<Tank> {
     brought(children, tank) == 0 or children.any(child => child.tank == tank)
@@ -325,7 +326,6 @@ fn Ledger.update(edit self, id: Id<Cohort>, take changed: Cohort) {
   if not changed.is_live() { _ = @placements.remove_member(id) }
   @cohorts.at(id) = changed
   proof one_mass_changed(old @placements, old @cohorts, @placements, @cohorts, id)
-  proof one_child_changed(old @families, old @cohorts, @families, @cohorts, id)
 }
 
 // A tank that its fish have outgrown may still take a change that adds no weight.

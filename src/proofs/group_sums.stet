@@ -66,5 +66,6 @@ proof fn taking_out<T>(items: [Id<T>], item: Id<T>, f: fn(Id<T>) -> Int) {
   claim less(items, item).sum(f) == items.sum(f) - term(items, item, f(item))
   claim every x: Id<T> { less(items, item).has(x) == (x != item and items.has(x)) }
 
+  // This is where the third claim comes from.
   if items.find(item) is some(at) { sum_without(items, at, f) }
 }
