@@ -1,0 +1,68 @@
+#!/usr/bin/env python3
+"""Uses every key of the built program, $PROGRAM, on a large ledger and with the largest numbers."""
+import fcntl
+import json
+import os
+import pty
+import select
+import struct
+import subprocess
+import termios
+import time
+
+TANKS, COHORTS, DAYS, MOST = 500, 1000, 365, 999_999_999
+
+actions = [{"add_tank": {"label": f"T{n}", "liters": 10_000, "limit": 50}} for n in range(TANKS)]
+for n in range(COHORTS):
+    actions.append({"stock": {"label": f"C{n}", "count": 9000, "grams": 2, "tank": f"T{n % TANKS}"}})
+for n in range(COHORTS * DAYS):
+    actions.append({"lose": {"cohort": f"C{n % COHORTS}", "losses": {"deaths": 1}}})
+with open("ledger.jsonl", "w") as file:
+    file.writelines(json.dumps({"date": "2026-01-01", "action": one}) + "\n" for one in actions)
+
+keyboard, terminal = pty.openpty()
+fcntl.ioctl(terminal, termios.TIOCSWINSZ, struct.pack("4H", 24, 120, 0, 0))
+program = subprocess.Popen([os.environ["PROGRAM"], "ledger.jsonl"], stdin=terminal, stdout=terminal)
+os.close(terminal)
+
+
+def press(keys, expected, redraw=b"\x0c"):
+    """Types the keys, and waits for the text. Ctrl-L makes the program send whole lines."""
+    started, seen = time.monotonic(), b""
+    os.write(keyboard, keys.encode() + redraw)
+    while expected.encode() not in seen:
+        assert select.select([keyboard], [], [], 30)[0], f"no {expected!r} in {seen[-2000:]!r}"
+        seen += os.read(keyboard, 65536)
+    print(f"{time.monotonic() - started:5.2f} s  {expected}")
+
+
+try:
+    press("", "Tank ledger")
+    press("/c777\r", "Cohort C777")
+    press("l5\t2\r", "Losses in C777: 5 dead, 2 culled")
+    press("mt499\r", "Moved C777 to T499")
+    press("sBig\t100\t3\tT1\r", "Split from C777")
+    press("uy", "Undone: Split")
+    press("h", "History of C777")
+    press("\x1b", "Biomass", redraw=b"")  # A key just after Esc would be read as Alt.
+    press("a", "Every entry")
+    press("\x1b", "Biomass", redraw=b"")
+    press(f"tSea\t{MOST}\t{MOST}\r", "Added tank Sea")
+    press(f"nWhales\t{MOST}\t999999.999\r", "Stocked Whales")
+    press(f"sCalves\t{MOST - 1}\r", "Split from Whales")
+    press(f"c{MOST}\r", "999,999,998 extra")
+    press("w0.001\r", "Weighed Whales")
+    press("r", "can't be retired")
+    os.write(keyboard, b"q")
+    try:
+        while os.read(keyboard, 65536):
+            pass
+    except OSError:
+        pass  # This is how Linux says that the program has closed the terminal.
+    assert program.wait(30) == 0
+finally:
+    program.kill()
+
+with open("ledger.jsonl") as file:
+    added = [next(iter(json.loads(line)["action"])) for line in file.readlines()[len(actions):]]
+assert added == ["lose", "move", "add_tank", "stock", "split", "count", "weigh"], added
