@@ -17,9 +17,11 @@ pub fn show(edit state: App, today: time.Date) {
     ui.spacer()
   } else {
     board_view.heading()
-    state.selected = ui.list("board", state.rows.size, state.selected, index => {
+    selected = ui.list("board", state.rows.size, state.selected, index => {
       board_view.line(state.book.ledger, state.rows[index], today)
     })
+
+    if selected != state.selected { (state.selected, state.notice) = (selected, none) }
   }
 
   ui.separator()

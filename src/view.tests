@@ -288,3 +288,9 @@ test "a file that's damaged while it's open is reported, and left alone" {
   expect desk.press(each("l5\r", "uy")).contains("The file has changed, and can't be read")
   expect Fs.files["ledger"] == "shopping list"
 }
+
+test "a notice goes when the selection moves on" {
+  var desk = Desk.stocked()
+  expect desk.press("\x1b[Al").contains("Select a cohort first.")
+  expect not desk.press("\x1b[B").contains("Select a cohort first.")
+}
