@@ -13,3 +13,17 @@
 4. Every live cohort is in exactly one tank, and a tank can't be retired while it holds one.
 5. A count that disagrees with the books stays highlighted until someone settles it.
 6. An entry that's refused changes nothing, and one that the board has accepted is never lost.
+
+## Other rules
+- Deaths, culls and splits come off both the live count and the latest count, so they don't settle a difference between them. They can't take more fish than the smaller of the two.
+- Fish that are written off go down as deaths, and can't be more than are missing.
+- A cohort is closed once its live count and its latest count are both zero. It leaves the board, and its entries stay in the ledger.
+- Stocking is refused above a tank's limit, as a move is. A count or a weight is never refused for that, and the tank is then marked as over its limit. Fish can still leave such a tank, or be graded in it if that adds no weight.
+- A split is made whole or not at all. Fish that aren't given to a child stay in the parent, and the split can give them a new mean weight.
+- Labels ignore case. A cohort's label is never used again, but a retired tank's can be.
+- A tank's volume and limit are fixed. To change them, empty it, retire it and add it again.
+- Counts, liters and limits are whole numbers up to 999,999,999, typed without commas. A mean weight is from 0.001 to 999999.999 g. Kilograms are shown rounded up to a tenth.
+- An entry has the computer's local date. A cohort's losses are due until it has an entry of losses for today.
+- Undo can be repeated, also after a restart, and leaves no trace in the file.
+- The file has a line of JSON for each entry. If a line is damaged or breaks a rule, the program names it and exits with 1, and leaves the file alone.
+- If the file has changed since the board read it, as from another terminal, the next change isn't made. The board is reloaded, and says so.
