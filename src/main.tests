@@ -1,11 +1,13 @@
 // These tests run the real main on a simulated machine.
+import json
 import sockets { FakeSignals }
 import system { FakeDisk, FakeEnv, FakeLog, FakeStdin, FakeStdout }
 import unix { FakeTerminal }
 import extra/tui
 import server/scenarios {
-  HostProcess, becomes_true, read_file, run_command, start_command, write_file,
+  HostProcess, becomes_true, move_clock, read_file, run_command, start_command, wait, write_file,
 }
+import ./entries { Entry }
 
 fn screen(program: HostProcess) -> Text {
   var pane = tui.Pane.new(80, 24, 0)
@@ -90,5 +92,61 @@ test "of two terminals that record at once, one is told that it wasn't done" wit
     saved = read_file("ledger") else panic("nothing was saved")
     expect saved.contains("First") == shows(second, "Not done")
     expect saved.contains("Second") == shows(first, "Not done")
+  })
+}
+
+const stocking_keys = "tT1\t1000\t40\rnA\t1000\t10\r"
+
+fn saved_dates() -> List<Text> {
+  saved = read_file("ledger") else panic("nothing was saved")
+  saved.lines().map(line => "{json.decode<Entry>(line).date}")
+}
+
+// A scenario starts just after 09:00 UTC on 2027-03-01, which is 23:00 the day before in Hawaii.
+test "the board and its entries have the local date" with scenarios {
+  (setting, ahead, date) = each(
+    ("TZ=UTC", 0h, "2027-03-01"),
+    ("TZ=HST10", 0h, "2027-02-28"),
+    ("TZ=JST-9", 5h, "2027-03-01"),
+    ("TZ=JST-9", 6h, "2027-03-02"),
+  )
+  scenarios.run(main, autostart: false, settings: [setting], () => {
+    move_clock(ahead)
+    program = start()
+    expect shows(program, "Tank ledger, {date}")
+    press(program, "{stocking_keys}l\r", "Losses were last recorded on {date}.")
+    expect saved_dates() == [date, date, date]
+  })
+}
+
+test "an entry has the date on which it's recorded, though its form was opened the day before"
+    with scenarios {
+  scenarios.run(main, autostart: false, settings: ["TZ=HST10"], () => {
+    program = start()
+    press(program, "{stocking_keys}l5", "Losses in A")
+    move_clock(1h)
+    press(program, "\r", "losses done")
+    expect saved_dates() == ["2027-02-28", "2027-02-28", "2027-03-01"]
+  })
+}
+
+test "it doesn't guess the date in a time zone that it can't find" with scenarios {
+  scenarios.run(main, autostart: false, settings: ["TZ=Atlantis/Harbor"], () => {
+    ran = run_command("ledger", has_terminal: true)
+    expect ran.exit_code == 2 and ran.stderr.contains("zone")
+  })
+}
+
+test "losses fall due at midnight on a board that nobody touches" with scenarios {
+  (keys, left_showing) = each(("", "Losses in A"), ("c99", "Fresh count of A"))
+  scenarios.run(main, autostart: false, settings: ["TZ=HST10"], () => {
+    program = start()
+    press(program, "{stocking_keys}l\r", "losses done")
+    press(program, keys, left_showing)
+    wait(58m)
+    expect shows(program, "Tank ledger, 2027-02-28") and shows(program, "losses done")
+    wait(3m)
+    expect shows(program, "Tank ledger, 2027-03-01") and shows(program, "losses due")
+    expect shows(program, "1 due") and shows(program, left_showing)
   })
 }

@@ -11,6 +11,8 @@ import ./forms
 
 // This runs again after every key, so it changes the state only inside a handler.
 pub fn show(edit state: App, today: time.Date) {
+  // Losses fall due at midnight, when nobody is there to press a key.
+  _ = ui.every("date", 10s)
   board_view.summary(state.book.ledger, state.rows, today)
   if state.rows.is_empty() {
     ui.text("There are no tanks yet. Press t to add one.")
