@@ -1,6 +1,10 @@
 // How the ledger's sums change when one cohort does.
 part of ledger
 
+spec fn Ledger.load_besides(self, tank: Id<Tank>, cohort: Id<Cohort>) -> Int {
+  @load(tank) - share(@placements, tank, cohort, mass_of(@cohorts, cohort))
+}
+
 proof fn one_child_changed(
   families: Groups<Cohort, Cohort>,
   cohorts: Cohorts,
