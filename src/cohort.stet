@@ -25,6 +25,11 @@ pub type Cohort {
   // No fish goes unaccounted for.
   claim @start == @live + @dead + @culled + @passed
 
+// Claims use these two to say that the rest of a record stays as it was.
+pub spec fn Cohort.with_count(self, counted: Count) -> Cohort { Cohort { ..self, counted } }
+
+pub spec fn Cohort.with_weight(self, weight: FishWeight) -> Cohort { Cohort { ..self, weight } }
+
 pub fn Cohort.new(label: Label, count: SomeCount, weight: FishWeight) -> Cohort {
   Cohort { label, start: count, live: count, counted: count, weight }
 }

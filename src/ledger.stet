@@ -210,6 +210,14 @@ fn Ledger.split_off(edit self, parent: Id<Cohort>, child: Child) {
 
 pub fn Ledger.lose(edit self, cohort: Id<Cohort>, losses: Losses, date: time.Date) {
   require @cohorts.has(cohort)
+  claim succeeds == (old self).can_lose(cohort, losses)
+  claim if fails {
+    identical(self, old self)
+  } else {
+    was_lost(old self, self, cohort, losses, date)
+  }
+
+  claim every tank: Id<Tank> { @load(tank) <= (old self).load(tank) }
 
   var changed = @live_cohort(cohort)
   changed.lose(losses, date)
@@ -219,6 +227,8 @@ pub fn Ledger.lose(edit self, cohort: Id<Cohort>, losses: Losses, date: time.Dat
 // A count and a weight are facts, so they're accepted even if they put a tank over its limit.
 pub fn Ledger.count(edit self, cohort: Id<Cohort>, counted: Count) {
   require @cohorts.has(cohort)
+  claim succeeds == (old self).is_open(cohort)
+  claim if fails { identical(self, old self) } else { was_counted(old self, self, cohort, counted) }
 
   var changed = @live_cohort(cohort)
   changed.count(counted)
@@ -227,6 +237,8 @@ pub fn Ledger.count(edit self, cohort: Id<Cohort>, counted: Count) {
 
 pub fn Ledger.weigh(edit self, cohort: Id<Cohort>, weight: FishWeight) {
   require @cohorts.has(cohort)
+  claim succeeds == (old self).is_open(cohort)
+  claim if fails { identical(self, old self) } else { was_weighed(old self, self, cohort, weight) }
 
   var changed = @live_cohort(cohort)
   changed.weigh(weight)
@@ -253,9 +265,8 @@ fn Ledger.update(edit self, id: Id<Cohort>, take changed: Cohort) {
   proved require @cohorts.has(id) and @cohorts.at(id).is_live()
   proved require changed.start == @cohorts.at(id).start and changed.passed == @cohorts.at(id).passed
   proved require changed.dead >= @cohorts.at(id).dead and changed.culled >= @cohorts.at(id).culled
-  claim identical(@tanks, old @tanks) and @cohorts.get(id) == changed
-  claim @placements.owner_of(id) is none
-    or @placements.owner_of(id) == (old @placements).owner_of(id)
+  claim changes_only(old self, self, id) and @cohorts.get(id) == changed
+  claim stays_put(old self, self, id)
   claim every tank: Id<Tank> { @load_besides(tank, id) == (old self).load_besides(tank, id) }
 
   if not changed.is_live() { _ = @placements.remove_member(id) }

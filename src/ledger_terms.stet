@@ -62,3 +62,68 @@ spec fn has_passed_on(was: Cohort, now: Cohort, count: Int) -> Bool {
 spec fn brought(children: [Child], tank: Id<Tank>) -> Int {
   children.sum(child => if child.tank == tank { child.count * child.weight.units } else { 0 })
 }
+
+// A cohort is open until both its live count and its latest count are zero.
+spec fn Ledger.is_open(self, id: Id<Cohort>) -> Bool {
+  @cohorts.get(id) is some(cohort) and (cohort.live > 0 or cohort.counted > 0)
+}
+
+// The cohort has the same record, tank and parent, or still doesn't exist.
+spec fn is_untouched(before: Ledger, after: Ledger, id: Id<Cohort>) -> Bool {
+  after.cohorts.get(id) == before.cohorts.get(id)
+    and after.placements.owner_of(id) == before.placements.owner_of(id)
+    and after.families.owner_of(id) == before.families.owner_of(id)
+}
+
+spec fn changes_only(before: Ledger, after: Ledger, cohort: Id<Cohort>) -> Bool {
+  identical(after.tanks, before.tanks)
+    and after.families.owner_of(cohort) == before.families.owner_of(cohort)
+    and every id: Id<Cohort> { id == cohort or is_untouched(before, after, id) }
+}
+
+// A cohort that has been closed is in no tank.
+spec fn stays_put(before: Ledger, after: Ledger, cohort: Id<Cohort>) -> Bool {
+  after.placements.owner_of(cohort)
+    == if after.is_open(cohort) { before.placements.owner_of(cohort) } else { none }
+}
+
+spec fn Ledger.can_lose(self, id: Id<Cohort>, losses: Losses) -> Bool {
+  @is_open(id)
+    and @cohorts.get(id) is some(cohort)
+    and losses.deaths + losses.culls <= min(cohort.live, cohort.counted)
+    and losses.written_off <= max(cohort.live - cohort.counted, 0)
+}
+
+spec fn was_lost(
+  before: Ledger,
+  after: Ledger,
+  id: Id<Cohort>,
+  losses: Losses,
+  date: time.Date,
+) -> Bool {
+  changes_only(before, after, id)
+    and stays_put(before, after, id)
+    and before.cohorts.get(id) is some(was)
+    and after.cohorts.get(id) is some(now)
+    and now.live == was.live - losses.deaths - losses.culls - losses.written_off
+    and now.counted == was.counted - losses.deaths - losses.culls
+    and now.dead == was.dead + losses.deaths + losses.written_off
+    and now.culled == was.culled + losses.culls
+    and now.losses_date == date
+    and (now.label, now.start, now.passed, now.weight)
+      == (was.label, was.start, was.passed, was.weight)
+}
+
+spec fn was_counted(before: Ledger, after: Ledger, id: Id<Cohort>, counted: Count) -> Bool {
+  changes_only(before, after, id)
+    and stays_put(before, after, id)
+    and before.cohorts.get(id) is some(was)
+    and after.cohorts.get(id) == was.with_count(counted)
+}
+
+spec fn was_weighed(before: Ledger, after: Ledger, id: Id<Cohort>, weight: FishWeight) -> Bool {
+  changes_only(before, after, id)
+    and stays_put(before, after, id)
+    and before.cohorts.get(id) is some(was)
+    and after.cohorts.get(id) == was.with_weight(weight)
+}
