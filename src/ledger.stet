@@ -58,13 +58,16 @@ pub fn Ledger.biomass(self, tank: Id<Tank>) -> Milligrams {
 }
 
 pub fn Ledger.add_tank(edit self, tank: Tank) -> Id<Tank> {
+  claim succeeds == ((old self).tank_named(tank.label) is none)
+  claim if fails { identical(self, old self) } else { was_added(old self, self, result, tank) }
+
   @tanks.add(label_key(tank.label), tank) else fail Refusal.label_taken(tank.label)
 }
 
 pub fn Ledger.retire(edit self, tank: Id<Tank>) {
   require @tanks.has(tank)
   claim fails == any id: Id<Cohort> { (old @placements).owner_of(id) == tank }
-  claim if fails { identical(self, old self) } else { not @tanks.has(tank) }
+  claim if fails { identical(self, old self) } else { was_retired(old self, self, tank) }
 
   if not @placements.members_of(tank).is_empty() { fail Refusal.not_empty(@tanks.at(tank).label) }
   _ = @tanks.remove(tank)
@@ -80,7 +83,12 @@ pub fn Ledger.stock(
 ) -> Id<Cohort> {
   require @tanks.has(tank)
   claim overfills_no_tank(old self, self)
-  claim if fails { identical(self, old self) }
+  claim succeeds == (old self).can_stock(Child { label, count, weight, tank })
+  claim if fails {
+    identical(self, old self)
+  } else {
+    was_stocked(old self, self, result, Child { label, count, weight, tank })
+  }
 
   cohort = Cohort.new(label, count, weight)
   @check_room(tank, cohort.biomass())
@@ -94,13 +102,8 @@ pub fn Ledger.stock(
 pub fn Ledger.move(edit self, cohort: Id<Cohort>, to: Id<Tank>) {
   require @cohorts.has(cohort) and @tanks.has(to)
   claim overfills_no_tank(old self, self)
-  claim if fails { identical(self, old self) } else { @placements.owner_of(cohort) == to }
-
-  // A move that fits is never refused.
-  claim succeeds
-    == ((old @placements).owner_of(cohort) is some(from)
-      and from != to
-      and (old self).has_room_for(to, (old self).load(to) + mass_of(old @cohorts, cohort)))
+  claim succeeds == (old self).can_move(cohort, to)
+  claim if fails { identical(self, old self) } else { was_moved(old self, self, cohort, to) }
 
   if @home(cohort) == to { fail Refusal.already_there(@tanks.at(to).label) }
   @check_room(to, @cohorts.at(cohort).biomass())

@@ -87,6 +87,63 @@ spec fn stays_put(before: Ledger, after: Ledger, cohort: Id<Cohort>) -> Bool {
     == if after.is_open(cohort) { before.placements.owner_of(cohort) } else { none }
 }
 
+spec fn Ledger.tank_named(self, label: Label) -> Id<Tank>? { @tanks.find(label_key(label)) }
+
+spec fn Ledger.cohort_named(self, label: Label) -> Id<Cohort>? { @cohorts.find(label_key(label)) }
+
+spec fn changes_only_tank(before: Ledger, after: Ledger, tank: Id<Tank>) -> Bool {
+  identical(after.cohorts, before.cohorts)
+    and identical(after.placements, before.placements)
+    and identical(after.families, before.families)
+    and every id: Id<Tank> { id == tank or after.tanks.get(id) == before.tanks.get(id) }
+}
+
+spec fn was_added(before: Ledger, after: Ledger, id: Id<Tank>, tank: Tank) -> Bool {
+  changes_only_tank(before, after, id)
+    and not before.tanks.has(id)
+    and after.tanks.get(id) == tank
+    and after.tank_named(tank.label) == id
+}
+
+spec fn was_retired(before: Ledger, after: Ledger, id: Id<Tank>) -> Bool {
+  changes_only_tank(before, after, id) and not after.tanks.has(id)
+}
+
+// The cohort is just as it was asked for, and nothing has happened to it yet.
+spec fn Ledger.has_new(self, id: Id<Cohort>, child: Child) -> Bool {
+  @cohorts.get(id) is some(cohort)
+    and (cohort.label, cohort.weight) == (child.label, child.weight)
+    and cohort.start == child.count
+    and cohort.live == child.count
+    and cohort.counted == child.count
+    and cohort.losses_date is none
+    and @placements.owner_of(id) == child.tank
+}
+
+spec fn Ledger.can_stock(self, child: Child) -> Bool {
+  @cohort_named(child.label) is none
+    and @has_room_for(child.tank, @load(child.tank) + child.count * child.weight.units)
+}
+
+spec fn was_stocked(before: Ledger, after: Ledger, id: Id<Cohort>, child: Child) -> Bool {
+  changes_only(before, after, id)
+    and not before.cohorts.has(id)
+    and after.has_new(id, child)
+    and after.cohort_named(child.label) == id
+}
+
+spec fn Ledger.can_move(self, id: Id<Cohort>, to: Id<Tank>) -> Bool {
+  @placements.owner_of(id) is some(from)
+    and from != to
+    and @has_room_for(to, @load(to) + mass_of(@cohorts, id))
+}
+
+spec fn was_moved(before: Ledger, after: Ledger, id: Id<Cohort>, to: Id<Tank>) -> Bool {
+  changes_only(before, after, id)
+    and identical(after.cohorts, before.cohorts)
+    and after.placements.owner_of(id) == to
+}
+
 spec fn Ledger.can_lose(self, id: Id<Cohort>, losses: Losses) -> Bool {
   @is_open(id)
     and @cohorts.get(id) is some(cohort)
