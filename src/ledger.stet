@@ -39,6 +39,7 @@ pub type Ledger {
     if @cohorts.get(id) is some(parent) { parent.passed == children_total(@families, @cohorts, id) }
   }
   // Nothing makes the counts balance by dropping a cohort, changing its start or forgetting a loss.
+  // Nor does a label ever come to mean another cohort.
   claim every method { keeps_records(old @cohorts, @cohorts) }
 
 pub fn Ledger.new() -> Ledger { Ledger {} }
@@ -116,11 +117,10 @@ pub fn Ledger.move(edit self, cohort: Id<Cohort>, to: Id<Tank>) {
 pub fn Ledger.split(edit self, parent: Id<Cohort>, children: [Child], rest_weight: FishWeight) {
   require @cohorts.has(parent) and children.all(child => @tanks.has(child.tank))
   claim overfills_no_tank(old self, self)
-  claim if fails { identical(self, old self) }
-  claim if succeeds {
-    @cohorts.get(parent) is some(now)
-      and (old @cohorts).get(parent) is some(was)
-      and has_passed_on(was, now, total(children))
+  claim if fails {
+    identical(self, old self)
+  } else {
+    was_split(old self, self, parent, children, rest_weight)
   }
 
   home = @home(parent)
@@ -143,14 +143,10 @@ pub fn Ledger.split(edit self, parent: Id<Cohort>, children: [Child], rest_weigh
     if child.tank != home { @check_room(child.tank, arriving(children, child.tank)) }
   }
 
-  spec was = before
   @update(parent, weighed)
   for at, child in children {
-    invariant identical(@tanks, old @tanks) and keeps_records(old @cohorts, @cohorts)
-    invariant @cohorts.get(parent) is some(now)
-      and now.weight == rest_weight
-      and has_passed_on(was, now, total(children[..at]))
-    invariant @placements.owner_of(parent) is none or @placements.owner_of(parent) == home
+    invariant keeps_records(old @cohorts, @cohorts)
+    invariant was_split(old self, self, parent, children[..at], rest_weight)
     invariant every tank: Id<Tank> {
       @load_besides(tank, parent)
         == (old self).load_besides(tank, parent) + brought(children[..at], tank)
@@ -188,8 +184,13 @@ fn Ledger.split_off(edit self, parent: Id<Cohort>, child: Child) {
     and (old @cohorts).get(parent) is some(was)
     and now.weight == was.weight
     and has_passed_on(was, now, child.count)
-  claim @placements.owner_of(parent) is none
-    or @placements.owner_of(parent) == (old @placements).owner_of(parent)
+  claim stays_put(old self, self, parent)
+    and @families.owner_of(parent) == (old @families).owner_of(parent)
+  claim was_born(old self, self, parent, child)
+  claim every id: Id<Cohort> {
+    id == parent or is_untouched(old self, self, id) or @cohort_named(child.label) == id
+  }
+
   claim every tank: Id<Tank> {
     @load_besides(tank, parent)
       == (old self).load_besides(tank, parent)

@@ -11,6 +11,9 @@ spec fn keeps_records(before: Cohorts, after: Cohorts) -> Bool {
         and now.culled >= was.culled
     }
   }
+    and every key: Text {
+      before.find(key) is none or after.find(key) == before.find(key)
+    }
 }
 
 spec fn start_of(cohorts: Cohorts, id: Id<Cohort>) -> Int {
@@ -57,6 +60,8 @@ spec fn has_passed_on(was: Cohort, now: Cohort, count: Int) -> Bool {
   now.live == was.live - count
     and now.counted == was.counted - count
     and now.passed == was.passed + count
+    and (now.label, now.start, now.dead, now.culled, now.losses_date)
+      == (was.label, was.start, was.dead, was.culled, was.losses_date)
 }
 
 spec fn brought(children: [Child], tank: Id<Tank>) -> Int {
@@ -142,6 +147,35 @@ spec fn was_moved(before: Ledger, after: Ledger, id: Id<Cohort>, to: Id<Tank>) -
   changes_only(before, after, id)
     and identical(after.cohorts, before.cohorts)
     and after.placements.owner_of(id) == to
+}
+
+spec fn was_born(before: Ledger, after: Ledger, parent: Id<Cohort>, child: Child) -> Bool {
+  after.cohort_named(child.label) is some(id)
+    and not before.cohorts.has(id)
+    and after.has_new(id, child)
+    and after.families.owner_of(id) == parent
+}
+
+spec fn was_split(
+  before: Ledger,
+  after: Ledger,
+  parent: Id<Cohort>,
+  children: [Child],
+  rest_weight: FishWeight,
+) -> Bool {
+  identical(after.tanks, before.tanks)
+    and before.cohorts.get(parent) is some(was)
+    and after.cohorts.get(parent) is some(now)
+    and has_passed_on(was, now, total(children))
+    and now.weight == rest_weight
+    and stays_put(before, after, parent)
+    and after.families.owner_of(parent) == before.families.owner_of(parent)
+    and every child in children { was_born(before, after, parent, child) }
+    and every id: Id<Cohort> {
+      id == parent
+        or is_untouched(before, after, id)
+        or any child in children { after.cohort_named(child.label) == id }
+    }
 }
 
 spec fn Ledger.can_lose(self, id: Id<Cohort>, losses: Losses) -> Bool {
