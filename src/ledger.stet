@@ -117,6 +117,7 @@ pub fn Ledger.move(edit self, cohort: Id<Cohort>, to: Id<Tank>) {
 pub fn Ledger.split(edit self, parent: Id<Cohort>, children: [Child], rest_weight: FishWeight) {
   require @cohorts.has(parent) and children.all(child => @tanks.has(child.tank))
   claim overfills_no_tank(old self, self)
+  claim succeeds == (old self).can_split(parent, children, rest_weight)
   claim if fails {
     identical(self, old self)
   } else {
@@ -170,8 +171,15 @@ fn arriving(children: [Child], tank: Id<Tank>) -> Milligrams {
 }
 
 fn Ledger.check_labels(self, children: [Child]) {
+  claim succeeds == @has_free_labels(children)
+
   var seen = Set<Text>()
-  for child in children {
+  for at, child in children {
+    invariant @has_free_labels(children[..at])
+    invariant every key: Text {
+      seen.has(key) == any i in 0..at { label_key(children[i].label) == key }
+    }
+
     key = label_key(child.label)
     if @cohorts.find(key) is not none or not seen.add(key) { fail Refusal.label_taken(child.label) }
   }

@@ -149,6 +149,36 @@ spec fn was_moved(before: Ledger, after: Ledger, id: Id<Cohort>, to: Id<Tank>) -
     and after.placements.owner_of(id) == to
 }
 
+spec fn Ledger.has_free_labels(self, children: [Child]) -> Bool {
+  every j, child in children {
+    @cohort_named(child.label) is none
+      and every i in 0..j { label_key(children[i].label) != label_key(child.label) }
+  }
+}
+
+// The tank gains nothing, or else ends up within its limit.
+spec fn Ledger.can_gain(self, tank: Id<Tank>, milligrams: Int) -> Bool {
+  milligrams <= 0 or @has_room_for(tank, @load(tank) + milligrams)
+}
+
+spec fn Ledger.can_split(
+  self,
+  parent: Id<Cohort>,
+  children: [Child],
+  rest_weight: FishWeight,
+) -> Bool {
+  cohort = @cohorts.get(parent) else return false
+  home = @placements.owner_of(parent) else return false
+  rest = (max(cohort.live, cohort.counted) - total(children)) * rest_weight.units
+  children.size > 0
+    and total(children) <= min(cohort.live, cohort.counted)
+    and @has_free_labels(children)
+    and @can_gain(home, brought(children, home) + rest - mass_of(@cohorts, parent))
+    and every child in children {
+      child.tank == home or @can_gain(child.tank, brought(children, child.tank))
+    }
+}
+
 spec fn was_born(before: Ledger, after: Ledger, parent: Id<Cohort>, child: Child) -> Bool {
   after.cohort_named(child.label) is some(id)
     and not before.cohorts.has(id)
