@@ -1,8 +1,11 @@
 // What a technician can record, and what each entry does to the ledger. Entries name tanks and
 // cohorts by their labels, so that a person can read the file.
+part entries_terms
+
+import idmap { Id }
 import json { Json }
 import time
-import ./cohort { Losses }
+import ./cohort { Cohort, Losses }
 import ./ledger { Child, Ledger }
 import ./tank { Tank }
 import ./units { Count, FishWeight, Label, SomeCount, grams_text, label_key }
@@ -30,7 +33,17 @@ pub data Entry { date: time.Date, action: Action }
 pub Entry is Json { is_saved = true }
 
 pub fn Entry.apply(self, edit state: Ledger) {
-  claim if fails { identical(state, old state) }
+  claim succeeds == @action.is_allowed(old state)
+  claim if fails { identical(state, old state) } else { @was_applied(old state, state) }
+  claim ledger.keeps_records(old state.cohorts, state.cohorts)
+
+  // Only a measurement can put a tank over its limit, or further over it.
+  claim @action is :count(_) | :weigh(_) or ledger.overfills_no_tank(old state, state)
+
+  // A count that disagrees can't be lost by accident, and nor can one be made up.
+  claim every id: Id<Cohort> {
+    missing_from(state, id) == missing_from(old state, id) or @action.may_settle(old state, id)
+  }
 
   match @action {
     :add_tank(tank) => _ = state.add_tank(tank)
@@ -39,7 +52,7 @@ pub fn Entry.apply(self, edit state: Ledger) {
       _ = state.stock(batch.label, batch.count, batch.grams, state.find_tank(batch.tank))
     :move(move) => state.move(state.find_cohort(move.cohort), state.find_tank(move.to))
     :split(split) => {
-      children = split.children.map(batch => batch.as_child(state))
+      children = split.as_children(state)
       state.split(state.find_cohort(split.cohort), children, split.rest_grams)
     }
     :lose(loss) => state.lose(state.find_cohort(loss.cohort), loss.losses, @date)
@@ -48,7 +61,17 @@ pub fn Entry.apply(self, edit state: Ledger) {
   }
 }
 
+fn Split.as_children(self, state: Ledger) -> List<Child> {
+  claim succeeds == @children.all(batch => batch.has_tank(state))
+  claim if succeeds { result == @children_in(state) }
+
+  @children.map(batch => batch.as_child(state))
+}
+
 fn Batch.as_child(self, state: Ledger) -> Child {
+  claim succeeds == @has_tank(state)
+  claim if succeeds { result == @child_in(state) }
+
   Child { label: @label, count: @count, weight: @grams, tank: state.find_tank(@tank) }
 }
 

@@ -2,7 +2,7 @@
 // themselves, so that a slip in the code can't change them too.
 part of ledger
 
-spec fn keeps_records(before: Cohorts, after: Cohorts) -> Bool {
+pub spec fn keeps_records(before: Cohorts, after: Cohorts) -> Bool {
   every id: Id<Cohort> {
     if before.get(id) is some(was) {
       after.get(id) is some(now)
@@ -48,7 +48,7 @@ spec fn Ledger.has_room_for(self, id: Id<Tank>, milligrams: Int) -> Bool {
 }
 
 // Every tank that has gained weight is within its limit.
-spec fn overfills_no_tank(before: Ledger, after: Ledger) -> Bool {
+pub spec fn overfills_no_tank(before: Ledger, after: Ledger) -> Bool {
   every tank: Id<Tank> {
     after.load(tank) <= before.load(tank) or before.has_room_for(tank, after.load(tank))
   }
@@ -69,7 +69,7 @@ spec fn brought(children: [Child], tank: Id<Tank>) -> Int {
 }
 
 // A cohort is open until both its live count and its latest count are zero.
-spec fn Ledger.is_open(self, id: Id<Cohort>) -> Bool {
+pub spec fn Ledger.is_open(self, id: Id<Cohort>) -> Bool {
   @cohorts.get(id) is some(cohort) and (cohort.live > 0 or cohort.counted > 0)
 }
 
@@ -92,9 +92,11 @@ spec fn stays_put(before: Ledger, after: Ledger, cohort: Id<Cohort>) -> Bool {
     == if after.is_open(cohort) { before.placements.owner_of(cohort) } else { none }
 }
 
-spec fn Ledger.tank_named(self, label: Label) -> Id<Tank>? { @tanks.find(label_key(label)) }
+pub spec fn Ledger.tank_named(self, label: Label) -> Id<Tank>? { @tanks.find(label_key(label)) }
 
-spec fn Ledger.cohort_named(self, label: Label) -> Id<Cohort>? { @cohorts.find(label_key(label)) }
+pub spec fn Ledger.cohort_named(self, label: Label) -> Id<Cohort>? {
+  @cohorts.find(label_key(label))
+}
 
 spec fn changes_only_tank(before: Ledger, after: Ledger, tank: Id<Tank>) -> Bool {
   identical(after.cohorts, before.cohorts)
@@ -103,14 +105,14 @@ spec fn changes_only_tank(before: Ledger, after: Ledger, tank: Id<Tank>) -> Bool
     and every id: Id<Tank> { id == tank or after.tanks.get(id) == before.tanks.get(id) }
 }
 
-spec fn was_added(before: Ledger, after: Ledger, id: Id<Tank>, tank: Tank) -> Bool {
+pub spec fn was_added(before: Ledger, after: Ledger, id: Id<Tank>, tank: Tank) -> Bool {
   changes_only_tank(before, after, id)
     and not before.tanks.has(id)
     and after.tanks.get(id) == tank
     and after.tank_named(tank.label) == id
 }
 
-spec fn was_retired(before: Ledger, after: Ledger, id: Id<Tank>) -> Bool {
+pub spec fn was_retired(before: Ledger, after: Ledger, id: Id<Tank>) -> Bool {
   changes_only_tank(before, after, id) and not after.tanks.has(id)
 }
 
@@ -125,25 +127,25 @@ spec fn Ledger.has_new(self, id: Id<Cohort>, child: Child) -> Bool {
     and @placements.owner_of(id) == child.tank
 }
 
-spec fn Ledger.can_stock(self, child: Child) -> Bool {
+pub spec fn Ledger.can_stock(self, child: Child) -> Bool {
   @cohort_named(child.label) is none
     and @has_room_for(child.tank, @load(child.tank) + child.count * child.weight.units)
 }
 
-spec fn was_stocked(before: Ledger, after: Ledger, id: Id<Cohort>, child: Child) -> Bool {
+pub spec fn was_stocked(before: Ledger, after: Ledger, id: Id<Cohort>, child: Child) -> Bool {
   changes_only(before, after, id)
     and not before.cohorts.has(id)
     and after.has_new(id, child)
     and after.cohort_named(child.label) == id
 }
 
-spec fn Ledger.can_move(self, id: Id<Cohort>, to: Id<Tank>) -> Bool {
+pub spec fn Ledger.can_move(self, id: Id<Cohort>, to: Id<Tank>) -> Bool {
   @placements.owner_of(id) is some(from)
     and from != to
     and @has_room_for(to, @load(to) + mass_of(@cohorts, id))
 }
 
-spec fn was_moved(before: Ledger, after: Ledger, id: Id<Cohort>, to: Id<Tank>) -> Bool {
+pub spec fn was_moved(before: Ledger, after: Ledger, id: Id<Cohort>, to: Id<Tank>) -> Bool {
   changes_only(before, after, id)
     and identical(after.cohorts, before.cohorts)
     and after.placements.owner_of(id) == to
@@ -161,7 +163,7 @@ spec fn Ledger.can_gain(self, tank: Id<Tank>, milligrams: Int) -> Bool {
   milligrams <= 0 or @has_room_for(tank, @load(tank) + milligrams)
 }
 
-spec fn Ledger.can_split(
+pub spec fn Ledger.can_split(
   self,
   parent: Id<Cohort>,
   children: [Child],
@@ -186,7 +188,7 @@ spec fn was_born(before: Ledger, after: Ledger, parent: Id<Cohort>, child: Child
     and after.families.owner_of(id) == parent
 }
 
-spec fn was_split(
+pub spec fn was_split(
   before: Ledger,
   after: Ledger,
   parent: Id<Cohort>,
@@ -208,14 +210,14 @@ spec fn was_split(
     }
 }
 
-spec fn Ledger.can_lose(self, id: Id<Cohort>, losses: Losses) -> Bool {
+pub spec fn Ledger.can_lose(self, id: Id<Cohort>, losses: Losses) -> Bool {
   @is_open(id)
     and @cohorts.get(id) is some(cohort)
     and losses.deaths + losses.culls <= min(cohort.live, cohort.counted)
     and losses.written_off <= max(cohort.live - cohort.counted, 0)
 }
 
-spec fn was_lost(
+pub spec fn was_lost(
   before: Ledger,
   after: Ledger,
   id: Id<Cohort>,
@@ -235,14 +237,14 @@ spec fn was_lost(
       == (was.label, was.start, was.passed, was.weight)
 }
 
-spec fn was_counted(before: Ledger, after: Ledger, id: Id<Cohort>, counted: Count) -> Bool {
+pub spec fn was_counted(before: Ledger, after: Ledger, id: Id<Cohort>, counted: Count) -> Bool {
   changes_only(before, after, id)
     and stays_put(before, after, id)
     and before.cohorts.get(id) is some(was)
     and after.cohorts.get(id) == was.with_count(counted)
 }
 
-spec fn was_weighed(before: Ledger, after: Ledger, id: Id<Cohort>, weight: FishWeight) -> Bool {
+pub spec fn was_weighed(before: Ledger, after: Ledger, id: Id<Cohort>, weight: FishWeight) -> Bool {
   changes_only(before, after, id)
     and stays_put(before, after, id)
     and before.cohorts.get(id) is some(was)

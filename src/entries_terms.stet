@@ -1,0 +1,68 @@
+// The terms of the claims about an entry. They look its labels up, and leave the rest to the
+// ledger's own terms.
+part of entries
+
+// This is negative if the latest count found extra fish.
+spec fn missing_from(state: Ledger, id: Id<Cohort>) -> Int {
+  if state.cohorts.get(id) is some(cohort) { cohort.live - cohort.counted } else { 0 }
+}
+
+// The action is a fresh count of this very cohort, or writes off some of its fish.
+spec fn Action.may_settle(self, state: Ledger, id: Id<Cohort>) -> Bool {
+  match self {
+    :count(fresh) => state.cohort_named(fresh.cohort) == id
+    :lose(loss) => state.cohort_named(loss.cohort) == id and loss.losses.written_off > 0
+    else => false
+  }
+}
+
+spec fn Batch.has_tank(self, state: Ledger) -> Bool { state.tank_named(@tank) is not none }
+
+// This is only used of a batch that `has_tank`.
+spec fn Batch.child_in(self, state: Ledger) -> Child {
+  tank = state.tank_named(@tank) else Id.from_number<Tank>(0)
+  Child { label: @label, count: @count, weight: @grams, tank }
+}
+
+spec fn Split.children_in(self, state: Ledger) -> [Child] {
+  @children.map(batch => batch.child_in(state))
+}
+
+spec fn Action.is_allowed(self, state: Ledger) -> Bool {
+  match self {
+    :add_tank(tank) => state.tank_named(tank.label) is none
+    :retire(label) => state.tank_named(label) is some(tank)
+      and every id: Id<Cohort> { state.placements.owner_of(id) != tank }
+    :stock(batch) => batch.has_tank(state) and state.can_stock(batch.child_in(state))
+    :move(move) => state.cohort_named(move.cohort) is some(id)
+      and state.tank_named(move.to) is some(to)
+      and state.can_move(id, to)
+    :split(split) => state.cohort_named(split.cohort) is some(id)
+      and split.children.all(batch => batch.has_tank(state))
+      and state.can_split(id, split.children_in(state), split.rest_grams)
+    :lose(loss) => state.cohort_named(loss.cohort) is some(id) and state.can_lose(id, loss.losses)
+    :count(fresh) => state.cohort_named(fresh.cohort) is some(id) and state.is_open(id)
+    :weigh(weighing) => state.cohort_named(weighing.cohort) is some(id) and state.is_open(id)
+  }
+}
+
+spec fn Entry.was_applied(self, before: Ledger, after: Ledger) -> Bool {
+  match @action {
+    :add_tank(tank) =>
+      after.tank_named(tank.label) is some(id) and ledger.was_added(before, after, id, tank)
+    :retire(label) => before.tank_named(label) is some(id) and ledger.was_retired(before, after, id)
+    :stock(batch) => after.cohort_named(batch.label) is some(id)
+      and ledger.was_stocked(before, after, id, batch.child_in(before))
+    :move(move) => before.cohort_named(move.cohort) is some(id)
+      and before.tank_named(move.to) is some(to)
+      and ledger.was_moved(before, after, id, to)
+    :split(split) => before.cohort_named(split.cohort) is some(id)
+      and ledger.was_split(before, after, id, split.children_in(before), split.rest_grams)
+    :lose(loss) => before.cohort_named(loss.cohort) is some(id)
+      and ledger.was_lost(before, after, id, loss.losses, @date)
+    :count(fresh) => before.cohort_named(fresh.cohort) is some(id)
+      and ledger.was_counted(before, after, id, fresh.counted)
+    :weigh(weighing) => before.cohort_named(weighing.cohort) is some(id)
+      and ledger.was_weighed(before, after, id, weighing.grams)
+  }
+}
