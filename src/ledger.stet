@@ -34,6 +34,17 @@ pub type Ledger {
       (cohort.live > 0 or cohort.counted > 0) == (@placements.owner_of(id) is not none)
     }
   }
+  // The board names the selected row by its label, which finds that very tank or cohort.
+  claim every id: Id<Tank> {
+    if @tanks.get(id) is some(tank) {
+      known_key(tank.label) is some(key) and @tanks.find(key) == id
+    }
+  }
+  claim every id: Id<Cohort> {
+    if @cohorts.get(id) is some(cohort) {
+      known_key(cohort.label) is some(key) and @cohorts.find(key) == id
+    }
+  }
   // A parent's children began with exactly the fish that left it.
   claim every id: Id<Cohort> {
     if @cohorts.get(id) is some(parent) { parent.passed == children_total(@families, @cohorts, id) }
@@ -218,6 +229,16 @@ fn Ledger.split_off(edit self, parent: Id<Cohort>, child: Child) {
   if not rest.is_live() { _ = @placements.remove_member(parent) }
   proof one_mass_changed(placements, cohorts, @placements, @cohorts, parent)
   proof one_child_changed(old @families, old @cohorts, @families, @cohorts, id)
+
+  // The new child has no children of its own.
+  prove (old @families).members_of(id).is_empty()
+
+  // It adds to its parent's total, and to no other.
+  prove every other: Id<Cohort> {
+    children_total(@families, @cohorts, other)
+      == children_total(old @families, old @cohorts, other)
+        + if other == parent { child.count } else { 0 }
+  }
 }
 
 pub fn Ledger.lose(edit self, cohort: Id<Cohort>, losses: Losses, date: time.Date) {
@@ -276,6 +297,7 @@ fn Ledger.home(self, cohort: Id<Cohort>) -> Id<Tank> {
 fn Ledger.update(edit self, id: Id<Cohort>, take changed: Cohort) {
   proved require @cohorts.has(id) and @cohorts.at(id).is_live()
   proved require changed.start == @cohorts.at(id).start and changed.passed == @cohorts.at(id).passed
+  proved require changed.label == @cohorts.at(id).label
   proved require changed.dead >= @cohorts.at(id).dead and changed.culled >= @cohorts.at(id).culled
   claim changes_only(old self, self, id) and @cohorts.get(id) == changed
   claim stays_put(old self, self, id)

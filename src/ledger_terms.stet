@@ -92,6 +92,9 @@ spec fn stays_put(before: Ledger, after: Ledger, cohort: Id<Cohort>) -> Bool {
     == if after.is_open(cohort) { before.placements.owner_of(cohort) } else { none }
 }
 
+// With `label_key` itself in the ledger's claims, every proof would have to assume that it returns.
+fn known_key(label: Label) -> Text? { label_key(label) }
+
 pub spec fn Ledger.tank_named(self, label: Label) -> Id<Tank>? { @tanks.find(label_key(label)) }
 
 pub spec fn Ledger.cohort_named(self, label: Label) -> Id<Cohort>? {
