@@ -4,6 +4,7 @@ import io
 import json
 import ./entries { Entry }
 import ./ledger { Ledger }
+import ./refusal { Refusal }
 
 // `contents` is what the file held when it was last read or saved.
 pub type Book {
@@ -45,6 +46,18 @@ fn parse(contents: [u8]) -> Book {
 
 // Returns the book with one more entry, once that's on the disk.
 pub fn Book.record(self, path: Path, entry: Entry) -> Book {
+  claim fails Refusal == not entry.action.is_allowed(@ledger)
+  claim if succeeds {
+    result.entries == @entries + [entry] and entry.was_applied(@ledger, result.ledger)
+  }
+
+  // What's saved is all that the file had, and then the entry on a line of its own.
+  claim before Book.replace_file(_, _, next) {
+    entry.action.is_allowed(@ledger) and adds_line(@contents, next.contents, entry)
+  }
+
+  claim if succeeds { has_saved(self, path, result) }
+
   var next = copy self
   entry.apply(edit next.ledger)
   next.entries.push(entry)
@@ -54,9 +67,26 @@ pub fn Book.record(self, path: Path, entry: Entry) -> Book {
   next
 }
 
+spec fn has_saved(before: Book, path: Path, after: Book) -> Bool {
+  any Book.replace_file(was, to, next) returned _ {
+    was.contents == before.contents and to == path and next.contents == after.contents
+  }
+}
+
+spec fn adds_line(before: [u8], after: [u8], entry: Entry) -> Bool {
+  ended = if before.size == 0 or before.last() == '\n' { before } else { before + ['\n'] }
+  ended.is_prefix_of(after)
+    and after.size > ended.size
+    and after.last() == '\n'
+    and json.spells(after[ended.size..after.size - 1], entry)
+}
+
 // Returns the book without its last entry, once that's gone from the disk.
 pub fn Book.undo(self, path: Path) -> Book {
   require not @entries.is_empty()
+  claim if succeeds {
+    result.contents.is_prefix_of(@contents) and has_saved(self, path, result)
+  }
 
   (_, last_line) = @contents.trim_end().cut_last('\n')
   kept = if last_line is some(line) { @contents.trim_end().size - line.size } else { 0 }
@@ -67,7 +97,11 @@ pub fn Book.undo(self, path: Path) -> Book {
 
 // Another terminal may have the same file open, and its entries mustn't be overwritten.
 fn Book.replace_file(self, path: Path, next: Book) {
+  claim if succeeds { io.update(path: path) returned _ }
+
   io.update(path, wait: 5s, found => {
+    claim if succeeds { (found else []) == @contents and result == next.contents }
+
     if found is some(contents) {
       if contents != @contents { fail Outdated {} }
     } else if not @contents.is_empty() {

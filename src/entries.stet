@@ -32,6 +32,9 @@ pub type Action =
 pub data Entry { date: time.Date, action: Action }
 pub Entry is Json { is_saved = true }
 
+// Any entry reads back as it was written.
+claim every entry: Entry { json.decode_saved<Entry>(json.encode(entry)) == entry }
+
 pub fn Entry.apply(self, edit state: Ledger) {
   claim succeeds == @action.is_allowed(old state)
   claim if fails { identical(state, old state) } else { @was_applied(old state, state) }

@@ -28,7 +28,7 @@ spec fn Split.children_in(self, state: Ledger) -> [Child] {
   @children.map(batch => batch.child_in(state))
 }
 
-spec fn Action.is_allowed(self, state: Ledger) -> Bool {
+pub spec fn Action.is_allowed(self, state: Ledger) -> Bool {
   match self {
     :add_tank(tank) => state.tank_named(tank.label) is none
     :retire(label) => state.tank_named(label) is some(tank)
@@ -46,7 +46,7 @@ spec fn Action.is_allowed(self, state: Ledger) -> Bool {
   }
 }
 
-spec fn Entry.was_applied(self, before: Ledger, after: Ledger) -> Bool {
+pub spec fn Entry.was_applied(self, before: Ledger, after: Ledger) -> Bool {
   match @action {
     :add_tank(tank) =>
       after.tank_named(tank.label) is some(id) and ledger.was_added(before, after, id, tank)

@@ -12,6 +12,9 @@ import ./app { App }
 import ./book
 import ./view
 
+// Nothing is written except through the book's check that the file hasn't changed.
+claim never uses files except [files.read, book.Book.replace_file]
+
 // Keeps a ledger of fish cohorts and their tanks in FILE.
 data Options { file: cli.File }
 
