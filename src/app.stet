@@ -34,6 +34,8 @@ pub type App {
   pub dialog: Dialog? = none,
   pub notice: Notice? = none,
 }
+  // The board is never out of step with the book.
+  claim every row: Row { @rows.has(row) == row.belongs_in(@book.ledger) }
 
 pub fn App.new(path: Path, take loaded: Book) -> App {
   App { path, rows: board.rows(loaded.ledger), book: Frozen.of(loaded) }

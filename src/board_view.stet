@@ -35,6 +35,17 @@ pub fn heading() {
 }
 
 pub fn line(state: Ledger, row: Row, today: time.Date) {
+  // A cohort is highlighted exactly when its counts disagree, and a tank when it's over its limit.
+  claim cells.calls.size == 1
+  claim before cells(_, style) {
+    if row.cohort is some(id) {
+      state.cohorts.get(id) is some(cohort)
+        and (style == unbalanced_style) == (cohort.counted != cohort.live)
+    } else {
+      (style == over_limit_style) == not state.has_room_for(row.tank, state.load(row.tank))
+    }
+  }
+
   if row.cohort is some(id) {
     cohort_line(state.cohorts.at(id), today)
   } else {

@@ -41,9 +41,9 @@ spec fn load(placements: Groups<Tank, Cohort>, cohorts: Cohorts, tank: Id<Tank>)
   placements.members_of(tank).sum(id => mass_of(cohorts, id))
 }
 
-spec fn Ledger.load(self, tank: Id<Tank>) -> Int { load(@placements, @cohorts, tank) }
+pub spec fn Ledger.load(self, tank: Id<Tank>) -> Int { load(@placements, @cohorts, tank) }
 
-spec fn Ledger.has_room_for(self, id: Id<Tank>, milligrams: Int) -> Bool {
+pub spec fn Ledger.has_room_for(self, id: Id<Tank>, milligrams: Int) -> Bool {
   @tanks.get(id) is some(tank) and milligrams <= tank.limit * tank.liters * 1000
 }
 

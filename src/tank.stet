@@ -8,6 +8,10 @@ pub fn Tank.capacity(self) -> Milligrams { i128(@limit) * @liters * 1000 }
 
 // Returns whole grams per liter. It rounds up, so that no excess is too small to count.
 pub fn Tank.density(self, biomass: Milligrams) -> i128 {
+  claim if biomass >= 0 {
+    (result - 1) * @liters * 1000 < biomass <= result * @liters * 1000
+  }
+
   per_step = i128(@liters) * 1000
   biomass / per_step + i128(biomass % per_step > 0)
 }
