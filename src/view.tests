@@ -1,6 +1,7 @@
 // A Session runs the view with no terminal.
 import system { FakeDisk }
 import ./book
+import ./model { CohortName, Fish, Model, Step, TankName, opening }
 
 with Fs, Disk, FileInfo, FileControl = FakeDisk.new()
 
@@ -293,4 +294,133 @@ test "a notice goes when the selection moves on" {
   var desk = Desk.stocked()
   expect desk.press("\x1b[Al").contains("Select a cohort first.")
   expect not desk.press("\x1b[B").contains("Select a cohort first.")
+}
+
+// The rest of this file types the plain model's steps, and compares the whole board with the model.
+// Its fish and tanks are made a thousand times as large, so that the kilograms differ.
+type Chore = enter(Step) | undo | restart | next_day
+type Chores = List<Chore> where it.size <= 20
+
+// Returns none for a step that the screen has no way to ask for.
+fn keys_for(step: Step, books: Model) -> Text? {
+  match step {
+    :add_tank(tank, room) => "t{tank}\t{room.liters * 1000}\t{room.limit}\r"
+    :retire(tank) => "{try jump_to_tank(tank, books)}r"
+    :stock(fish) =>
+      "{try jump_to_tank(fish.tank, books)}n{fish.name}\t{fish.count}\t{fish.weight.milligrams()}\r"
+    :move(name, tank) => "{try jump_to_cohort(name, books)}m{tank}\r"
+    :split(name, brood, rest) => {
+      jump = try jump_to_cohort(name, books)
+      parent = books.records[name]
+      rows = brood.map(fish => child_keys(fish, parent)).join("")
+      "{jump}s{rows}\t\t\t\t{unless_same(rest.milligrams(), parent.milligrams)}\r"
+    }
+    :lose(name, deaths, culls, written_off) => {
+      keys = "{try jump_to_cohort(name, books)}l{unless_same(deaths, 0)}\t{unless_same(culls, 0)}"
+      if written_off == 0 { return "{keys}\r" }
+      if books.live(name) > books.records[name].counted { "{keys}\t{written_off}\r" } else { none }
+    }
+    :count(name, counted) => "{try jump_to_cohort(name, books)}c{counted}\r"
+    :weigh(name, weight) => "{try jump_to_cohort(name, books)}w{weight.milligrams()}\r"
+  }
+}
+
+fn jump_to_tank(tank: TankName, books: Model) -> Text? {
+  if books.tanks.has(tank) { "/{tank}\r" } else { none }
+}
+
+fn jump_to_cohort(name: CohortName, books: Model) -> Text? {
+  if books.is_open(name) { "/{name}\r" } else { none }
+}
+
+// A field is left blank wherever that should mean the same.
+fn unless_same<T: Equal + Shown>(value: T, usual: T) -> Text {
+  if value == usual { "" } else { "{value}" }
+}
+
+fn child_keys(fish: Fish, parent: model.Record) -> Text {
+  weight = unless_same(fish.weight.milligrams(), parent.milligrams)
+  "{fish.name}\t{fish.count}\t{weight}\t{unless_same(fish.tank.name, parent.tank.name)}\t"
+}
+
+fn kilograms(grams: Int) -> Text { "{grams.ceil_div(100) / 10}.{grams.ceil_div(100) % 10}" }
+
+// Returns the screen's first line, and then the board's.
+fn expected_lines(books: Model, today: time.Date) -> List<Text> {
+  var lines = List<Text>(), due = 0, unbalanced = 0, over = 0
+  for tank in TankName.all {
+    room = books.tanks.get(tank) else continue
+    held = CohortName.all.filter(name => books.is_open(name) and books.records[name].tank == tank)
+    (grams, capacity) = (books.milligrams_in(tank), room.limit * room.liters * 1000)
+    filled = grams * 10 / capacity
+    gauge = if grams > capacity {
+      "! OVER LIMIT"
+    } else {
+      "█".repeat(filled) + "░".repeat(10 - filled)
+    }
+
+    over += Int(grams > capacity)
+    density = "{grams.ceil_div(room.liters * 1000)} / {room.limit} g/L"
+    fish = held.sum(name => books.live(name))
+    lines.push("{tank} {fish} {kilograms(grams)} / {kilograms(capacity)} {density} {gauge}")
+
+    for name in held {
+      (record, live) = (books.records[name], books.live(name))
+      due += Int(record.losses_date != today)
+      unbalanced += Int(record.counted != live)
+      status = if record.counted < live {
+        "! {live - record.counted} missing"
+      } else if record.counted > live {
+        "! {record.counted - live} extra"
+      } else if record.losses_date == today {
+        "losses done"
+      } else {
+        "losses due"
+      }
+
+      biomass = kilograms(max(live, record.counted) * record.milligrams)
+      lines.push("{name} {live} {biomass} {record.milligrams} g each {status}")
+    }
+  }
+
+  var summary = "Tank ledger, {today}"
+  for (count, what) in [(due, "due"), (unbalanced, "unbalanced"), (over, "over limit")] {
+    if count > 0 { summary.add(" {count} {what}") }
+  }
+
+  [summary] + lines
+}
+
+fn Desk.expect_to_show(edit self, books: Model) {
+  frame = @frame_after("")
+  lines = frame.text().lines().map(line => line.words().list().join(" "))
+  expect [lines[0]] + lines[2..2 + @state.rows.size] == expected_lines(books, @today)
+  for at in 2..2 + @state.rows.size {
+    runs = frame.runs()[at]
+    is_unbalanced = lines[at].ends_with("missing") or lines[at].ends_with("extra")
+    expect runs.any(run => run.style.color is :yellow) == is_unbalanced
+    expect runs.any(run => run.style.color is :red) == lines[at].ends_with("OVER LIMIT")
+  }
+}
+
+test "the board shows what the model has, through undos, restarts and new days" (chores: Chores) {
+  var desk = Desk.new(), books = Model {}, earlier = List<Model>()
+  for chore in opening.map(step => Chore.enter(step)) + chores + [:restart] {
+    match chore {
+      :enter(step) => {
+        _ = desk.press(keys_for(step, books) else continue)
+        if desk.state.dialog is not none { _ = desk.press("\x1b") }
+        if books.after(step, desk.today) is some(next) { earlier.push(replace(edit books, next)) }
+      }
+      :undo => {
+        _ = desk.press("uy")
+        books = earlier.pop() else books
+      }
+      :restart => desk = Desk { ..Desk.new(), today: desk.today }
+      :next_day => desk.today = desk.today.plus_days(1) else panic("no test is that long")
+    }
+
+    expect desk.state.book.entries.size == earlier.size
+    desk.expect_to_show(books)
+  }
 }
