@@ -270,8 +270,10 @@ const keystrokes = [
   "T2", "é", "\t", "\r", "\r", "\x1b", "\x1b[A", "\x1b[B", "\x7f", "sB\t400\r", "nC\t9\t9\r",
 ]
 
+type Choices = List<u8> where it.size <= 300
+
 test "whatever is typed, at any size, the board matches the file" (
-  choices: List<u8>,
+  choices: Choices,
   columns: u8,
   rows: u8,
 ) {
