@@ -1,7 +1,7 @@
 // A Session runs the view with no terminal.
 import system { FakeDisk }
 import ./book
-import ./model { CohortName, Fish, Model, Step, TankName, opening }
+import ./model { CohortName, Fish, Model, Room, Step, TankName, Weight, opening }
 
 with Fs, Disk, FileInfo, FileControl = FakeDisk.new()
 
@@ -405,7 +405,7 @@ fn Desk.expect_to_show(edit self, books: Model) {
   }
 }
 
-test "the board shows what the model has, through undos, restarts and new days" (chores: Chores) {
+fn expect_board_follows_model(chores: [Chore]) {
   var desk = Desk.new(), books = Model {}, earlier = List<Model>()
   for chore in opening.map(step => Chore.enter(step)) + chores + [:restart] {
     match chore {
@@ -425,4 +425,36 @@ test "the board shows what the model has, through undos, restarts and new days" 
     expect desk.state.book.entries.size == earlier.size
     desk.expect_to_show(books)
   }
+}
+
+test "the board shows what the model has, through undos, restarts and new days" (chores: Chores) {
+  expect_board_follows_model(chores)
+}
+
+// Random steps seldom have this much wrong at once.
+test "the board follows the model through a bad week" {
+  (light, heavy) = (Weight { grams: 1 }, Weight { grams: 6, offset: :over })
+  expect_board_follows_model([
+    :enter(:add_tank(:t3, Room { liters: 1, limit: 25 })),
+    :enter(
+      :split(:b, [Fish { name: :c, count: 1, weight: Weight { grams: 3 }, tank: :t2 }], Weight {
+        grams: 3,
+      })
+    ),
+    :enter(:lose(:a, 1, 0, 0)),
+    :enter(:lose(:a, 1, 0, 0)),
+    :restart,
+    :enter(:count(:a, 2)),
+    :enter(:count(:b, 4)),
+    :enter(:weigh(:b, heavy)),
+    :next_day,
+    :enter(:move(:a, :t3)),
+    :enter(:split(:a, [Fish { name: :d, count: 1, weight: light, tank: :t1 }], heavy)),
+    :enter(:lose(:c, 0, 0, 0)),
+    :enter(:lose(:a, 0, 1, 1)),
+    :undo,
+    :undo,
+    :enter(:lose(:a, 1, 0, 2)),
+    :enter(:retire(:t3)),
+  ])
 }
