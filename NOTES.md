@@ -23,7 +23,7 @@
 - Labels ignore case. A cohort's label is never used again, but a retired tank's can be.
 - A tank's volume and limit are fixed. To change them, empty it, retire it and add it again.
 - Counts, liters and limits are whole numbers up to 999,999,999, typed without commas. A mean weight is from 0.001 to 999999.999 g. Kilograms are shown rounded up to a tenth.
-- An entry has the computer's local date. A cohort's losses are due until it has an entry of losses for today. A board that's left open moves on to the new day by itself.
+- An entry has the computer's local date. A cohort's losses are due until it has an entry of losses for today. Only its last one counts, in case the clock was wrong. A board that's left open moves on to the new day by itself.
 - Undo can be repeated, also after a restart, and leaves no trace in the file.
 - The file has a line of JSON for each entry. If a line is damaged or breaks a rule, the program names it and exits with 1, and leaves the file alone.
 - If the file has changed since the board read it, as from another terminal, the next change isn't made. The board is reloaded, and says so.

@@ -37,6 +37,16 @@ test "a tank's label can't be used twice, in any case" {
   expect desk.state.rows.size == 1
 }
 
+test "labels differ by more than case, spaces at their ends or how an accent was typed" {
+  var desk = Desk.new()
+  _ = desk.press("tÉtang du nord, bassin 1\t1000\t40\r")
+  same =
+    each("éTANG DU NORD, BASSIN 1", " Étang du nord, bassin 1 ", "E\u{301}tang du nord, bassin 1")
+  expect desk.press("t{same}\t5\t5\r").contains("is already in use.")
+  other = each("Étang du nord, bassin 2", "Etang du nord, bassin 1")
+  expect desk.press("\x1bt{other}\t 5 \t5\r").contains("Added tank {other}: 5 L")
+}
+
 test "Enter goes to the field that needs correcting" {
   var desk = Desk.new()
   volume = each("", "0", "-5", "1.5", "1,000", "1000000000", "99999999999999999999999")
@@ -127,6 +137,11 @@ test "a move that would overfill a tank is refused" {
   expect desk.board() == before
 }
 
+test "a move's preview counts the fish that are already there" {
+  var desk = Desk.stocked()
+  expect desk.press("/t2\rnB\t1000\t30.001\r/a\rm").contains("no room: would be 41 / 40 g/L")
+}
+
 test "a move needs a cohort, and a tank that matches" {
   expect Desk.new().press("m").contains("Select a cohort first.")
   expect Desk.stocked().press("mzz\r").contains("Nothing matches.")
@@ -143,6 +158,16 @@ test "losses are due every day, even when there are none" {
   expect desk.press("l\r").contains("losses done")
   desk.today = time.Date { year: 2027, month: 1, day: 8 }
   expect desk.press("").contains("losses due")
+}
+
+test "losses that were recorded while the clock was ahead don't count for today" {
+  var desk = Desk.stocked()
+  today = desk.today
+  desk.today = time.Date { year: 2099, month: 1, day: 7 }
+  _ = desk.press("l\r")
+  desk.today = today
+  expect desk.press("").contains("1 due") and desk.board()[1].ends_with("losses due")
+  expect desk.press("l\r").contains("losses done")
 }
 
 test "a cohort with no fish left leaves its tank" {
@@ -203,10 +228,17 @@ test "a cohort is graded into size classes" {
   ]
 }
 
+test "a split's form leaves out missing fish, and a child names its parent" {
+  var desk = Desk.stocked()
+  expect desk.press("c980\rsB\t900").contains("900 leave, and 80 stay in A.")
+  expect desk.press("\r/b\r").contains("Cohort B, split from A")
+}
+
 test "a split that's refused says why, and stays open" {
   (keys, reason) = each(
     ("", "A split needs at least one new cohort."),
     ("\t5", "Label: enter some printable text."),
+    ("B\t5\t\t\t\t\t\tT2", "Label: enter some printable text."),
     ("B", "Fish: enter a whole number"),
     ("B\t1001", "1,001 leave, which is 1 too many."),
     ("B\t5\t\tT9", "There's no tank T9."),
@@ -252,6 +284,28 @@ test "a slip can be undone, even after a restart" {
   expect later.board() == before and Desk.new().board() == before
 }
 
+test "only y removes the last entry" {
+  var desk = Desk.stocked()
+  _ = desk.press("u" + each("n", "\r", "u", "\x1b"))
+  expect desk.state.book.entries.size == 3 and Desk.new().state.book.entries.size == 3
+}
+
+test "an undo that can't be saved says so, and the entry stays on the board" {
+  var desk = Desk.stocked()
+  Fs.free_bytes = 0
+  expect desk.press("uy").contains("Saving failed") and desk.state.rows.size == 3
+  Fs.free_bytes = 1 << 20
+  expect desk.press("y").contains("Undone: Stocked A")
+}
+
+test "a reload closes a dialog about a cohort that another terminal has undone" {
+  var first = Desk.stocked(), second = Desk.new()
+  _ = second.press("/a\r" + each("m", "l5", "sB\t5"))
+  _ = first.press("uy")
+  expect second.press("\r").contains("Not done") and second.state.dialog is none
+  expect second.board() == first.board()
+}
+
 test "an empty ledger has nothing to undo" {
   expect Desk.new().press("tT1\t1\t1\ruyu").contains("There's nothing to undo.")
 }
@@ -263,6 +317,15 @@ test "a cohort's history has its own entries, and the whole ledger's has them al
   expect history.contains("2027-01-07  Split from A: B (993 at 10 g) in T1")
   expect history.contains("Counted 990 in B") and not history.contains("Losses in A")
   expect desk.press("\x1ba").contains("Losses in A: 7 dead, 0 culled")
+}
+
+test "a cohort's history has every kind of entry about it, however its label was written" {
+  _ = Desk.stocked().press("m\rw11.5\rc990\rl1\t2\t3\r")
+  Fs.files["ledger"] = Fs.files["ledger"].replace(`"cohort":"A"`, `"cohort":"a"`)
+  history = Desk.new().press("/a\rh")
+  expect history.contains("Stocked A (1,000 at 10 g) in T1") and history.contains("Moved a to T2")
+  expect history.contains("Weighed a at 11.5 g") and history.contains("Counted 990 in a")
+  expect history.contains("Losses in a: 1 dead, 2 culled, 3 missing written off")
 }
 
 const keystrokes = [
