@@ -32,6 +32,19 @@ test "a line that's damaged or breaks a rule is reported" {
   expect parse("{first_line}\n{bad}\n") fails BadLine { number: 2, .. }
 }
 
+test "blank lines count toward a bad line's number" {
+  bad = each(first_line, "fish")
+  expect parse("\n{first_line}\n\n{bad}\n") fails BadLine { number: 4, .. }
+}
+
+test "a file that was edited by hand is noticed, even if its size is the same" {
+  book = load("ledger").record("ledger", new_tank("T1"))
+  edited = "{first_line.replace("T1", "T7")}\n"
+  Fs.files["ledger"] = copy edited.bytes
+  expect book.record("ledger", new_tank("T2")) fails Outdated {}
+  expect Fs.files["ledger"] == edited
+}
+
 test "another terminal's entry isn't overwritten" {
   stale = load("ledger")
   _ = load("ledger").record("ledger", new_tank("T1"))

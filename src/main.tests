@@ -5,7 +5,8 @@ import system { FakeDisk, FakeEnv, FakeLog, FakeStdin, FakeStdout }
 import unix { FakeTerminal }
 import extra/tui
 import server/scenarios {
-  HostProcess, becomes_true, move_clock, read_file, run_command, start_command, wait, write_file,
+  HostProcess, becomes_true, move_clock, power_loss, read_file, run_command, start_command, wait,
+  write_file,
 }
 import ./entries { Entry }
 
@@ -71,12 +72,48 @@ test "a file that isn't a ledger is left alone" with scenarios {
   })
 }
 
+test "a file that can't be read isn't taken for an empty ledger" with scenarios {
+  scenarios.run(main, autostart: false, () => {
+    write_file("ledger/notes", "This makes it a folder.")
+    ran = run_command("ledger", has_terminal: true)
+    expect ran.exit_code == 1 and ran.stderr.contains("ledger") and ran.stdout.is_empty()
+  })
+}
+
 test "an entry outlives a kill" with scenarios {
   scenarios.run(main, autostart: false, () => {
     first = start()
     press(first, "tTrough\t1000\t40\r", "Added tank")
     first.signal(:kill)
     expect shows(start(), "Trough")
+  })
+}
+
+fn saved_actions() -> List<Text> {
+  saved = read_file("ledger") else panic("nothing was saved")
+  saved.lines().map(line => json.decode<Entry>(line).action.describe())
+}
+
+test "whatever fails during a save, the file is whole, and has any change that the board showed"
+    with scenarios {
+  (keys, confirmation, size_after) = each(("l5\r", "Losses in A: 5 dead", 3), ("uy", "Undone", 1))
+  scenarios.run(main, autostart: false, () => {
+    program = start()
+    press(program, stocking_keys, "Stocked A")
+    before = saved_actions()
+    after = (before + ["Losses in A: 5 dead, 0 culled"])[..size_after]
+
+    simulate(() => {
+      program.type_text(keys)
+      wait(2s)
+    })
+
+    was_confirmed = shows(program, confirmation)
+    power_loss()
+    expect saved_actions() == after or (saved_actions() == before and not was_confirmed)
+
+    // Nothing that was left behind gets in the way of the next entry.
+    press(start(), "tT2\t1000\t40\r", "Added tank T2")
   })
 }
 
