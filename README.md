@@ -34,14 +34,27 @@ The arrows select a row. In a form, Tab goes to the next field, Enter records it
 | `q` | Quits |
 
 ## What's proved
+These hold for every entry, whether it was typed or read from the file. Undo is outside them, since it takes an entry back.
 - A cohort's starting count always equals its live count plus its deaths, its culls and the fish passed to its children. No entry drops a cohort, changes its starting count or lowers its losses.
-- A parent's children began with exactly the fish that it passed on, and a split takes just their total from it.
-- After a move, a split or a stocking, every tank that has gained weight is within its limit. A live cohort's move to another tank is never refused if it fits.
+- A parent's children began with exactly the fish that it passed on, and a split takes just their total from it. Each child gets the label, count, weight and tank that the entry gives it.
+- After any entry but a fresh count or a weighing, every tank that has gained weight is within its limit.
 - Every live cohort is in exactly one tank, which hasn't been retired. A tank can be retired exactly when it holds no cohort.
-- An entry that's refused leaves the ledger as it was.
+- The difference between a cohort's live count and its latest count changes only by a fresh count of that cohort, or by writing off its missing fish.
+- An entry is accepted exactly when the rules allow it, so a move or a split that fits is never refused. It then does what it says, and changes no other cohort. One that's refused leaves the ledger as it was, and isn't saved.
+
+About the board and the file:
+- The board's rows are the tanks and the live cohorts, each cohort with its own tank. A cohort's row is given the highlight exactly when its counts disagree, and a tank's exactly when it's over its limit. Putting the rows on the screen is only tested.
+- An entry counts as recorded only once its save has succeeded. That save is all that the file had, plus a line that reads back as the same entry, and it's made only if the file still held what the board last saw. The program writes files in no other way, apart from undo, which makes the same check. That a save outlasts a crash is only tested.
+
+The proofs take Stet's libraries as correct, and say nothing of a call that panics. Which labels count as the same is only tested.
+
+## What's checked as it runs
+- Each label and number is checked against its range as it's typed or read from the file.
+- Sums, indexes and lookups that aren't proved safe are checked where they happen. If one failed, the board would report it and drop that key, and at the start the program would stop.
 
 ## What's only tested
-- That the other valid entries are accepted and have the right effect. Random entries are compared with a plain model.
-- The screen, including its figures and highlights, the forms, the search and undo.
-- Saving and loading, with crashes, a failing disk, a power cut and two terminals at once.
+- The keys, the forms, the figures and colors on the screen, undo, and loading the file. Random entries are typed in, with undos, restarts and new days between them, and the board is compared with a plain model after each. The ledger alone is compared with it too, on splits of up to six children.
+- The date: in several time zones, with a clock that was wrong, and on a board that's left open past midnight.
+- Saving an entry or an undo, with a kill, a failing disk or a power cut partway through, and two terminals at once.
+- The search and the history.
 - Size: with 1,000 cohorts and a year of daily losses, starting or recording takes about 0.2 s.

@@ -1,5 +1,6 @@
 // The terms that the claims about the ledger are written in. They work out counts and weights for
-// themselves, so that a slip in the code can't change them too.
+// themselves, so that a slip in the code can't change them too. A `can_` term says when a change is
+// accepted, and a `was_` term says what it did and what it left alone.
 part of ledger
 
 pub spec fn keeps_records(before: Cohorts, after: Cohorts) -> Bool {
