@@ -127,6 +127,12 @@ test "a move's tank is chosen by typing or by the arrows" {
   expect desk.press("m" + each("3", "\x1b[B", "\x1b[Bt3") + "\r").contains("Moved A to T3")
 }
 
+test "typing a cohort's own tank doesn't move it to one with a longer label" {
+  var desk = Desk.stocked()
+  _ = desk.press("tT10\t1000\t40\r/a\r")
+  expect desk.press("mT1\r").contains("That cohort is already in T1.")
+}
+
 test "a move that would overfill a tank is refused" {
   var desk = Desk.stocked()
   _ = desk.press("tT3\t249\t40\r\x1b[H\x1b[B")
