@@ -133,6 +133,22 @@ test "typing a cohort's own tank doesn't move it to one with a longer label" {
   expect desk.press("mT1\r").contains("That cohort is already in T1.")
 }
 
+// Each of these is part of another, or has its letters in order.
+const alike = ["T1", "T10", "T11", "T1 B", "AT1", "Trough 1", "1"]
+
+test "a move to a label that's typed in full ends in that tank, whichever tanks are like it" {
+  (home, wanted) = (each(alike), each(alike))
+  var desk = Desk.new()
+  for label in alike {
+    _ = desk.press("t{label}\t1000\t40\r" + if label == home { "nCoho\t5\t5\r" } else { "" })
+  }
+
+  _ = desk.press("/coho\rm{wanted.lower_ascii()}\r")
+  state = desk.state.book.ledger
+  tank = state.placements.owner_of(state.find_cohort("Coho")) else panic("it's live")
+  expect state.tanks.at(tank).label == wanted
+}
+
 test "a move that would overfill a tank is refused" {
   var desk = Desk.stocked()
   _ = desk.press("tT3\t249\t40\r\x1b[H\x1b[B")
