@@ -110,14 +110,17 @@ fn move_dialog(edit state: App, id: Id<Cohort>, picker: Picker, today: time.Date
   book = copy state.book
   cohort = book.ledger.cohorts.at(id)
   home = book.ledger.placements.owner_of(id)
-  others = state.rows.filter(row => row.cohort is none and row.tank != home)
-  labels = others.map(row => row.label(book.ledger))
+
+  // Its own tank is listed too, last, or typing T1 there would choose T10.
+  tanks = state.rows.filter(row => row.cohort is none).sorted_by(row => row.tank == home)
+  labels = tanks.map(row => row.label(book.ledger))
 
   var edited = picker
   ui.dialog("move", "Move {cohort.label} to", width: :fixed(72), () => {
     chosen = pick(edit edited, labels, index => {
-      tank = book.ledger.tanks.at(others[index].tank)
-      after = book.ledger.biomass(others[index].tank) + cohort.biomass()
+      if tanks[index].tank == home { return "already here" }
+      tank = book.ledger.tanks.at(tanks[index].tank)
+      after = book.ledger.biomass(tanks[index].tank) + cohort.biomass()
       verdict = if tank.is_over_limit(after) { "no room: " } else { "" }
       "{verdict}would be {tank.density(after)} / {tank.limit} g/L"
     })
@@ -127,7 +130,7 @@ fn move_dialog(edit state: App, id: Id<Cohort>, picker: Picker, today: time.Date
     hint("Enter move   ↑↓ choose   Esc cancel")
     if chosen is some(index) {
       state.record(
-        :move(Move { cohort: cohort.label, to: book.ledger.tanks.at(others[index].tank).label }),
+        :move(Move { cohort: cohort.label, to: book.ledger.tanks.at(tanks[index].tank).label }),
         today,
       )
     }
