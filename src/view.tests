@@ -328,6 +328,13 @@ test "a reload closes a dialog about a cohort that another terminal has undone" 
   expect second.board() == first.board()
 }
 
+test "a board that's out of date doesn't refuse what the file allows" {
+  var first = Desk.stocked(), second = Desk.new()
+  _ = first.press("m\r")
+  expect second.press("/t1\rr").contains("the file had changed")
+  expect second.press("r").contains("Retired tank T1")
+}
+
 test "an empty ledger has nothing to undo" {
   expect Desk.new().press("tT1\t1\t1\ruyu").contains("There's nothing to undo.")
 }
