@@ -497,13 +497,19 @@ fn Desk.expect_to_show(edit self, books: Model) {
   }
 }
 
+// Types the keys, and then leaves any dialog that a refusal has kept open.
+fn Desk.enter(edit self, keys: Str) -> Text {
+  screen = @press(keys)
+  if @state.dialog is not none { _ = @press("\x1b") }
+  screen
+}
+
 fn expect_board_follows_model(chores: [Chore]) {
   var desk = Desk.new(), books = Model {}, earlier = List<Model>()
   for chore in opening.map(step => Chore.enter(step)) + chores + [:restart] {
     match chore {
       :enter(step) => {
-        _ = desk.press(keys_for(step, books) else continue)
-        if desk.state.dialog is not none { _ = desk.press("\x1b") }
+        _ = desk.enter(keys_for(step, books) else continue)
         if books.after(step, desk.today) is some(next) { earlier.push(replace(edit books, next)) }
       }
       :undo => {
@@ -549,4 +555,37 @@ test "the board follows the model through a bad week" {
     :enter(:lose(:a, 1, 0, 2)),
     :enter(:retire(:t3)),
   ])
+}
+
+type Steps = List<Step> where it.size <= 6
+
+// Takes the steps that the model allows, and returns the model after them.
+fn Desk.take_steps(edit self, steps: [Step], from: Model) -> Model {
+  var books = copy from
+  for step in steps {
+    next = books.after(step, @today) else continue
+    _ = @enter(keys_for(step, books) else continue)
+    books = next
+  }
+
+  books
+}
+
+test "whatever is tried on a board that's out of date, it's reloaded and the file is left alone" (
+  elsewhere: Steps,
+  tried: Step?,
+) {
+  var first = Desk.new()
+  seen = first.take_steps(opening[..each(0, opening.size)], Model {})
+  var second = Desk.new()
+  _ = first.press("tt3\t1000\t20\r")
+  added = seen.after(:add_tank(:t3, Room { liters: 1, limit: 20 }), first.today)
+  books = first.take_steps(elsewhere, added else panic("t3 is free"))
+  saved = copy Fs.files["ledger"]
+
+  // A move's dialog can only choose among the tanks that its board has.
+  if tried is some(:move(_, tank)) and not seen.tanks.has(tank) { return }
+  keys = if tried is some(step) { keys_for(step, seen) else return } else { "uy" }
+  expect second.enter(keys).contains("the file had changed") and Fs.files["ledger"] == saved
+  second.expect_to_show(books)
 }
