@@ -55,7 +55,7 @@ pub fn App.close(edit self) { (@dialog, @notice) = (none, none) }
 pub fn App.record(edit self, action: Action, today: time.Date) {
   next = @book.record(@path, Entry { date: today, action }) catch e {
     return match e {
-      Refusal(reason) => @notice = :problem(reason.message())
+      Refusal(reason) => @refuse(reason.message())
       io.Error(error) => @report_unsaved(error)
       book.Outdated(_) => @reload()
     }
@@ -94,7 +94,7 @@ pub fn App.ask_to_undo(edit self) {
   if @book.entries.last() is some(last) {
     @open(:undo(last))
   } else {
-    @notice = :problem("There's nothing to undo.")
+    @refuse("There's nothing to undo.")
   }
 }
 
@@ -108,6 +108,13 @@ pub fn App.undo(edit self, last: Entry) {
 
   @show_book(next)
   @notice = :done("Undone: {last.action.describe()}")
+}
+
+// The reason may no longer hold if another terminal has changed the file. If there's no file to
+// read, the board is all that there is to go by.
+fn App.refuse(edit self, reason: Str) {
+  is_outdated = @book.is_outdated(@path) catch _ { false }
+  if is_outdated { @reload() } else { @notice = :problem(reason) }
 }
 
 fn App.report_unsaved(edit self, error: io.Error) {

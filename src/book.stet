@@ -44,6 +44,8 @@ fn parse(contents: [u8]) -> Book {
   book
 }
 
+pub fn Book.is_outdated(self, path: Path) -> Bool { io.read(path) != @contents }
+
 // Returns the book with one more entry, once that's on the disk.
 pub fn Book.record(self, path: Path, entry: Entry) -> Book {
   claim fails Refusal == not entry.action.is_allowed(@ledger)
