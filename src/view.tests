@@ -328,6 +328,14 @@ test "a reload closes a dialog about a cohort that another terminal has undone" 
   expect second.board() == first.board()
 }
 
+test "a reload doesn't move the selection to another cohort" {
+  var first = Desk.stocked(), second = Desk.new()
+  _ = second.press("/a\r")
+  _ = first.press("uy/t1\rnB\t500\t10\rnA\t900\t10\r")
+  expect second.press("l5\r").contains("Not done")
+  expect second.press("l5\r").contains("Losses in A: 5 dead")
+}
+
 test "a board that's out of date doesn't refuse what the file allows" {
   var first = Desk.stocked(), second = Desk.new()
   _ = first.press("m\r")
