@@ -597,3 +597,34 @@ test "whatever is tried on a board that's out of date, it's reloaded and the fil
   expect second.enter(keys).contains("the file had changed") and Fs.files["ledger"] == saved
   second.expect_to_show(books)
 }
+
+// Returns the heading of the selected row's details, without a cohort's family.
+fn Desk.selection(edit self) -> Text {
+  below = @press("")
+    .lines()[2..]
+    .first_where(line => line.starts_with("Tank ") or line.starts_with("Cohort "))
+  (below else panic("nothing is selected")).cut(',').0.trim()
+}
+
+test "a reload keeps the selection on its tank or cohort, however the file was rewritten" (
+  order: [u8; 4],
+  extra: Steps,
+) {
+  var second = Desk.new()
+  _ = second.take_steps(opening, Model {})
+  label = each("t1", "t2", "a", "b")
+  _ = second.press("/{label}\r")
+  before = second.selection()
+
+  // The same tanks and cohorts are entered in another order, among other entries.
+  Fs.files["ledger"] = []
+  (tanks, cohorts) = ([0, 1].sorted_by(at => order[at]), [2, 3].sorted_by(at => order[at]))
+  steps = tanks.map(at => opening[at]) + extra + cohorts.map(at => opening[at])
+  var first = Desk.new()
+  books = first.take_steps(steps + [:add_tank(:t3, Room { liters: 1, limit: 1 })], Model {})
+  is_still_there = books.tanks.any((tank, _) => tank.name == label)
+    or CohortName.all.any(name => name.name == label and books.is_open(name))
+
+  expect second.press("tt4\t1\t1\r").contains("the file had changed")
+  if is_still_there { expect second.selection() == before }
+}
