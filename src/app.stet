@@ -2,7 +2,7 @@
 import idmap { Id }
 import io
 import time
-import ./board { Row }
+import ./board { Row, Subject }
 import ./book { Book }
 import ./cohort { Cohort }
 import ./entries { Action, Entry }
@@ -43,8 +43,10 @@ pub fn App.new(path: Path, take loaded: Book) -> App {
 
 pub fn App.selected_row(self) -> Row? { @rows.get(@selected) }
 
-pub fn App.select(edit self, wanted: Row) {
-  if @rows.find_where(row => row.is_about_same(wanted)) is some(index) { @selected = index }
+fn App.select(edit self, wanted: Subject) {
+  if @rows.find_where(row => row.subject(@book.ledger) == wanted) is some(index) {
+    @selected = index
+  }
 }
 
 pub fn App.open(edit self, take dialog: Dialog) { (@dialog, @notice) = (dialog, none) }
@@ -62,19 +64,9 @@ pub fn App.record(edit self, action: Action, today: time.Date) {
   }
 
   @show_book(next)
-  @select_what_is_new(action)
+  if action is :add_tank(tank) { @select(:tank(tank.label)) }
+  if action is :stock(batch) { @select(:cohort(batch.label)) }
   @notice = :done(action.describe())
-}
-
-fn App.select_what_is_new(edit self, action: Action) {
-  state = @book.ledger
-  position = @rows.find_where(row => match action {
-    :add_tank(tank) => state.tanks.at(row.tank).label == tank.label
-    :stock(batch) => row.cohort is some(id) and state.cohorts.at(id).label == batch.label
-    else => false
-  })
-
-  if position is some(index) { @selected = index }
 }
 
 // With no cohort, this shows every entry, including those about closed cohorts and retired tanks.
@@ -140,10 +132,10 @@ fn App.reload(edit self) {
 
 // The selection follows its tank or cohort. If that's gone, it stays where it was on the board.
 fn App.show_book(edit self, take next: Book) {
-  before = @selected_row()
+  before = @selected_row().map(row => row.subject(@book.ledger))
   @rows = board.rows(next.ledger)
   @book = Frozen.of(next)
   @dialog = none
   @selected = min(@selected, max(@rows.size - 1, 0))
-  if before is some(row) { @select(row) }
+  if before is some(subject) { @select(subject) }
 }

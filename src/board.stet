@@ -45,7 +45,9 @@ pub fn Row.label(self, state: Ledger) -> Text {
   if @cohort is some(id) { state.cohorts.at(id).label } else { state.tanks.at(@tank).label }
 }
 
-// Two rows are about the same thing even if a cohort has changed tanks.
-pub fn Row.is_about_same(self, other: Row) -> Bool {
-  @cohort == other.cohort and (@cohort is not none or @tank == other.tank)
+// What a row is about. Unlike an id, it means the same in a ledger that has been read afresh.
+pub type Subject = tank(Text) | cohort(Text)
+
+pub fn Row.subject(self, state: Ledger) -> Subject {
+  if @cohort is none { :tank(@label(state)) } else { :cohort(@label(state)) }
 }
