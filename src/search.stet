@@ -18,5 +18,6 @@ expect matches(["Raceway 1", "Trough", "Raceway 2"], " ") == [0, 1, 2]
 expect matches(["Raceway 1", "Trough", "Raceway 2"], "RW2") == [2]
 expect matches(["Raceway 1"], "x") == []
 expect matches(["T10", "AT1", "T1"], "t1").first() == 2
+expect matches(["Große Wanne", "Trog"], "Groß") == [0]
 
 test "any label can be found by typing it" (label: Label) { expect matches([label], label) == [0] }
