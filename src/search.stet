@@ -1,4 +1,5 @@
 // Finding a label from part of it.
+import unicode
 import extra/fuzzy
 import ./units { Label, label_key }
 
@@ -21,3 +22,13 @@ expect matches(["T10", "AT1", "T1"], "t1").first() == 2
 expect matches(["Große Wanne", "Trog"], "Groß") == [0]
 
 test "any label can be found by typing it" (label: Label) { expect matches([label], label) == [0] }
+
+test "any part of a label finds it" (before: List<u8>, part: List<u8>, after: List<u8>) {
+  // Some of these change their length, or become another letter, when case is ignored.
+  letters = unicode.graphemes("aT1 -éE\u{301}ßẞİıΣςµﬁŉйが수").list()
+  pieces = [before, part, after].map(picks => {
+    picks.first_items(8).map(pick => letters[pick % letters.size]).join("")
+  })
+
+  expect matches([pieces.join("")], pieces[1]) == [0]
+}
