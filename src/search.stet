@@ -10,8 +10,9 @@ pub fn matches(labels: [Text], typed: Str) -> List<Size> {
   positions: List<Size> = List.filled_by(labels.size, index => index)
   if wanted.is_empty() { return positions }
 
-  ranked = fuzzy.query(wanted).best_match_indexes(labels, labels.size)
-  exact = positions.filter(index => label_key(labels[index]) == wanted)
+  keys = labels.map(label => label_key(label))
+  ranked = fuzzy.query(wanted).best_match_indexes(keys, keys.size)
+  exact = positions.filter(index => keys[index] == wanted)
   exact + ranked.filter(index => not exact.has(index))
 }
 
