@@ -356,6 +356,12 @@ test "a cohort's history has its own entries, and the whole ledger's has them al
   expect desk.press("\x1ba").contains("Losses in A: 7 dead, 0 culled")
 }
 
+test "the history has the weight that a split gave the fish that stay" {
+  var desk = Desk.stocked()
+  _ = desk.press("sB\t300\t\t\t\t\t\t\t12.5\r")
+  expect desk.press("h").contains("12.5 g")
+}
+
 test "a cohort's history has every kind of entry about it, however its label was written" {
   _ = Desk.stocked().press("m\rw11.5\rc990\rl1\t2\t3\r")
   Fs.files["ledger"] = Fs.files["ledger"].replace(`"cohort":"A"`, `"cohort":"a"`)
