@@ -104,3 +104,13 @@ test "a split into many size classes agrees with the model" (
   children = List.filled_by(brood.size, at => Fish { ..brood[at], name: CohortName.all[2 + at] })
   pair.try_step(:split(:a, children, rest))
 }
+
+test "an entry's description leaves out nothing that's saved" (step: Step) {
+  entry = Entry { date: Pair {}.date, action: action_of(step) }
+  line = json.encode(entry)
+  for at in 0..line.size {
+    changed = concat([line.bytes[..at], "7", line.bytes[at + 1..]])
+    other = json.decode<Entry>(changed) catch _ { continue }
+    expect other.action == entry.action or other.action.describe() != entry.action.describe()
+  }
+}
