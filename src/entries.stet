@@ -100,12 +100,16 @@ pub fn Action.describe(self) -> Text {
     :retire(tank) => "Retired tank {tank}"
     :stock(batch) => "Stocked {batch.describe()}"
     :move(move) => "Moved {move.cohort} to {move.to}"
-    :split(split) =>
-      "Split from {split.cohort}: {split.children.map(batch => batch.describe()).join(", ")}"
+    :split(split) => split.describe()
     :lose(loss) => "Losses in {loss.cohort}: {describe_losses(loss.losses)}"
     :count(fresh) => "Counted {fresh.counted.with_commas()} in {fresh.cohort}"
     :weigh(weighing) => "Weighed {weighing.cohort} at {grams_text(weighing.grams)} g"
   }
+}
+
+fn Split.describe(self) -> Text {
+  children = @children.map(batch => batch.describe()).join(", ")
+  "Split from {@cohort}: {children}; any left at {grams_text(@rest_grams)} g"
 }
 
 fn Batch.describe(self) -> Text {
