@@ -96,6 +96,12 @@ test "the board shows each tank's biomass against its limit" {
   ]
 }
 
+test "a large tank's limit isn't cut off" {
+  var desk = Desk.new()
+  _ = desk.press("tPen 1\t30000000\t25\rnSmolts\t1800000\t250.125\r")
+  expect desk.board()[0] == "Pen 1 1,800,000 450,225.0 / 750,000.0 16 / 25 g/L ██████░░░░"
+}
+
 test "a tank can be stocked up to its limit, and no further" {
   var desk = Desk.stocked()
   expect desk.press("nB\t1\t30000.001\r").contains("T1 would be at 41 g/L, above its limit of 40.")
