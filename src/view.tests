@@ -2,6 +2,7 @@
 import system { FakeDisk }
 import ./book
 import ./model { CohortName, Fish, Model, Room, Step, TankName, Weight, opening }
+import ./units
 
 with Fs, Disk, FileInfo, FileControl = FakeDisk.new()
 
@@ -100,6 +101,38 @@ test "a large tank's limit isn't cut off" {
   var desk = Desk.new()
   _ = desk.press("tPen 1\t30000000\t25\rnSmolts\t1800000\t250.125\r")
   expect desk.board()[0] == "Pen 1 1,800,000 450,225.0 / 750,000.0 16 / 25 g/L ██████░░░░"
+}
+
+type Columns = Int where 40 <= it <= 160
+
+test "every figure is shown in full, however large it is and however narrow the window" (
+  columns: Columns,
+  liters: units.Liters,
+  count: units.SomeCount,
+  counted: units.Count,
+  weight: units.FishWeight,
+) {
+  var desk = Desk.new()
+  label = each("A", "Steelhead 2026, the small grade from the north raceway")
+  grams = units.grams_text(weight)
+  _ = desk.press(
+    "tT1\t{liters}\t{units.max_number}\rn{label}\t{count}\t0.001\rw{grams}\rc{counted}\r"
+  )
+  desk.session.resize((columns, 24))
+  words = desk.press("").words().list().join(" ")
+
+  mass = i128(max(count, counted)) * weight.units
+  (biomass, fish) = (units.kilograms_text(mass), count.with_commas())
+  capacity = units.kilograms_text(i128(liters) * units.max_number * 1000)
+  density = (mass + i128(liters) * 1000 - 1) / (i128(liters) * 1000)
+  expect words.contains("T1 {fish} {biomass} / {capacity} {density} / {units.max_number} g/L")
+  expect words.contains("{fish} {biomass} {grams} g each")
+  expect words.contains("Start {fish} = {fish} live + 0 dead + 0 culled + 0 split off")
+  if counted != count {
+    gap =
+      "{(count - counted).abs().with_commas()} {if counted < count { "missing" } else { "extra" }}"
+    expect words.contains("each ! {gap}") and words.contains("by count, so {gap}.")
+  }
 }
 
 test "a tank can be stocked up to its limit, and no further" {
