@@ -1,6 +1,7 @@
 // How the board's rows are drawn. Whatever a color says is also said in words.
 import idmap { Id }
 import time
+import unicode
 import extra/term_ui as ui
 import extra/tui { Style }
 import ./board { Row }
@@ -9,6 +10,12 @@ import ./ledger { Ledger }
 import ./tank { Tank }
 import ./units { Milligrams, grams_text, kilograms_text }
 
+// A row's label, its three figures and its status, and how wide each of those columns is.
+type Cells = [Text; 5]
+pub type Widths = [Int; 5]
+
+const gap = "  "
+const least_label_width = 16
 const gauge_cells = 10
 const unbalanced_style = Style { color: :yellow, bold: true }
 const over_limit_style = Style { color: :red, bold: true }
@@ -18,26 +25,36 @@ pub fn summary(state: Ledger, rows: [Row], today: time.Date) {
   cohorts = rows.filter_map(row => row.cohort)
   due = cohorts.count(id => state.cohorts.at(id).losses_date != today)
   unbalanced = cohorts.count(id => not state.cohorts.at(id).balances())
-  over = rows.count(
-    row => row.cohort is none and state.tanks.at(row.tank).is_over_limit(state.biomass(row.tank))
-  )
+  over = rows.count(row => row.cohort is none and is_over_limit(state, row.tank))
   ui.row(gap: 3, () => {
-    ui.label("Tank ledger, {today}", style: Style { color: :cyan, bold: true })
-    ui.spacer()
+    ui.label("Tank ledger, {today}", style: Style { color: :cyan, bold: true }, width: :fill)
     if due > 0 { ui.label("{due} due") }
     if unbalanced > 0 { ui.label("{unbalanced} unbalanced", style: unbalanced_style) }
     if over > 0 { ui.label("{over} over limit", style: over_limit_style) }
   })
 }
 
-pub fn heading() {
-  cells(["Tank / cohort", "Fish", "Biomass, kg", "Density", ""], Style { dim: true })
+fn titles() -> Cells { ["Tank / cohort", "Fish", "Biomass, kg", "Density", ""] }
+
+// Each column is as wide as its widest cell. If that's too much, only the labels are shortened.
+pub fn measure(state: Ledger, rows: [Row], today: time.Date, columns: Size) -> Widths {
+  var widths: Widths = [0; 5]
+  for cells in rows.map(row => cells_of(state, row, today)) + [titles()] {
+    for at, cell in cells { widths[at] = max(widths[at], unicode.display_width(cell)) }
+  }
+
+  scroll_bar = 1
+  room = columns - scroll_bar - widths[1..].sum(width => gap.size + width)
+  widths[0] = min(widths[0], max(room, least_label_width))
+  widths
 }
 
-pub fn line(state: Ledger, row: Row, today: time.Date) {
+pub fn heading(widths: Widths) { draw(titles(), Style { dim: true }, widths) }
+
+pub fn line(state: Ledger, row: Row, today: time.Date, widths: Widths) {
   // A cohort is highlighted exactly when its counts disagree, and a tank when it's over its limit.
-  claim cells.calls.size == 1
-  claim before cells(_, style) {
+  claim draw.calls.size == 1
+  claim before draw(_, style, _) {
     if row.cohort is some(id) {
       state.cohorts.get(id) is some(cohort)
         and (style == unbalanced_style) == (cohort.counted != cohort.live)
@@ -46,28 +63,40 @@ pub fn line(state: Ledger, row: Row, today: time.Date) {
     }
   }
 
-  if row.cohort is some(id) {
-    cohort_line(state.cohorts.at(id), today)
+  style = if row.cohort is some(id) {
+    if state.cohorts.at(id).balances() { Style {} } else { unbalanced_style }
+  } else if is_over_limit(state, row.tank) {
+    over_limit_style
   } else {
-    tank_line(state, row.tank)
+    Style { bold: true }
+  }
+
+  draw(cells_of(state, row, today), style, widths)
+}
+
+fn is_over_limit(state: Ledger, tank: Id<Tank>) -> Bool {
+  state.tanks.at(tank).is_over_limit(state.biomass(tank))
+}
+
+fn cells_of(state: Ledger, row: Row, today: time.Date) -> Cells {
+  if row.cohort is some(id) {
+    cohort_cells(state.cohorts.at(id), today)
+  } else {
+    tank_cells(state, row.tank)
   }
 }
 
-fn tank_line(state: Ledger, id: Id<Tank>) {
+fn tank_cells(state: Ledger, id: Id<Tank>) -> Cells {
   tank = state.tanks.at(id)
   biomass = state.biomass(id)
-  is_over = tank.is_over_limit(biomass)
   fish = state.placements.members_of(id).sum(cohort => Int(state.cohorts.at(cohort).live))
-  cells(
-    [
-      tank.label,
-      fish.with_commas(),
-      "{kilograms_text(biomass)} / {kilograms_text(tank.capacity())}",
-      "{tank.density(biomass)} / {tank.limit} g/L",
-      if is_over { "! OVER LIMIT" } else { gauge(biomass, tank.capacity()) },
-    ],
-    if is_over { over_limit_style } else { Style { bold: true } },
-  )
+  [
+    tank.label,
+    fish.with_commas(),
+    "{kilograms_text(biomass)} / {kilograms_text(tank.capacity())}",
+    "{tank.density(biomass)} / {tank.limit} g/L",
+    if tank.is_over_limit(biomass) { "! OVER LIMIT" } else { gauge(biomass, tank.capacity()) },
+  ]
 }
 
 fn gauge(biomass: Milligrams, capacity: Milligrams) -> Text {
@@ -77,17 +106,14 @@ fn gauge(biomass: Milligrams, capacity: Milligrams) -> Text {
   "█".repeat(filled) + "░".repeat(gauge_cells - filled)
 }
 
-fn cohort_line(cohort: Cohort, today: time.Date) {
-  cells(
-    [
-      "  {cohort.label}",
-      cohort.live.with_commas(),
-      kilograms_text(cohort.biomass()),
-      "{grams_text(cohort.weight)} g each",
-      cohort_status(cohort, today),
-    ],
-    if cohort.balances() { Style {} } else { unbalanced_style },
-  )
+fn cohort_cells(cohort: Cohort, today: time.Date) -> Cells {
+  [
+    "  {cohort.label}",
+    cohort.live.with_commas(),
+    kilograms_text(cohort.biomass()),
+    "{grams_text(cohort.weight)} g each",
+    cohort_status(cohort, today),
+  ]
 }
 
 fn cohort_status(cohort: Cohort, today: time.Date) -> Text {
@@ -96,17 +122,18 @@ fn cohort_status(cohort: Cohort, today: time.Date) -> Text {
 }
 
 fn discrepancy(cohort: Cohort) -> Text {
-  gap = (cohort.counted - cohort.live).abs().with_commas()
-  if cohort.missing() > 0 { "{gap} missing" } else { "{gap} extra" }
+  fish = (cohort.counted - cohort.live).abs().with_commas()
+  if cohort.missing() > 0 { "{fish} missing" } else { "{fish} extra" }
 }
 
-// Says more about the selected row.
+// Says more about the selected row, in three lines unless they wrap.
 pub fn details(state: Ledger, row: Row) {
   if row.cohort is some(id) { return cohort_details(state, id) }
   tank = state.tanks.at(row.tank)
   held = state.placements.members_of(row.tank).size.with_noun("cohort", "cohorts")
   ui.label("Tank {tank.label}", style: Style { bold: true })
-  ui.label("{tank.liters.with_commas()} L, up to {tank.limit.with_commas()} g/L, holding {held}")
+  ui.text("{tank.liters.with_commas()} L, up to {tank.limit.with_commas()} g/L, holding {held}")
+  ui.label("")
 }
 
 fn cohort_details(state: Ledger, id: Id<Cohort>) {
@@ -119,7 +146,7 @@ fn cohort_details(state: Ledger, id: Id<Cohort>) {
     (cohort.passed, "split off"),
   ]
   sum = terms.map(((count, name)) => "{count.with_commas()} {name}").join(" + ")
-  ui.label("Start {cohort.start.with_commas()} = {sum}")
+  ui.text("Start {cohort.start.with_commas()} = {sum}")
   if not cohort.balances() {
     remedy = if cohort.missing() > 0 {
       "Count again, or write off under losses."
@@ -127,12 +154,14 @@ fn cohort_details(state: Ledger, id: Id<Cohort>) {
       "Count again."
     }
 
-    ui.label(
+    ui.text(
       "{cohort.counted.with_commas()} by count, so {discrepancy(cohort)}. {remedy}",
       style: unbalanced_style,
     )
   } else if cohort.losses_date is some(date) {
-    ui.label("Losses were last recorded on {date}.")
+    ui.text("Losses were last recorded on {date}.")
+  } else {
+    ui.label("")
   }
 }
 
@@ -147,12 +176,9 @@ fn family(state: Ledger, id: Id<Cohort>) -> Text {
   text
 }
 
-fn cells(texts: [Text; 5], style: Style) {
-  ui.row(gap: 1, style: style, () => {
-    ui.label(texts[0], width: :weighted(17))
-    ui.label(texts[1], align: :right, width: :weighted(10))
-    ui.label(texts[2], align: :right, width: :weighted(18))
-    ui.label(texts[3], align: :right, width: :weighted(14))
-    ui.label(" {texts[4]}", width: :weighted(17))
-  })
+// A row that's too wide for the window goes on to another line, so no figure is cut off.
+fn draw(cells: Cells, style: Style, widths: Widths) {
+  var text = unicode.fit(cells[0], widths[0])
+  for at in 1..=3 { text.add(gap + unicode.pad_start(cells[at], widths[at])) }
+  ui.text(text + gap + cells[4], style: style)
 }

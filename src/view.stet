@@ -13,27 +13,7 @@ import ./forms
 pub fn show(edit state: App, today: time.Date) {
   // Losses fall due at midnight, when nobody is there to press a key.
   _ = ui.every("date", 10s)
-  board_view.summary(state.book.ledger, state.rows, today)
-  if state.rows.is_empty() {
-    ui.text("There are no tanks yet. Press t to add one.")
-    ui.spacer()
-  } else {
-    board_view.heading()
-    selected = ui.list("board", state.rows.size, state.selected, index => {
-      board_view.line(state.book.ledger, state.rows[index], today)
-    })
-
-    if selected != state.selected { (state.selected, state.notice) = (selected, none) }
-  }
-
-  ui.separator()
-  ui.column(height: :fixed(3), () => {
-    if state.selected_row() is some(row) { board_view.details(state.book.ledger, row) }
-  })
-
-  ui.separator()
-  if state.dialog is none { dialogs.notice_text(state.notice) }
-  ui.text(key_help, style: Style { dim: true })
+  ui.with_size((columns, _) => board(edit state, today, columns))
 
   cohort_keys(edit state)
   tank_keys(edit state, today)
@@ -43,6 +23,31 @@ pub fn show(edit state: App, today: time.Date) {
   if ui.is_pressed(:char('u')) { state.ask_to_undo() }
   if ui.is_pressed(:char('q')) { ui.quit() }
   dialogs.show(edit state, today)
+}
+
+fn board(edit state: App, today: time.Date, columns: Size) {
+  board_view.summary(state.book.ledger, state.rows, today)
+  if state.rows.is_empty() {
+    ui.text("There are no tanks yet. Press t to add one.")
+    ui.spacer()
+  } else {
+    widths = board_view.measure(state.book.ledger, state.rows, today, columns)
+    board_view.heading(widths)
+    selected = ui.list("board", state.rows.size, state.selected, index => {
+      board_view.line(state.book.ledger, state.rows[index], today, widths)
+    })
+
+    if selected != state.selected { (state.selected, state.notice) = (selected, none) }
+  }
+
+  ui.separator()
+  if state.selected_row() is some(row) {
+    board_view.details(state.book.ledger, row)
+    ui.separator()
+  }
+
+  if state.dialog is none { dialogs.notice_text(state.notice) }
+  ui.text(key_help, style: Style { dim: true })
 }
 
 const key_help = """

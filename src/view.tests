@@ -118,7 +118,7 @@ test "every figure is shown in full, however large it is and however narrow the 
   _ = desk.press(
     "tT1\t{liters}\t{units.max_number}\rn{label}\t{count}\t0.001\rw{grams}\rc{counted}\r"
   )
-  desk.session.resize((columns, 24))
+  desk.session.resize((columns, 40))  // This is tall enough that nothing has to be scrolled to.
   words = desk.press("").words().list().join(" ")
 
   mass = i128(max(count, counted)) * weight.units
