@@ -55,6 +55,10 @@ pub fn App.close(edit self) { (@dialog, @notice) = (none, none) }
 
 // If the action is refused or can't be saved, its dialog stays open for another try.
 pub fn App.record(edit self, action: Action, today: time.Date) {
+  // The technician is told that it's done exactly when this entry has been saved.
+  claim (@notice is some(:done(_)))
+    == any book.Book.record(_, _, entry) returned _ { entry == Entry { date: today, action } }
+
   next = @book.record(@path, Entry { date: today, action }) catch e {
     return match e {
       Refusal(reason) => @refuse(reason.message())
@@ -91,6 +95,8 @@ pub fn App.ask_to_undo(edit self) {
 }
 
 pub fn App.undo(edit self, last: Entry) {
+  claim (@notice is some(:done(_))) == (book.Book.undo returned _)
+
   next = @book.undo(@path) catch e {
     return match e {
       io.Error(error) => @report_unsaved(error)
@@ -105,6 +111,8 @@ pub fn App.undo(edit self, last: Entry) {
 // The reason may no longer hold if another terminal has changed the file. If there's no file to
 // read, the board is all that there is to go by.
 fn App.refuse(edit self, reason: Str) {
+  claim @notice is some(:problem(_))
+
   is_outdated = @book.is_outdated(@path) catch _ { false }
   if is_outdated { @reload() } else { @notice = :problem(reason) }
 }

@@ -59,6 +59,7 @@ pub fn Book.record(self, path: Path, entry: Entry) -> Book {
   }
 
   claim if succeeds { has_saved(self, path, result) }
+  claim never uses files except [Book.replace_file]
 
   var next = copy self
   entry.apply(edit next.ledger)
@@ -86,9 +87,12 @@ spec fn adds_line(before: [u8], after: [u8], entry: Entry) -> Bool {
 // Returns the book without its last entry, once that's gone from the disk.
 pub fn Book.undo(self, path: Path) -> Book {
   require not @entries.is_empty()
+  claim before Book.replace_file(_, _, next) { drops_line(@contents, next.contents) }
   claim if succeeds {
-    result.contents.is_prefix_of(@contents) and has_saved(self, path, result)
+    drops_line(@contents, result.contents) and has_saved(self, path, result)
   }
+
+  claim never uses files except [Book.replace_file]
 
   (_, last_line) = @contents.trim_end().cut_last('\n')
   kept = if last_line is some(line) { @contents.trim_end().size - line.size } else { 0 }
@@ -97,9 +101,20 @@ pub fn Book.undo(self, path: Path) -> Book {
   next
 }
 
+// Whole lines are kept, and what goes is a single line and any blank space after it.
+spec fn drops_line(before: [u8], after: [u8]) -> Bool {
+  end = before.trim_end().size
+  after.is_prefix_of(before)
+    and (after.size == 0 or after.last() == '\n')
+    and (after.size < end or end == 0)
+    and every at in after.size..end { before[at] != '\n' }
+}
+
 // Another terminal may have the same file open, and its entries mustn't be overwritten.
 fn Book.replace_file(self, path: Path, next: Book) {
   claim if succeeds { io.update(path: path) returned _ }
+  claim io.update.calls.size == 1
+  claim never uses files except [io.update]
 
   io.update(path, wait: 5s, found => {
     claim if succeeds { (found else []) == @contents and result == next.contents }

@@ -12,8 +12,8 @@ import ./app { App }
 import ./book
 import ./view
 
-// Nothing is written except through the book's check that the file hasn't changed.
-claim never uses files except [files.read, book.Book.replace_file]
+// Nothing is written except by recording an entry or undoing one.
+claim never uses files except [files.read, book.Book.record, book.Book.undo]
 
 // Keeps a ledger of fish cohorts and their tanks in FILE.
 data Options { file: cli.File }
