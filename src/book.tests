@@ -86,3 +86,17 @@ test "undo doesn't remove another terminal's entry" {
   _ = stale.record("ledger", new_tank("T2"))
   expect stale.undo("ledger") fails Outdated {}
 }
+
+// The built program wrote this file, which has every kind of entry. It must always load.
+const sample: [u8] = embed "samples/hatchery.jsonl"
+
+test "a real file adds up to what was typed" {
+  Fs.files["ledger"] = copy sample
+  state = load("ledger").ledger
+  parent = state.cohorts.at(state.find_cohort("Steelhead 26"))
+  expect (parent.live, parent.counted, parent.dead, parent.culled, parent.passed)
+    == (19_945, 19_940, 50, 5, 5000)
+  expect state.biomass(state.find_tank("Raceway 1")) == 19_945 * 13_500
+  expect state.biomass(state.find_tank("Étang")) == 4000 * 8250 + 1000 * 20_000
+  expect state.find_tank("Old") fails Refusal.no_such_tank(_)
+}

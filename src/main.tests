@@ -72,6 +72,16 @@ test "a file that isn't a ledger is left alone" with scenarios {
   })
 }
 
+const sample: [u8] = embed "samples/hatchery.jsonl"
+
+// A thorough run repeats this with the file damaged.
+test "the board opens on a real file" with scenarios {
+  scenarios.run(main, autostart: false, () => {
+    write_file("ledger", sample)
+    expect shows(start(), "! 5 missing")
+  })
+}
+
 test "a file that can't be read isn't taken for an empty ledger" with scenarios {
   scenarios.run(main, autostart: false, () => {
     write_file("ledger/notes", "This makes it a folder.")
