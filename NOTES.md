@@ -2,9 +2,13 @@
 
 ## Open questions
 - **What does a fresh count do when it disagrees with the books?** The spec wants the counts always to balance, and also wants cohorts that don't balance to be highlighted. So a count never overwrites the live count. It's kept beside it, and the cohort is highlighted until the two agree: by another count, or by writing the missing fish off as deaths.
-- **May a surplus be written into the books?** No, since that would change a starting count, and a split would no longer add up. Count the cohort at its book figure, and stock the extra fish as a new cohort.
+- **May a surplus be written into the books?** No, since that would change a starting count, and a split would no longer add up. Count the cohort at its book figure, and stock the extra fish as a new cohort. That fails in a full tank: the stocking is refused, so those fish are off the books and the tank no longer shows as over its limit. And until it's done, deaths beyond the book figure are refused. The alternative is an entry for fish that were found, which adds to the starting count.
 - **Which way is "whole grams per liter" rounded?** Up, which is the safer way for the fish. A tank at 40.001 g/L is at 41, and is above a limit of 40.
 - **Which count does biomass use while a cohort doesn't balance?** The larger of the two, for the same reason.
+- **Should a cohort that doesn't balance also show whether its losses are due?** Its row and its details show only the difference. It's counted in "due" at the top, and its history has the answer. The alternative is to show both, in a wider row.
+- **Should labels that look the same count as the same?** "T 1" with one space or two are different labels, and so is one with an invisible character, as a paste can bring. That character alone makes a label that looks blank. Refusing these could stop an existing file from loading.
+- **Should an open board follow another terminal by itself?** It reloads only when a change is tried, so until then it may show old figures.
+- **Should losses for today still count after an entry with another date?** Only a cohort's last entry of losses counts. If the clock is wrong for that one, today's losses show as due again, and might be entered twice. The alternative is to look for any entry with today's date.
 
 ## Rules that must always hold
 1. No fish goes unaccounted for: a cohort's starting count equals its live count, plus its deaths, its culls and the fish that it passed to its children.
@@ -20,10 +24,12 @@
 - A cohort is closed once its live count and its latest count are both zero. It leaves the board, and its entries stay in the ledger.
 - Stocking is refused above a tank's limit, as a move is. A count or a weight is never refused for that, and the tank is then marked as over its limit. Fish can still leave such a tank, or be graded in it if that adds no weight.
 - A split is made whole or not at all. Fish that aren't given to a child stay in the parent, and the split can give them a new mean weight.
+- A move lists every tank. The cohort's own comes last unless it's the best match, and choosing it is refused.
+- The board never cuts a figure short. It shortens labels, to no fewer than 16 columns, and then wraps the row.
 - Labels ignore case. A cohort's label is never used again, but a retired tank's can be.
 - A tank's volume and limit are fixed. To change them, empty it, retire it and add it again.
 - Counts, liters and limits are whole numbers up to 999,999,999, typed without commas. A mean weight is from 0.001 to 999999.999 g. Kilograms are shown rounded up to a tenth.
-- An entry has the computer's local date. A cohort's losses are due until it has an entry of losses for today. Only its last one counts, in case the clock was wrong. A board that's left open moves on to the new day by itself.
+- An entry has the computer's local date. A cohort's losses are due until it has an entry of losses for today. A board that's left open moves on to the new day by itself.
 - Undo can be repeated, also after a restart, and leaves no trace in the file.
 - The file has a line of JSON for each entry. If a line is damaged or breaks a rule, the program names it and exits with 1, and leaves the file alone.
-- If the file has changed since the board read it, as from another terminal, the next change isn't made. The board is reloaded, and says so.
+- If the file has changed since the board read it, as from another terminal, the next change is neither made nor refused. The board is reloaded, and says so. The selection stays on its label, if that's still there.

@@ -43,8 +43,9 @@ These hold for every entry, whether it was typed or read from the file. Undo is 
 - An entry is accepted exactly when the rules allow it, so a move or a split that fits is never refused. It then does what it says, and changes no other cohort. One that's refused leaves the ledger as it was, and isn't saved.
 
 About the board and the file:
-- The board's rows are the tanks and the live cohorts, each cohort with its own tank. A cohort's row is given the highlight exactly when its counts disagree, and a tank's exactly when it's over its limit. Putting the rows on the screen is only tested.
-- An entry counts as recorded only once its save has succeeded. That save is all that the file had, plus a line that reads back as the same entry, and it's made only if the file still held what the board last saw. The program writes files in no other way, apart from undo, which makes the same check. That a save outlasts a crash is only tested.
+- The board's rows are the tanks and the live cohorts, each cohort paired with its own tank. A cohort's row is given the highlight exactly when its counts disagree, and a tank's exactly when it's over its limit. Their order, which puts a cohort under its tank, and drawing them are only tested.
+- An entry or an undo is reported as done exactly when its save has succeeded. An entry's save is all that the file had, plus a line that reads back as the same entry. An undo's is all that it had, less the last line that isn't blank. The program writes files in no other way. That a save outlasts a crash is only tested.
+- A save is made only if the file still held what the board last saw. Other copies of this program wait their turn, but an editor doesn't, so a change that it saves in that same instant can be lost.
 
 The proofs take Stet's libraries as correct, and say nothing of a call that panics. Which labels count as the same is only tested.
 
@@ -53,8 +54,10 @@ The proofs take Stet's libraries as correct, and say nothing of a call that pani
 - Sums, indexes and lookups that aren't proved safe are checked where they happen. If one failed, the board would report it and drop that key, and at the start the program would stop.
 
 ## What's only tested
-- The keys, the forms, the figures and colors on the screen, undo, and loading the file. Random entries are typed in, with undos, restarts and new days between them, and the board is compared with a plain model after each. The ledger alone is compared with it too, on splits of up to six children.
+- The keys, the forms, the figures and colors on the screen, the ledger after an undo, and loading the file. Random entries are typed in, with undos, restarts and new days between them, and the board is compared with a plain model after each. The ledger alone is compared with it too, on splits of up to six children.
 - The date: in several time zones, with a clock that was wrong, and on a board that's left open past midnight.
 - Saving an entry or an undo, with a kill, a failing disk or a power cut partway through, and two terminals at once.
-- The search and the history.
+- Reloading a board that's out of date, whatever is tried on it.
+- That figures are shown in full, in windows of 40 to 160 columns.
+- The search, the choice of a move's tank, and the history.
 - Size: with 1,000 cohorts and a year of daily losses, starting or recording takes about 0.2 s.
