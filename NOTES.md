@@ -1,13 +1,9 @@
 # Notes
 
 ## Open questions
-- **What does a fresh count do when it disagrees with the books?** The spec wants the counts always to balance, and also wants cohorts that don't balance to be highlighted. So a count never overwrites the live count. It's kept beside it, and the cohort is highlighted until the two agree: by another count, or by writing the missing fish off as deaths.
 - **May a surplus be written into the books?** No, since that would change a starting count, and a split would no longer add up. Count the cohort at its book figure, and stock the extra fish as a new cohort. That fails in a full tank: the stocking is refused, so those fish are off the books and the tank no longer shows as over its limit. And until it's done, deaths beyond the book figure are refused. The alternative is an entry for fish that were found, which adds to the starting count.
-- **Which way is "whole grams per liter" rounded?** Up, which is the safer way for the fish. A tank at 40.001 g/L is at 41, and is above a limit of 40.
-- **Which count does biomass use while a cohort doesn't balance?** The larger of the two, for the same reason.
 - **Should a cohort that doesn't balance also show whether its losses are due?** Its row and its details show only the difference. It's counted in "due" at the top, and its history has the answer. The alternative is to show both, in a wider row.
 - **Should labels that look the same count as the same?** "T 1" with one space or two are different labels, and so is one with an invisible character, as a paste can bring. That character alone makes a label that looks blank. Refusing these could stop an existing file from loading.
-- **Should an open board follow another terminal by itself?** It reloads only when a change is tried, so until then it may show old figures.
 - **Should losses for today still count after an entry with another date?** Only a cohort's last entry of losses counts. If the clock is wrong for that one, today's losses show as due again, and might be entered twice. The alternative is to look for any entry with today's date.
 
 ## Rules that must always hold
@@ -19,6 +15,9 @@
 6. An entry that's refused changes nothing, and one that the board has accepted is never lost.
 
 ## Other rules
+- A count never overwrites the books. It's kept beside the live count, and the cohort is highlighted until the two agree.
+- Biomass uses the larger of a cohort's live count and its latest count.
+- Density rounds up: a tank at 40.001 g/L is at 41, and is above a limit of 40.
 - Deaths, culls and splits come off both the live count and the latest count, so they don't settle a difference between them. They can't take more fish than the smaller of the two.
 - Fish that are written off go down as deaths, and can't be more than are missing.
 - A cohort is closed once its live count and its latest count are both zero. It leaves the board, and its entries stay in the ledger.
@@ -32,4 +31,5 @@
 - An entry has the computer's local date. A cohort's losses are due until it has an entry of losses for today. A board that's left open moves on to the new day by itself.
 - Undo can be repeated, also after a restart, and leaves no trace in the file.
 - The file has a line of JSON for each entry. If a line is damaged or breaks a rule, the program names it and exits with 1, and leaves the file alone.
+- A board follows another terminal only when a change is tried, so until then it may show old figures.
 - If the file has changed since the board read it, as from another terminal, the next change is neither made nor refused. The board is reloaded, and says so. The selection stays on its label, if that's still there.

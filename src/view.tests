@@ -382,6 +382,15 @@ test "a board that's out of date doesn't refuse what the file allows" {
   expect second.press("r").contains("Retired tank T1")
 }
 
+test "a board doesn't follow another terminal until a change is tried" {
+  var first = Desk.stocked(), second = Desk.new()
+  before = second.board()
+  _ = first.press("l5\r")
+  _ = second.press("/a\r" + each("", "h\x1b", "a\x1b", "l5\x1b"))
+  expect second.board() == before
+  expect second.press("l\r").contains("Not done") and second.board() == first.board()
+}
+
 test "an empty ledger has nothing to undo" {
   expect Desk.new().press("tT1\t1\t1\ruyu").contains("There's nothing to undo.")
 }
