@@ -266,6 +266,26 @@ test "extra fish keep a cohort in its tank" {
   expect desk.state.rows.size == 2
 }
 
+// T1 may hold 40 kg. It has Coho, with 1,000 fish, which is selected.
+fn Desk.with_coho(grams: Int) -> Desk {
+  var desk = Desk.new()
+  _ = desk.press("tT1\t1000\t40\rnCoho\t1000\t{grams}\r")
+  desk
+}
+
+test "extra fish in a full tank are put on the books, and it stays over its limit" {
+  var desk = Desk.with_coho(40)
+  _ = desk.press("c1010\rf10\r")
+  if each(false, true) { desk = Desk.new() }
+  expect desk.board()
+    == ["T1 1,010 40.4 / 40.0 41 / 40 g/L ! OVER LIMIT", "Coho 1,010 40.4 40 g each losses due"]
+  expect desk.press("/coho\r").contains("Start 1,010 (10 found) = 1,010 live + 0 dead")
+  expect not desk.is_highlighted(1)
+
+  expect desk.press("uy").contains("Start 1,000 = 1,000 live")
+  expect desk.board()[1].contains("! 10 extra") and desk.is_highlighted(1)
+}
+
 test "fish can outgrow their tank, and the board says so" {
   var desk = Desk.stocked()
   expect desk.press("w40.5\r").contains("1 over limit")
