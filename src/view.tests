@@ -286,6 +286,27 @@ test "extra fish in a full tank are put on the books, and it stays over its limi
   expect desk.board()[1].contains("! 10 extra") and desk.is_highlighted(1)
 }
 
+test "the books can be brought to any true count, and no fish or warning is lost on the way" (
+  stocked: units.SomeCount,
+  counted: units.SomeCount,
+  weight: units.FishWeight,
+) {
+  // The tank is as small as will take the cohort, or has all the room that it could want.
+  least = (i128(stocked) * weight.units + 999_999_999) / 1_000_000_000
+  liters = each(least, i128(units.max_number))
+  var desk = Desk.new()
+  desk.session.resize((160, 24))
+  _ = desk.press("tT1\t{liters}\t1000000\rnA\t{stocked}\t{units.grams_text(weight)}\rc{counted}\r")
+  if counted < stocked { _ = desk.press("l\t\t{stocked - counted}\r") }
+  if counted > stocked { _ = desk.press("f{counted - stocked}\r") }
+
+  mass = i128(counted) * weight.units
+  board = desk.board()
+  expect board[0].starts_with("T1 {counted.with_commas()} {units.kilograms_text(mass)} / ")
+  expect board[0].ends_with("OVER LIMIT") == (mass > liters * 1_000_000_000)
+  expect not desk.is_highlighted(1)
+}
+
 test "fish can outgrow their tank, and the board says so" {
   var desk = Desk.stocked()
   expect desk.press("w40.5\r").contains("1 over limit")
