@@ -1,18 +1,18 @@
 # Notes
 
 ## Open questions
-- **May a surplus be written into the books?** No, since that would change a starting count, and a split would no longer add up. Count the cohort at its book figure, and stock the extra fish as a new cohort. That fails in a full tank: the stocking is refused, so those fish are off the books and the tank no longer shows as over its limit. And until it's done, deaths beyond the book figure are refused. The alternative is an entry for fish that were found, which adds to the starting count.
 - **Should a cohort that doesn't balance also show whether its losses are due?** Its row and its details show only the difference. It's counted in "due" at the top, and its history has the answer. The alternative is to show both, in a wider row.
 - **Should labels that look the same count as the same?** "T 1" with one space or two are different labels, and so is one with an invisible character, as a paste can bring. That character alone makes a label that looks blank. Refusing these could stop an existing file from loading.
 - **Should losses for today still count after an entry with another date?** Only a cohort's last entry of losses counts. If the clock is wrong for that one, today's losses show as due again, and might be entered twice. The alternative is to look for any entry with today's date.
 
 ## Rules that must always hold
-1. No fish goes unaccounted for: a cohort's starting count equals its live count, plus its deaths, its culls and the fish that it passed to its children.
-2. The children of a split add up exactly to what left the parent.
+1. No fish goes unaccounted for: a cohort's starting count equals its live count, plus its deaths, its culls and the fish that it passed to its children. Only found fish change a starting count, and never by more than a count showed to be extra.
+2. The children of a split, less the fish found in them since, add up exactly to what left the parent.
 3. No move or split pushes a tank's biomass above its limit.
 4. Every live cohort is in exactly one tank, and a tank can't be retired while it holds one.
 5. A count that disagrees with the books stays highlighted until someone settles it.
 6. An entry that's refused changes nothing, and one that the board has accepted is never lost.
+7. Every file that opened before still opens, with the same counts and biomass.
 
 ## Other rules
 - A count never overwrites the books. It's kept beside the live count, and the cohort is highlighted until the two agree.
@@ -20,6 +20,7 @@
 - Density rounds up: a tank at 40.001 g/L is at 41, and is above a limit of 40.
 - Deaths, culls and splits come off both the live count and the latest count, so they don't settle a difference between them. They can't take more fish than the smaller of the two.
 - Fish that are written off go down as deaths, and can't be more than are missing.
+- Found fish raise the starting count and the live count, and leave the latest count and any parent alone. They can't be more than are extra, or take the starting count past 999,999,999. A tank's limit never refuses them, and they aren't an entry of losses.
 - A cohort is closed once its live count and its latest count are both zero. It leaves the board, and its entries stay in the ledger.
 - Stocking is refused above a tank's limit, as a move is. A count or a weight is never refused for that, and the tank is then marked as over its limit. Fish can still leave such a tank, or be graded in it if that adds no weight.
 - A split is made whole or not at all. Fish that aren't given to a child stay in the parent, and the split can give them a new mean weight.

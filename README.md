@@ -22,6 +22,7 @@ The arrows select a row. In a form, Tab goes to the next field, Enter records it
 |-|-|
 | `l` | Records the cohort's deaths and culls, and writes off fish that a count found missing. Leave it blank for a morning with no losses |
 | `c` | Enters a fresh count |
+| `f` | Records found fish: puts fish that a count showed to be extra on the books, by adding them to the cohort's starting count |
 | `w` | Enters a new mean weight |
 | `m` | Moves the cohort to another tank |
 | `s` | Splits or grades the cohort. Each row is a new cohort, whose weight and tank are the parent's if they're left blank |
@@ -35,11 +36,12 @@ The arrows select a row. In a form, Tab goes to the next field, Enter records it
 
 ## What's proved
 These hold for every entry, whether it was typed or read from the file. Undo is outside them, since it takes an entry back.
-- A cohort's starting count always equals its live count plus its deaths, its culls and the fish passed to its children. No entry drops a cohort, changes its starting count or lowers its losses.
-- A parent's children began with exactly the fish that it passed on, and a split takes just their total from it. Each child gets the label, count, weight and tank that the entry gives it.
+- A cohort's starting count always equals its live count plus its deaths, its culls and the fish passed to its children. No entry drops a cohort or lowers its losses.
+- Only found fish change a starting count, and never by more than the latest count showed to be extra. They change no tank's biomass.
+- A parent's children, less the fish found in them since, started with exactly the fish that it passed on, and a split takes just their total from it. Each child gets the label, count, weight and tank that the entry gives it.
 - After any entry but a fresh count or a weighing, every tank that has gained weight is within its limit.
 - Every live cohort is in exactly one tank, which hasn't been retired. A tank can be retired exactly when it holds no cohort.
-- The difference between a cohort's live count and its latest count changes only by a fresh count of that cohort, or by writing off its missing fish.
+- The difference between a cohort's live count and its latest count changes only by a fresh count of that cohort, by writing off its missing fish, or by recording found fish in it.
 - An entry is accepted exactly when the rules allow it, so a move or a split that fits is never refused. It then does what it says, and changes no other cohort. One that's refused leaves the ledger as it was, and isn't saved.
 
 About the board and the file:

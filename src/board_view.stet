@@ -146,12 +146,13 @@ fn cohort_details(state: Ledger, id: Id<Cohort>) {
     (cohort.passed, "split off"),
   ]
   sum = terms.map(((count, name)) => "{count.with_commas()} {name}").join(" + ")
-  ui.text("Start {cohort.start.with_commas()} = {sum}")
+  found = if cohort.found > 0 { " ({cohort.found.with_commas()} found)" } else { "" }
+  ui.text("Start {cohort.start.with_commas()}{found} = {sum}")
   if not cohort.balances() {
     remedy = if cohort.missing() > 0 {
       "Count again, or write off under losses."
     } else {
-      "Count again."
+      "Count again, or press f to record found fish."
     }
 
     ui.text(

@@ -1,7 +1,7 @@
 // A cohort of fish, and its counts.
 import time
 import ./refusal { Refusal }
-import ./units { Count, FishWeight, Label, Milligrams, SomeCount }
+import ./units { Count, FishWeight, Label, Milligrams, SomeCount, max_number }
 
 // Deaths and culls are fish that were taken out of the tank. Fish that are written off are ones
 // that a count has already shown to be missing, and they go down as dead too.
@@ -10,6 +10,8 @@ pub data Losses { deaths: Count = 0, culls: Count = 0, written_off: Count = 0 }
 pub type Cohort {
   pub readonly label: Label,
   pub readonly start: Count,
+  // The part of `start` that a count showed to be extra, and that was then put on the books.
+  pub readonly found: Count = 0,
   pub readonly live: Count,
   pub readonly dead: Count = 0,
   pub readonly culled: Count = 0,
@@ -24,6 +26,7 @@ pub type Cohort {
 }
   // No fish goes unaccounted for.
   claim @start == @live + @dead + @culled + @passed
+  claim @found < @start
 
 // Claims use these two to say that the rest of a record stays as it was.
 pub spec fn Cohort.with_count(self, counted: Count) -> Cohort { Cohort { ..self, counted } }
@@ -37,6 +40,8 @@ pub fn Cohort.new(label: Label, count: SomeCount, weight: FishWeight) -> Cohort 
 pub fn Cohort.balances(self) -> Bool { @counted == @live }
 
 pub fn Cohort.missing(self) -> Count { max(@live - @counted, 0) }
+
+pub fn Cohort.extra(self) -> Count { max(@counted - @live, 0) }
 
 // The fish that both the books and the count agree are there. No more than these can be taken out.
 pub fn Cohort.on_hand(self) -> Count { min(@live, @counted) }
@@ -68,6 +73,14 @@ pub fn Cohort.lose(edit self, losses: Losses, date: time.Date) {
   @dead += losses.deaths + losses.written_off
   @culled += losses.culls
   @losses_date = date
+}
+
+pub fn Cohort.add_found(edit self, count: SomeCount) {
+  if count > @extra() { fail Refusal.too_few_extra(@label, @extra()) }
+  if @start + count > max_number { fail Refusal.start_too_large(@label) }
+  @start += count
+  @found += count
+  @live += count
 }
 
 pub fn Cohort.pass_on(edit self, count: Count) {

@@ -18,6 +18,7 @@ pub data Split { cohort: Label, children: List<Batch>, rest_grams: FishWeight }
 pub data Loss { cohort: Label, losses: Losses }
 pub data FreshCount { cohort: Label, counted: Count }
 pub data Weighing { cohort: Label, grams: FishWeight }
+pub data FoundFish { cohort: Label, count: SomeCount }
 
 pub type Action =
   | add_tank(Tank)
@@ -28,6 +29,7 @@ pub type Action =
   | lose(Loss)
   | count(FreshCount)
   | weigh(Weighing)
+  | add_found(FoundFish)
 
 pub data Entry { date: time.Date, action: Action }
 pub Entry is Json { is_saved = true }
@@ -48,6 +50,14 @@ pub fn Entry.apply(self, edit state: Ledger) {
     missing_from(state, id) == missing_from(old state, id) or @action.may_settle(old state, id)
   }
 
+  // No fish are put on the books that a count hadn't shown to be there.
+  claim every id: Id<Cohort> {
+    if (old state).cohorts.get(id) is some(was) and state.cohorts.get(id) is some(now) {
+      now.start == was.start
+        or (@action is :add_found(_) and 0 < now.start - was.start <= was.counted - was.live)
+    }
+  }
+
   match @action {
     :add_tank(tank) => _ = state.add_tank(tank)
     :retire(tank) => state.retire(state.find_tank(tank))
@@ -61,6 +71,7 @@ pub fn Entry.apply(self, edit state: Ledger) {
     :lose(loss) => state.lose(state.find_cohort(loss.cohort), loss.losses, @date)
     :count(fresh) => state.count(state.find_cohort(fresh.cohort), fresh.counted)
     :weigh(weighing) => state.weigh(state.find_cohort(weighing.cohort), weighing.grams)
+    :add_found(found) => state.add_found(state.find_cohort(found.cohort), found.count)
   }
 }
 
@@ -88,6 +99,7 @@ pub fn Action.involves(self, cohort: Label) -> Bool {
     :lose(loss) => [loss.cohort]
     :count(fresh) => [fresh.cohort]
     :weigh(weighing) => [weighing.cohort]
+    :add_found(found) => [found.cohort]
   }
 
   labels.any(label => label_key(label) == label_key(cohort))
@@ -104,6 +116,7 @@ pub fn Action.describe(self) -> Text {
     :lose(loss) => "Losses in {loss.cohort}: {describe_losses(loss.losses)}"
     :count(fresh) => "Counted {fresh.counted.with_commas()} in {fresh.cohort}"
     :weigh(weighing) => "Weighed {weighing.cohort} at {grams_text(weighing.grams)} g"
+    :add_found(found) => "Found {found.count.with_commas()} in {found.cohort}"
   }
 }
 

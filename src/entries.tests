@@ -32,6 +32,7 @@ fn action_of(step: Step) -> Action {
       :lose(Loss { cohort: label(name.name), losses: Losses { deaths, culls, written_off } })
     :count(name, counted) => :count(FreshCount { cohort: label(name.name), counted })
     :weigh(name, weight) => :weigh(Weighing { cohort: label(name.name), grams: grams(weight) })
+    :add_found(name, count) => :add_found(FoundFish { cohort: label(name.name), count })
   }
 }
 
@@ -45,8 +46,8 @@ fn expect_same(state: Ledger, model: Model) {
   for name, record in model.records {
     id = state.find_cohort(label(name.name))
     cohort = state.cohorts.at(id)
-    expect (cohort.start, cohort.live, cohort.dead, cohort.culled)
-      == (record.start, model.live(name), record.dead, record.culled)
+    expect (cohort.start, cohort.found, cohort.live, cohort.dead, cohort.culled)
+      == (record.start, record.found, model.live(name), record.dead, record.culled)
     expect cohort.counted == record.counted
       and cohort.balances() == (record.counted == model.live(name))
     home = if model.is_open(name) { some(state.find_tank(label(record.tank.name))) } else { none }

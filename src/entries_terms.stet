@@ -7,11 +7,12 @@ spec fn missing_from(state: Ledger, id: Id<Cohort>) -> Int {
   if state.cohorts.get(id) is some(cohort) { cohort.live - cohort.counted } else { 0 }
 }
 
-// The action is a fresh count of this very cohort, or writes off some of its fish.
+// The action is a fresh count of this very cohort, or writes off or finds some of its fish.
 spec fn Action.may_settle(self, state: Ledger, id: Id<Cohort>) -> Bool {
   match self {
     :count(fresh) => state.cohort_named(fresh.cohort) == id
     :lose(loss) => state.cohort_named(loss.cohort) == id and loss.losses.written_off > 0
+    :add_found(found) => state.cohort_named(found.cohort) == id
     else => false
   }
 }
@@ -43,6 +44,8 @@ pub spec fn Action.is_allowed(self, state: Ledger) -> Bool {
     :lose(loss) => state.cohort_named(loss.cohort) is some(id) and state.can_lose(id, loss.losses)
     :count(fresh) => state.cohort_named(fresh.cohort) is some(id) and state.is_open(id)
     :weigh(weighing) => state.cohort_named(weighing.cohort) is some(id) and state.is_open(id)
+    :add_found(found) =>
+      state.cohort_named(found.cohort) is some(id) and state.can_add_found(id, found.count)
   }
 }
 
@@ -64,5 +67,7 @@ pub spec fn Entry.was_applied(self, before: Ledger, after: Ledger) -> Bool {
       and ledger.was_counted(before, after, id, fresh.counted)
     :weigh(weighing) => before.cohort_named(weighing.cohort) is some(id)
       and ledger.was_weighed(before, after, id, weighing.grams)
+    :add_found(found) => before.cohort_named(found.cohort) is some(id)
+      and ledger.was_found(before, after, id, found.count)
   }
 }

@@ -1,7 +1,7 @@
 // The forms that a technician fills in, and how what's typed becomes an action.
 import unicode
 import ./cohort { Cohort, Losses }
-import ./entries { Action, Batch, FreshCount, Loss, Split, Weighing }
+import ./entries { Action, Batch, FoundFish, FreshCount, Loss, Split, Weighing }
 import ./tank { Tank }
 import ./units { Count, FishWeight, Grams, Label, grams_text, max_number }
 
@@ -14,6 +14,7 @@ pub type Purpose =
   | lose(cohort: Label)
   | count(cohort: Label)
   | weigh(cohort: Label)
+  | add_found(cohort: Label)
 
 pub data Form { purpose: Purpose, title: Text, fields: List<Field> }
 
@@ -113,6 +114,14 @@ pub fn weigh(cohort: Cohort) -> Form {
   }
 }
 
+pub fn add_found(cohort: Cohort) -> Form {
+  Form {
+    purpose: :add_found(cohort.label),
+    title: "Found fish in {cohort.label}",
+    fields: [Field { title: "Fish found", hint: "of the {cohort.extra().with_commas()} extra" }],
+  }
+}
+
 pub fn Form.action(self) -> Action {
   match @purpose {
     :add_tank => :add_tank(Tank { label: @label(0), liters: @number(1, 1), limit: @number(2, 1) })
@@ -122,6 +131,7 @@ pub fn Form.action(self) -> Action {
     :lose(cohort) => :lose(Loss { cohort, losses: @losses() })
     :count(cohort) => :count(FreshCount { cohort, counted: @number(0, 0) })
     :weigh(cohort) => :weigh(Weighing { cohort, grams: @weight(0) })
+    :add_found(cohort) => :add_found(FoundFish { cohort, count: @number(0, 1) })
   }
 }
 

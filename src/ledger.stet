@@ -45,12 +45,12 @@ pub type Ledger {
       known_key(cohort.label) is some(key) and @cohorts.find(key) == id
     }
   }
-  // A parent's children began with exactly the fish that left it.
+  // A parent's children, less the fish found in them since, are exactly the fish that left it.
   claim every id: Id<Cohort> {
     if @cohorts.get(id) is some(parent) { parent.passed == children_total(@families, @cohorts, id) }
   }
-  // Nothing makes the counts balance by dropping a cohort, changing its start or forgetting a loss.
-  // Nor does a label ever come to mean another cohort.
+  // Nothing makes the counts balance by dropping a cohort, forgetting a loss or changing its start,
+  // other than by found fish. Nor does a label ever come to mean another cohort.
   claim every method { keeps_records(old @cohorts, @cohorts) }
 
 pub fn Ledger.new() -> Ledger { Ledger {} }
@@ -257,6 +257,18 @@ pub fn Ledger.lose(edit self, cohort: Id<Cohort>, losses: Losses, date: time.Dat
   @update(cohort, changed)
 }
 
+// A tank's biomass already includes extra fish, so there's no limit to check.
+pub fn Ledger.add_found(edit self, cohort: Id<Cohort>, count: SomeCount) {
+  require @cohorts.has(cohort)
+  claim succeeds == (old self).can_add_found(cohort, count)
+  claim if fails { identical(self, old self) } else { was_found(old self, self, cohort, count) }
+  claim every tank: Id<Tank> { @load(tank) == (old self).load(tank) }
+
+  var changed = @live_cohort(cohort)
+  changed.add_found(count)
+  @update(cohort, changed)
+}
+
 // A count and a weight are facts, so they're accepted even if they put a tank over its limit.
 pub fn Ledger.count(edit self, cohort: Id<Cohort>, counted: Count) {
   require @cohorts.has(cohort)
@@ -296,9 +308,8 @@ fn Ledger.home(self, cohort: Id<Cohort>) -> Id<Tank> {
 // Stores a live cohort's new counts, and takes it out of its tank if they close it.
 fn Ledger.update(edit self, id: Id<Cohort>, take changed: Cohort) {
   proved require @cohorts.has(id) and @cohorts.at(id).is_live()
-  proved require changed.start == @cohorts.at(id).start and changed.passed == @cohorts.at(id).passed
-  proved require changed.label == @cohorts.at(id).label
-  proved require changed.dead >= @cohorts.at(id).dead and changed.culled >= @cohorts.at(id).culled
+  proved require keeps_record(@cohorts.at(id), changed)
+  proved require changed.label == @cohorts.at(id).label and changed.passed == @cohorts.at(id).passed
   claim changes_only(old self, self, id) and @cohorts.get(id) == changed
   claim stays_put(old self, self, id)
   claim every tank: Id<Tank> { @load_besides(tank, id) == (old self).load_besides(tank, id) }

@@ -3,22 +3,25 @@
 // accepted, and a `was_` term says what it did and what it left alone.
 part of ledger
 
+spec fn keeps_record(was: Cohort, now: Cohort) -> Bool {
+  now.start - now.found == was.start - was.found
+    and now.found >= was.found
+    and now.dead >= was.dead
+    and now.culled >= was.culled
+}
+
 pub spec fn keeps_records(before: Cohorts, after: Cohorts) -> Bool {
   every id: Id<Cohort> {
-    if before.get(id) is some(was) {
-      after.get(id) is some(now)
-        and now.start == was.start
-        and now.dead >= was.dead
-        and now.culled >= was.culled
-    }
+    if before.get(id) is some(was) { after.get(id) is some(now) and keeps_record(was, now) }
   }
     and every key: Text {
       before.find(key) is none or after.find(key) == before.find(key)
     }
 }
 
-spec fn start_of(cohorts: Cohorts, id: Id<Cohort>) -> Int {
-  if cohorts.get(id) is some(cohort) { cohort.start } else { 0 }
+// The fish that a cohort was stocked or split off with.
+spec fn first_count(cohorts: Cohorts, id: Id<Cohort>) -> Int {
+  if cohorts.get(id) is some(cohort) { cohort.start - cohort.found } else { 0 }
 }
 
 spec fn children_total(
@@ -26,7 +29,7 @@ spec fn children_total(
   cohorts: Cohorts,
   parent: Id<Cohort>,
 ) -> Int {
-  families.members_of(parent).sum(child => start_of(cohorts, child))
+  families.members_of(parent).sum(child => first_count(cohorts, child))
 }
 
 spec fn mass_of(cohorts: Cohorts, id: Id<Cohort>) -> Int {
@@ -61,8 +64,8 @@ spec fn has_passed_on(was: Cohort, now: Cohort, count: Int) -> Bool {
   now.live == was.live - count
     and now.counted == was.counted - count
     and now.passed == was.passed + count
-    and (now.label, now.start, now.dead, now.culled, now.losses_date)
-      == (was.label, was.start, was.dead, was.culled, was.losses_date)
+    and (now.label, now.start, now.found, now.dead, now.culled, now.losses_date)
+      == (was.label, was.start, was.found, was.dead, was.culled, was.losses_date)
 }
 
 spec fn brought(children: [Child], tank: Id<Tank>) -> Int {
@@ -125,6 +128,7 @@ spec fn Ledger.has_new(self, id: Id<Cohort>, child: Child) -> Bool {
   @cohorts.get(id) is some(cohort)
     and (cohort.label, cohort.weight) == (child.label, child.weight)
     and cohort.start == child.count
+    and cohort.found == 0
     and cohort.live == child.count
     and cohort.counted == child.count
     and cohort.losses_date is none
@@ -237,8 +241,26 @@ pub spec fn was_lost(
     and now.dead == was.dead + losses.deaths + losses.written_off
     and now.culled == was.culled + losses.culls
     and now.losses_date == date
-    and (now.label, now.start, now.passed, now.weight)
-      == (was.label, was.start, was.passed, was.weight)
+    and (now.label, now.start, now.found, now.passed, now.weight)
+      == (was.label, was.start, was.found, was.passed, was.weight)
+}
+
+pub spec fn Ledger.can_add_found(self, id: Id<Cohort>, count: Int) -> Bool {
+  @cohorts.get(id) is some(cohort)
+    and count <= cohort.counted - cohort.live
+    and cohort.start + count <= 999_999_999
+}
+
+pub spec fn was_found(before: Ledger, after: Ledger, id: Id<Cohort>, count: Int) -> Bool {
+  changes_only(before, after, id)
+    and stays_put(before, after, id)
+    and before.cohorts.get(id) is some(was)
+    and after.cohorts.get(id) is some(now)
+    and now.start == was.start + count
+    and now.found == was.found + count
+    and now.live == was.live + count
+    and (now.label, now.counted, now.dead, now.culled, now.passed, now.weight, now.losses_date)
+      == (was.label, was.counted, was.dead, was.culled, was.passed, was.weight, was.losses_date)
 }
 
 pub spec fn was_counted(before: Ledger, after: Ledger, id: Id<Cohort>, counted: Count) -> Bool {

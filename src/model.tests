@@ -31,6 +31,7 @@ pub type Step =
   | lose(CohortName, deaths: Few, culls: Few, written_off: Few)
   | count(CohortName, Few)
   | weigh(CohortName, Weight)
+  | add_found(CohortName, Several)
 
 pub data Record {
   start: Int,
@@ -40,6 +41,7 @@ pub data Record {
   parent: CohortName? = none,
   dead: Int = 0,
   culled: Int = 0,
+  found: Int = 0,
   losses_date: time.Date? = none,
 }
 
@@ -49,7 +51,8 @@ pub fn Weight.milligrams(self) -> Int { @grams * 1000 + @offset.milligrams }
 
 pub fn Model.live(self, name: CohortName) -> Int {
   record = @records[name]
-  passed = @records.values().filter(child => child.parent == name).sum(child => child.start)
+  children = @records.values().filter(child => child.parent == name)
+  passed = children.sum(child => child.start - child.found)
   record.start - record.dead - record.culled - passed
 }
 
@@ -84,6 +87,7 @@ pub fn Model.after(self, step: Step, date: time.Date) -> Model? {
         | :lose(name, _, _, _)
         | :count(name, _)
         | :weigh(name, _)
+        | :add_found(name, _)
       and not @is_open(name) {
     return none
   }
@@ -116,6 +120,11 @@ pub fn Model.after(self, step: Step, date: time.Date) -> Model? {
     }
     :count(name, counted) => next.records[name].counted = counted
     :weigh(name, weight) => next.records[name].milligrams = weight.milligrams()
+    :add_found(name, count) => {
+      next.records[name].start += count
+      next.records[name].found += count
+      if next.live(name) > @records[name].counted { return none }
+    }
   }
 
   for name, record in next.records {

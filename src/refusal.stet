@@ -1,6 +1,6 @@
 // Why the ledger refused a change.
 import ./tank { Tank }
-import ./units { Count, Label }
+import ./units { Count, Label, max_number }
 
 pub type Refusal =
   | label_taken(Label)
@@ -10,6 +10,8 @@ pub type Refusal =
   | closed(Label)
   | too_few_fish(cohort: Label, held: Count)
   | too_few_missing(cohort: Label, missing: Count)
+  | too_few_extra(cohort: Label, extra: Count)
+  | start_too_large(Label)
   | no_children
   | not_empty(Label)
   | over_limit(tank: Tank, density: i128)
@@ -23,6 +25,9 @@ pub fn Refusal.message(self) -> Text {
     :closed(label) => "{label} has no fish left."
     :too_few_fish(cohort, held) => "{cohort} has only {held.with_commas()} fish."
     :too_few_missing(cohort, missing) => "{cohort} has only {missing.with_commas()} missing."
+    :too_few_extra(cohort, 0) => "{cohort} has no extra fish. Enter a fresh count first."
+    :too_few_extra(cohort, extra) => "{cohort} has only {extra.with_commas()} extra."
+    :start_too_large(label) => "{label}'s starting count can't pass {max_number.with_commas()}."
     :no_children => "A split needs at least one new cohort."
     :not_empty(label) => "{label} can't be retired while it holds a cohort."
     :over_limit(tank, density) =>

@@ -51,7 +51,7 @@ fn board(edit state: App, today: time.Date, columns: Size) {
 }
 
 const key_help = """
-  l losses  c count  w weigh  m move  s split  h history  n new cohort
+  l losses  c count  f found  w weigh  m move  s split  h history  n new cohort
   t add tank  r retire tank  / jump  a all entries  u undo  q quit
   """
 
@@ -76,6 +76,9 @@ fn cohort_keys(edit state: App) {
   if cohort_for_key(edit state, 'l') is some(id) { state.open(:form(forms.lose(cohorts.at(id)))) }
   if cohort_for_key(edit state, 'c') is some(id) { state.open(:form(forms.count(cohorts.at(id)))) }
   if cohort_for_key(edit state, 'w') is some(id) { state.open(:form(forms.weigh(cohorts.at(id)))) }
+  if cohort_for_key(edit state, 'f') is some(id) {
+    state.open(:form(forms.add_found(cohorts.at(id))))
+  }
 }
 
 // Returns the selected cohort when this key is pressed, or says that there's none.

@@ -463,6 +463,7 @@ test "a cohort's history has every kind of entry about it, however its label was
 const keystrokes = [
   "l", "c", "w", "m", "s", "h", "n", "t", "r", "/", "a", "u", "uy", "5", "1000", "999999999", "B",
   "T2", "é", "\t", "\r", "\r", "\x1b", "\x1b[A", "\x1b[B", "\x7f", "sB\t400\r", "nC\t9\t9\r",
+  "f", "c1010\r",
 ]
 
 type Choices = List<u8> where it.size <= 300
@@ -519,6 +520,7 @@ fn keys_for(step: Step, books: Model) -> Text? {
     }
     :count(name, counted) => "{try jump_to_cohort(name, books)}c{counted}\r"
     :weigh(name, weight) => "{try jump_to_cohort(name, books)}w{weight.milligrams()}\r"
+    :add_found(name, count) => "{try jump_to_cohort(name, books)}f{count}\r"
   }
 }
 

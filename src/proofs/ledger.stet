@@ -15,22 +15,22 @@ proof fn one_child_changed(
   require every id: Id<Cohort> {
     id == changed
       or (families.owner_of(id) == new_families.owner_of(id)
-        and start_of(cohorts, id) == start_of(new_cohorts, id))
+        and first_count(cohorts, id) == first_count(new_cohorts, id))
   }
 
   claim every parent: Id<Cohort> {
     children_total(new_families, new_cohorts, parent)
-        - share(new_families, parent, changed, start_of(new_cohorts, changed))
+        - share(new_families, parent, changed, first_count(new_cohorts, changed))
       == children_total(families, cohorts, parent)
-        - share(families, parent, changed, start_of(cohorts, changed))
+        - share(families, parent, changed, first_count(cohorts, changed))
   } by {
     one_member_changed(
       families,
       new_families,
       parent,
       changed,
-      id => start_of(cohorts, id),
-      id => start_of(new_cohorts, id),
+      id => first_count(cohorts, id),
+      id => first_count(new_cohorts, id),
     )
   }
 }
