@@ -286,6 +286,51 @@ test "extra fish in a full tank are put on the books, and it stays over its limi
   expect desk.board()[1].contains("! 10 extra") and desk.is_highlighted(1)
 }
 
+// Types the keys, and expects them to be refused for this reason, with the file left as it was.
+fn Desk.expect_refusal(edit self, keys: Str, reason: Str) {
+  saved = copy Fs.files["ledger"]
+  expect @enter(keys).contains(reason) and Fs.files["ledger"] == saved
+}
+
+test "no more fish are found than a count showed to be extra, and the rest stay highlighted" {
+  var desk = Desk.with_coho(2)
+  desk.expect_refusal("f1\r", "Coho has no extra fish.")
+  _ = desk.press("c990\r")
+  desk.expect_refusal("f1\r", "Coho has no extra fish.")
+  _ = desk.press("c1010\r")
+  desk.expect_refusal("f{each("0", "", "-1", "1.5")}\r", "Fish found: enter a whole number from 1")
+  desk.expect_refusal("f11\r", "Coho has only 10 extra.")
+  expect desk.press("f4\r").contains("Start 1,004 (4 found) = 1,004 live")
+  expect desk.board()[1].contains("! 6 extra") and desk.is_highlighted(1)
+  expect desk.press("f6\r").contains("Start 1,010 (10 found)") and not desk.is_highlighted(1)
+}
+
+test "fish that are found in a child leave its parent's figures alone" {
+  var desk = Desk.with_coho(2)
+  expect desk.press("sSmall\t400\r/small\rc405\rf5\r").contains("Start 405 (5 found) = 405 live")
+  parent = "Start 1,000 = 600 live + 0 dead + 0 culled + 400 split off"
+  expect desk.press("/coho\r").contains(parent)
+  expect desk.press("/small\rl405\r").contains("Losses in Small: 405 dead")
+  expect desk.state.rows.size == 2 and desk.press("/coho\r").contains(parent)
+}
+
+test "found fish can take a starting count up to the largest number, and no further" {
+  var desk = Desk.new()
+  _ = desk.press("tT1\t100000\t40\rnFry\t999999999\t0.001\rl1\rc999999999\r")
+  desk.expect_refusal("f1\r", "Fry's starting count can't pass 999,999,999.")
+  expect desk.press("").contains("by count, so 1 extra")
+  expect desk.press("nParr\t999999998\t0.001\rc999999999\rf1\r")
+    .contains("Start 999,999,999 (1 found)")
+}
+
+test "the keys and the advice for extra fish name f, and the history has what was found" {
+  var desk = Desk.with_coho(2)
+  expect desk.press("").contains("f found")
+  expect desk.press("c1010\r")
+    .contains("so 10 extra. Count again, or press f to record found fish.")
+  expect desk.press("f10\rh").contains("2027-01-07  Found 10 in Coho")
+}
+
 test "the books can be brought to any true count, and no fish or warning is lost on the way" (
   stocked: units.SomeCount,
   counted: units.SomeCount,
@@ -659,6 +704,24 @@ test "the board follows the model through a bad week" {
     :undo,
     :enter(:lose(:a, 1, 0, 2)),
     :enter(:retire(:t3)),
+  ])
+}
+
+// Random steps seldom count more fish than the books have, and then find some of them.
+test "the board follows the model as fish are found in a parent and its child" {
+  weight = Weight { grams: 3 }
+  expect_board_follows_model([
+    :enter(:split(:b, [Fish { name: :c, count: 2, weight, tank: :t2 }], weight)),
+    :enter(:count(:b, 4)),
+    :enter(:count(:c, 4)),
+    :enter(:lose(:b, 2, 0, 0)),
+    :enter(:add_found(:c, 3)),
+    :enter(:add_found(:c, 1)),
+    :enter(:add_found(:b, 2)),
+    :next_day,
+    :enter(:split(:c, [Fish { name: :d, count: 3, weight, tank: :t2 }], weight)),
+    :enter(:add_found(:c, 1)),
+    :undo,
   ])
 }
 

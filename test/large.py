@@ -40,6 +40,7 @@ try:
     press("", "Tank ledger")
     press("/c777\r", "Cohort C777")
     press("l5\t2\r", "Losses in C777: 5 dead, 2 culled")
+    press("c9000\rf372\r", "Found 372 in C777")
     press("mt499\r", "Moved C777 to T499")
     press("sBig\t100\t3\tT1\r", "Split from C777")
     press("uy", "Undone: Split")
@@ -52,6 +53,7 @@ try:
     press(f"sCalves\t{MOST - 1}\r", "Split from Whales")
     press(f"c{MOST}\r", "999,999,998 extra")
     press("w0.001\r", "Weighed Whales")
+    press(f"nFry\t1\t0.001\rc{MOST}\rf{MOST - 1}\r", "Found 999,999,998 in Fry")
     press("r", "can't be retired")
     os.write(keyboard, b"q")
     try:
@@ -65,4 +67,5 @@ finally:
 
 with open("ledger.jsonl") as file:
     added = [next(iter(json.loads(line)["action"])) for line in file.readlines()[len(actions):]]
-assert added == ["lose", "move", "add_tank", "stock", "split", "count", "weigh"], added
+expected = ["lose", "count", "add_found", "move", "add_tank", "stock", "split", "count", "weigh"]
+assert added == expected + ["stock", "count", "add_found"], added
