@@ -250,6 +250,15 @@ test "a count that disagrees is highlighted until another agrees" {
   expect not desk.press("c1000\r").contains("unbalanced") and not desk.is_highlighted(1)
 }
 
+test "an unbalanced cohort shows its difference, and whether its losses are due" {
+  var desk = Desk.with_coho(2)
+  expect desk.press("c990\r").contains("1 due")
+  expect desk.board()[1] == "Coho 1,000 2.0 2 g each ! 10 missing, losses due"
+  screen = desk.press("l3\r")
+  expect desk.board()[1] == "Coho 997 2.0 2 g each ! 10 missing, losses done"
+  expect not screen.contains("due") and screen.contains("Losses were last recorded on 2027-01-07.")
+}
+
 test "missing fish are settled by writing them off, and not by later deaths" {
   var desk = Desk.stocked()
   expect desk.press("c980\rl20\r").contains("960 by count, so 20 missing")
