@@ -621,15 +621,10 @@ fn expected_lines(books: Model, today: time.Date) -> List<Text> {
       (record, live) = (books.records[name], books.live(name))
       due += Int(record.losses_date != today)
       unbalanced += Int(record.counted != live)
-      status = if record.counted < live {
-        "! {live - record.counted} missing"
-      } else if record.counted > live {
-        "! {record.counted - live} extra"
-      } else if record.losses_date == today {
-        "losses done"
-      } else {
-        "losses due"
-      }
+      var status = ""
+      if record.counted < live { status.add("! {live - record.counted} missing, ") }
+      if record.counted > live { status.add("! {record.counted - live} extra, ") }
+      status.add(if record.losses_date == today { "losses done" } else { "losses due" })
 
       biomass = kilograms(max(live, record.counted) * record.milligrams)
       lines.push("{name} {live} {biomass} {record.milligrams} g each {status}")
@@ -650,10 +645,31 @@ fn Desk.expect_to_show(edit self, books: Model) {
   expect [lines[0]] + lines[2..2 + @state.rows.size] == expected_lines(books, @today)
   for at in 2..2 + @state.rows.size {
     runs = frame.runs()[at]
-    is_unbalanced = lines[at].ends_with("missing") or lines[at].ends_with("extra")
+    is_unbalanced = lines[at].contains("missing") or lines[at].contains("extra")
     expect runs.any(run => run.style.color is :yellow) == is_unbalanced
     expect runs.any(run => run.style.color is :red) == lines[at].ends_with("OVER LIMIT")
   }
+
+  // The rows say which ones the top has counted.
+  rows = lines[2..2 + @state.rows.size]
+  for (counted, shown) in [("due", "losses due"), ("over limit", "OVER LIMIT")] {
+    count = rows.count(row => row.contains(shown))
+    expect if count > 0 {
+      lines[0].contains(" {count} {counted}")
+    } else {
+      not lines[0].contains(counted)
+    }
+  }
+
+  // The details give the date of a cohort's losses, whatever else they have to say.
+  label = @state.selected_row().map(row => row.label(@state.book.ledger))
+  name = CohortName.all.first_where(name => label == name.name) else return
+  expect lines.filter(line => line.starts_with("Losses were"))
+    == if books.records[name].losses_date is some(date) {
+      ["Losses were last recorded on {date}."]
+    } else {
+      []
+    }
 }
 
 // Types the keys, and then leaves any dialog that a refusal has kept open.
