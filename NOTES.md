@@ -1,7 +1,6 @@
 # Notes
 
 ## Open questions
-- **Should a cohort that doesn't balance also show whether its losses are due?** Its row and its details show only the difference. It's counted in "due" at the top, and its history has the answer. The alternative is to show both, in a wider row.
 - **Should labels that look the same count as the same?** "T 1" with one space or two are different labels, and so is one with an invisible character, as a paste can bring. That character alone makes a label that looks blank. Refusing these could stop an existing file from loading.
 - **Should losses for today still count after an entry with another date?** Only a cohort's last entry of losses counts. If the clock is wrong for that one, today's losses show as due again, and might be entered twice. The alternative is to look for any entry with today's date.
 
@@ -19,6 +18,7 @@
 - Biomass uses the larger of a cohort's live count and its latest count.
 - Density rounds up: a tank at 40.001 g/L is at 41, and is above a limit of 40.
 - Deaths, culls and splits come off both the live count and the latest count, so they don't settle a difference between them. They can't take more fish than the smaller of the two.
+- A cohort that doesn't balance shows its difference and also whether its losses are due, and its details give the date of its losses.
 - Fish that are written off go down as deaths, and can't be more than are missing.
 - Found fish raise the starting count and the live count, and leave the latest count and any parent alone. They can't be more than are extra, or take the starting count past 999,999,999. A tank's limit never refuses them, and they aren't an entry of losses.
 - A cohort is closed once its live count and its latest count are both zero. It leaves the board, and its entries stay in the ledger.

@@ -12,7 +12,7 @@ Tank / cohort      Fish    Biomass, kg      Density
 Raceway 1        25,000  312.5 / 420.0  27 / 35 g/L  ███████░░░
   Steelhead 26   25,000          312.5  12.5 g each  losses due
 T2              139,965    63.0 / 80.0  32 / 40 g/L  ███████░░░
-  Coho fry      139,965           63.0  0.45 g each  ! 165 missing
+  Coho fry      139,965           63.0  0.45 g each  ! 165 missing, losses done
 ```
 
 ## Keys

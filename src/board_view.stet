@@ -117,8 +117,8 @@ fn cohort_cells(cohort: Cohort, today: time.Date) -> Cells {
 }
 
 fn cohort_status(cohort: Cohort, today: time.Date) -> Text {
-  if not cohort.balances() { return "! {discrepancy(cohort)}" }
-  if cohort.losses_date == today { "losses done" } else { "losses due" }
+  losses = if cohort.losses_date == today { "losses done" } else { "losses due" }
+  if cohort.balances() { losses } else { "! {discrepancy(cohort)}, {losses}" }
 }
 
 fn discrepancy(cohort: Cohort) -> Text {
@@ -126,7 +126,7 @@ fn discrepancy(cohort: Cohort) -> Text {
   if cohort.missing() > 0 { "{fish} missing" } else { "{fish} extra" }
 }
 
-// Says more about the selected row, in three lines unless they wrap.
+// Says more about the selected row, in three lines unless they wrap. A difference takes one more.
 pub fn details(state: Ledger, row: Row) {
   if row.cohort is some(id) { return cohort_details(state, id) }
   tank = state.tanks.at(row.tank)
@@ -159,7 +159,9 @@ fn cohort_details(state: Ledger, id: Id<Cohort>) {
       "{cohort.counted.with_commas()} by count, so {discrepancy(cohort)}. {remedy}",
       style: unbalanced_style,
     )
-  } else if cohort.losses_date is some(date) {
+  }
+
+  if cohort.losses_date is some(date) {
     ui.text("Losses were last recorded on {date}.")
   } else {
     ui.label("")

@@ -246,7 +246,7 @@ test "a count that disagrees is highlighted until another agrees" {
   var desk = Desk.stocked()
   expect not desk.is_highlighted(1)
   expect desk.press("c{counted}\r").contains("1 unbalanced")
-  expect desk.is_highlighted(1) and desk.board()[1].ends_with(status)
+  expect desk.is_highlighted(1) and desk.board()[1].ends_with("{status}, losses due")
   expect not desk.press("c1000\r").contains("unbalanced") and not desk.is_highlighted(1)
 }
 
@@ -257,6 +257,13 @@ test "an unbalanced cohort shows its difference, and whether its losses are due"
   screen = desk.press("l3\r")
   expect desk.board()[1] == "Coho 997 2.0 2 g each ! 10 missing, losses done"
   expect not screen.contains("due") and screen.contains("Losses were last recorded on 2027-01-07.")
+}
+
+test "the last row stays in view when its details take another line" {
+  var desk = Desk.new()
+  _ = desk.press("tT1\t1000\t40\r" + List.filled_by(30, n => "nLot {n}\t10\t1\r").join(""))
+  _ = desk.press("c9\r\x1b[A")
+  expect desk.press("\x1b[B").contains("! 1 missing, losses due")
 }
 
 test "missing fish are settled by writing them off, and not by later deaths" {
@@ -270,7 +277,7 @@ test "missing fish are settled by writing them off, and not by later deaths" {
 test "extra fish keep a cohort in its tank" {
   var desk = Desk.stocked()
   _ = desk.press("c1020\rl1000\r")
-  expect desk.board()[1] == "A 0 0.2 10 g each ! 20 extra"
+  expect desk.board()[1] == "A 0 0.2 10 g each ! 20 extra, losses done"
   _ = desk.press("c0\r")
   expect desk.state.rows.size == 2
 }
