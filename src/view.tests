@@ -231,6 +231,25 @@ test "losses that were recorded while the clock was ahead don't count for today"
   expect desk.press("l\r").contains("losses done")
 }
 
+fn january(day: Int) -> time.Date { time.Date.of(2027, 1, day) else panic("that's in January") }
+
+test "today's losses stay done after an entry that was made while the clock said yesterday" {
+  var desk = Desk.with_coho(2)
+  _ = desk.press("l5\r")
+  desk.today = january(6)
+  _ = desk.press("l1\r")
+
+  desk = Desk.new()
+  today = desk.press("/coho\r")
+  expect today.contains("losses done") and not today.contains("due")
+  expect today.contains("Losses were last recorded on 2027-01-07.")
+
+  desk.today = january(8)
+  tomorrow = desk.press("")
+  expect tomorrow.contains("losses due") and tomorrow.contains("1 due")
+  expect tomorrow.contains("Losses were last recorded on 2027-01-06.")
+}
+
 test "a cohort with no fish left leaves its tank" {
   var desk = Desk.stocked()
   _ = desk.press("l400\t600\r")
