@@ -23,7 +23,7 @@ const over_limit_style = Style { color: :red, bold: true }
 // Counts what needs attention, since it may be scrolled out of sight.
 pub fn summary(state: Ledger, rows: [Row], today: time.Date) {
   cohorts = rows.filter_map(row => row.cohort)
-  due = cohorts.count(id => state.cohorts.at(id).losses_date != today)
+  due = cohorts.count(id => not state.has_losses_on(id, today))
   unbalanced = cohorts.count(id => not state.cohorts.at(id).balances())
   over = rows.count(row => row.cohort is none and is_over_limit(state, row.tank))
   ui.row(gap: 3, () => {
@@ -79,11 +79,7 @@ fn is_over_limit(state: Ledger, tank: Id<Tank>) -> Bool {
 }
 
 fn cells_of(state: Ledger, row: Row, today: time.Date) -> Cells {
-  if row.cohort is some(id) {
-    cohort_cells(state.cohorts.at(id), today)
-  } else {
-    tank_cells(state, row.tank)
-  }
+  if row.cohort is some(id) { cohort_cells(state, id, today) } else { tank_cells(state, row.tank) }
 }
 
 fn tank_cells(state: Ledger, id: Id<Tank>) -> Cells {
@@ -106,18 +102,19 @@ fn gauge(biomass: Milligrams, capacity: Milligrams) -> Text {
   "█".repeat(filled) + "░".repeat(gauge_cells - filled)
 }
 
-fn cohort_cells(cohort: Cohort, today: time.Date) -> Cells {
+fn cohort_cells(state: Ledger, id: Id<Cohort>, today: time.Date) -> Cells {
+  cohort = state.cohorts.at(id)
   [
     "  {cohort.label}",
     cohort.live.with_commas(),
     kilograms_text(cohort.biomass()),
     "{grams_text(cohort.weight)} g each",
-    cohort_status(cohort, today),
+    cohort_status(cohort, state.has_losses_on(id, today)),
   ]
 }
 
-fn cohort_status(cohort: Cohort, today: time.Date) -> Text {
-  losses = if cohort.losses_date == today { "losses done" } else { "losses due" }
+fn cohort_status(cohort: Cohort, has_losses_today: Bool) -> Text {
+  losses = if has_losses_today { "losses done" } else { "losses due" }
   if cohort.balances() { losses } else { "! {discrepancy(cohort)}, {losses}" }
 }
 

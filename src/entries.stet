@@ -50,6 +50,15 @@ pub fn Entry.apply(self, edit state: Ledger) {
     missing_from(state, id) == missing_from(old state, id) or @action.may_settle(old state, id)
   }
 
+  // A day's losses are done from its first entry of losses on, whatever is entered after that.
+  claim every id: Id<Cohort> {
+    every date: time.Date {
+      state.has_losses_on(id, date)
+        == ((old state).has_losses_on(id, date)
+          or (succeeds and @is_losses_of(old state, id, date)))
+    }
+  }
+
   // No fish are put on the books that a count hadn't shown to be there.
   claim every id: Id<Cohort> {
     if (old state).cohorts.get(id) is some(was) and state.cohorts.get(id) is some(now) {

@@ -52,7 +52,8 @@ fn expect_same(state: Ledger, model: Model) {
       and cohort.balances() == (record.counted == model.live(name))
     home = if model.is_open(name) { some(state.find_tank(label(record.tank.name))) } else { none }
     expect state.placements.owner_of(id) == home
-    expect cohort.weight.units == record.milligrams and cohort.losses_date == record.losses_date
+    expect cohort.weight.units == record.milligrams
+      and cohort.losses_date == record.losses_dates.last()
     expect state.families.owner_of(id)
       == record.parent.map(parent => state.find_cohort(label(parent.name)))
   }

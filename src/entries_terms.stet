@@ -17,6 +17,10 @@ spec fn Action.may_settle(self, state: Ledger, id: Id<Cohort>) -> Bool {
   }
 }
 
+spec fn Entry.is_losses_of(self, state: Ledger, id: Id<Cohort>, date: time.Date) -> Bool {
+  @date == date and @action is :lose(loss) and state.cohort_named(loss.cohort) == id
+}
+
 spec fn Batch.has_tank(self, state: Ledger) -> Bool { state.tank_named(@tank) is not none }
 
 // This is only used of a batch that `has_tank`.

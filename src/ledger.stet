@@ -69,6 +69,10 @@ pub fn Ledger.biomass(self, tank: Id<Tank>) -> Milligrams {
   @placements.members_of(tank).sum(id => @cohorts.at(id).biomass())
 }
 
+pub fn Ledger.has_losses_on(self, cohort: Id<Cohort>, date: time.Date) -> Bool {
+  @cohorts.get(cohort) is some(record) and record.losses_date == date
+}
+
 pub fn Ledger.add_tank(edit self, tank: Tank) -> Id<Tank> {
   claim succeeds == ((old self).tank_named(tank.label) is none)
   claim if fails { identical(self, old self) } else { was_added(old self, self, result, tank) }

@@ -42,7 +42,8 @@ pub data Record {
   dead: Int = 0,
   culled: Int = 0,
   found: Int = 0,
-  losses_date: time.Date? = none,
+  // The date of each of its entries of losses, in the order that they were made.
+  losses_dates: List<time.Date> = [],
 }
 
 pub data Model { tanks: Map<TankName, Room> = Map(), records: Map<CohortName, Record> = Map() }
@@ -116,7 +117,7 @@ pub fn Model.after(self, step: Step, date: time.Date) -> Model? {
       next.records[name].dead += deaths + written_off
       next.records[name].culled += culls
       next.records[name].counted -= deaths + culls
-      next.records[name].losses_date = date
+      next.records[name].losses_dates.push(date)
     }
     :count(name, counted) => next.records[name].counted = counted
     :weigh(name, weight) => next.records[name].milligrams = weight.milligrams()

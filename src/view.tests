@@ -576,7 +576,7 @@ test "a notice goes when the selection moves on" {
 
 // The rest of this file types the plain model's steps, and compares the whole board with the model.
 // Its fish and tanks are made a thousand times as large, so that the kilograms differ.
-type Chore = enter(Step) | undo | restart | next_day
+type Chore = enter(Step) | undo | restart | next_day | previous_day
 type Chores = List<Chore> where it.size <= 20
 
 // Returns none for a step that the screen has no way to ask for.
@@ -645,12 +645,12 @@ fn expected_lines(books: Model, today: time.Date) -> List<Text> {
 
     for name in held {
       (record, live) = (books.records[name], books.live(name))
-      due += Int(record.losses_date != today)
+      due += Int(not record.losses_dates.has(today))
       unbalanced += Int(record.counted != live)
       var status = ""
       if record.counted < live { status.add("! {live - record.counted} missing, ") }
       if record.counted > live { status.add("! {record.counted - live} extra, ") }
-      status.add(if record.losses_date == today { "losses done" } else { "losses due" })
+      status.add(if record.losses_dates.has(today) { "losses done" } else { "losses due" })
 
       biomass = kilograms(max(live, record.counted) * record.milligrams)
       lines.push("{name} {live} {biomass} {record.milligrams} g each {status}")
@@ -690,12 +690,10 @@ fn Desk.expect_to_show(edit self, books: Model) {
   // The details give the date of a cohort's losses, whatever else they have to say.
   label = @state.selected_row().map(row => row.label(@state.book.ledger))
   name = CohortName.all.first_where(name => label == name.name) else return
+  dates = books.records[name].losses_dates
+  given = if dates.has(@today) { [@today] } else { dates.last_items(1) }
   expect lines.filter(line => line.starts_with("Losses were"))
-    == if books.records[name].losses_date is some(date) {
-      ["Losses were last recorded on {date}."]
-    } else {
-      []
-    }
+    == given.map(date => "Losses were last recorded on {date}.")
 }
 
 // Types the keys, and then leaves any dialog that a refusal has kept open.
@@ -719,6 +717,7 @@ fn expect_board_follows_model(chores: [Chore]) {
       }
       :restart => desk = Desk { ..Desk.new(), today: desk.today }
       :next_day => desk.today = desk.today.plus_days(1) else panic("no test is that long")
+      :previous_day => desk.today = desk.today.plus_days(-1) else panic("no test is that long")
     }
 
     expect desk.state.book.entries.size == earlier.size
@@ -728,6 +727,20 @@ fn expect_board_follows_model(chores: [Chore]) {
 
 test "the board shows what the model has, through undos, restarts and new days" (chores: Chores) {
   expect_board_follows_model(chores)
+}
+
+type Morning = losses_in_a | losses_in_b | forward | back | undo
+type Mornings = List<Morning> where it.size <= 12
+
+// Random chores seldom record one cohort's losses twice, with the clock moved in between.
+test "the board shows whose losses are done, however the clock has moved" (mornings: Mornings) {
+  expect_board_follows_model(mornings.map(morning => match morning {
+    :losses_in_a => Chore.enter(:lose(:a, 0, 0, 0))
+    :losses_in_b => Chore.enter(:lose(:b, 0, 0, 0))
+    :forward => Chore.next_day
+    :back => Chore.previous_day
+    :undo => Chore.undo
+  }))
 }
 
 // Random steps seldom have this much wrong at once.
