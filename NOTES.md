@@ -2,7 +2,6 @@
 
 ## Open questions
 - **Should labels that look the same count as the same?** "T 1" with one space or two are different labels, and so is one with an invisible character, as a paste can bring. That character alone makes a label that looks blank. Refusing these could stop an existing file from loading.
-- **Should losses for today still count after an entry with another date?** Only a cohort's last entry of losses counts. If the clock is wrong for that one, today's losses show as due again, and might be entered twice. The alternative is to look for any entry with today's date.
 
 ## Rules that must always hold
 1. No fish goes unaccounted for: a cohort's starting count equals its live count, plus its deaths, its culls and the fish that it passed to its children. Only found fish change a starting count, and never by more than a count showed to be extra.
@@ -29,7 +28,7 @@
 - Labels ignore case. A cohort's label is never used again, but a retired tank's can be.
 - A tank's volume and limit are fixed. To change them, empty it, retire it and add it again.
 - Counts, liters and limits are whole numbers up to 999,999,999, typed without commas. A mean weight is from 0.001 to 999999.999 g. Kilograms are shown rounded up to a tenth.
-- An entry has the computer's local date. A cohort's losses are due until it has an entry of losses for today. A board that's left open moves on to the new day by itself.
+- An entry has the computer's local date. A cohort's losses are done if any of its entries of losses has today's date. Its details then give today's date, and otherwise that of the entry of losses that was made last. A board that's left open moves on to the new day by itself.
 - Undo can be repeated, also after a restart, and leaves no trace in the file.
 - The file has a line of JSON for each entry. If a line is damaged or breaks a rule, the program names it and exits with 1, and leaves the file alone.
 - A board follows another terminal only when a change is tried, so until then it may show old figures.

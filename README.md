@@ -42,6 +42,7 @@ These hold for every entry, whether it was typed or read from the file. Undo is 
 - After any entry but a fresh count or a weighing, every tank that has gained weight is within its limit.
 - Every live cohort is in exactly one tank, which hasn't been retired. A tank can be retired exactly when it holds no cohort.
 - The difference between a cohort's live count and its latest count changes only by a fresh count of that cohort, by writing off its missing fish, or by recording found fish in it.
+- An entry of losses marks them done for its own cohort and date. Nothing else does, and no later entry takes that away. Showing it on the board is only tested.
 - An entry is accepted exactly when the rules allow it, so a move or a split that fits is never refused. It then does what it says, and changes no other cohort. One that's refused leaves the ledger as it was, and isn't saved.
 
 About the board and the file:

@@ -124,8 +124,8 @@ fn discrepancy(cohort: Cohort) -> Text {
 }
 
 // Says more about the selected row, in three lines unless they wrap. A difference takes one more.
-pub fn details(state: Ledger, row: Row) {
-  if row.cohort is some(id) { return cohort_details(state, id) }
+pub fn details(state: Ledger, row: Row, today: time.Date) {
+  if row.cohort is some(id) { return cohort_details(state, id, today) }
   tank = state.tanks.at(row.tank)
   held = state.placements.members_of(row.tank).size.with_noun("cohort", "cohorts")
   ui.label("Tank {tank.label}", style: Style { bold: true })
@@ -133,7 +133,7 @@ pub fn details(state: Ledger, row: Row) {
   ui.label("")
 }
 
-fn cohort_details(state: Ledger, id: Id<Cohort>) {
+fn cohort_details(state: Ledger, id: Id<Cohort>, today: time.Date) {
   cohort = state.cohorts.at(id)
   ui.label("Cohort {cohort.label}{family(state, id)}", style: Style { bold: true })
   terms = [
@@ -158,7 +158,8 @@ fn cohort_details(state: Ledger, id: Id<Cohort>) {
     )
   }
 
-  if cohort.losses_date is some(date) {
+  losses_date = if state.has_losses_on(id, today) { some(today) } else { cohort.losses_date }
+  if losses_date is some(date) {
     ui.text("Losses were last recorded on {date}.")
   } else {
     ui.label("")

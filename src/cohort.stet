@@ -21,7 +21,7 @@ pub type Cohort {
   pub readonly counted: Count,
   // The mean for one fish.
   pub readonly weight: FishWeight,
-  // When losses were last recorded, even if there were none.
+  // The date of its last entry of losses, even one of none. An earlier entry's may be later.
   pub readonly losses_date: time.Date? = none,
 }
   // No fish goes unaccounted for.

@@ -24,6 +24,9 @@ pub type Ledger {
   pub readonly placements: Groups<Tank, Cohort> = Groups.new(),
   // Links each parent with its children.
   pub readonly families: Groups<Cohort, Cohort> = Groups.new(),
+  // Each day on which a cohort had an entry of losses. This grows daily, so it's kept out of
+  // Cohort, which is copied for every entry.
+  loss_days: Set<(Id<Cohort>, time.Date)> = Set(),
 }
   // No cohort is in a tank that has been retired, and no link dangles.
   claim @placements.joins(@tanks.by_id, @cohorts.by_id)
@@ -70,7 +73,7 @@ pub fn Ledger.biomass(self, tank: Id<Tank>) -> Milligrams {
 }
 
 pub fn Ledger.has_losses_on(self, cohort: Id<Cohort>, date: time.Date) -> Bool {
-  @cohorts.get(cohort) is some(record) and record.losses_date == date
+  @loss_days.has((cohort, date))
 }
 
 pub fn Ledger.add_tank(edit self, tank: Tank) -> Id<Tank> {
@@ -259,6 +262,7 @@ pub fn Ledger.lose(edit self, cohort: Id<Cohort>, losses: Losses, date: time.Dat
   var changed = @live_cohort(cohort)
   changed.lose(losses, date)
   @update(cohort, changed)
+  @loss_days.add((cohort, date))
 }
 
 // A tank's biomass already includes extra fish, so there's no limit to check.

@@ -42,7 +42,7 @@ fn board(edit state: App, today: time.Date, columns: Size) {
 
   ui.separator()
   if state.selected_row() is some(row) {
-    board_view.details(state.book.ledger, row)
+    board_view.details(state.book.ledger, row, today)
     ui.separator()
   }
 

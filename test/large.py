@@ -1,5 +1,6 @@
 #!/usr/bin/env python3
 """Uses every key of the built program, $PROGRAM, on a large ledger and with the largest numbers."""
+import datetime
 import fcntl
 import json
 import os
@@ -18,7 +19,9 @@ for n in range(COHORTS):
 for n in range(COHORTS * DAYS):
     actions.append({"lose": {"cohort": f"C{n % COHORTS}", "losses": {"deaths": 1}}})
 with open("ledger.jsonl", "w") as file:
-    file.writelines(json.dumps({"date": "2026-01-01", "action": one}) + "\n" for one in actions)
+    for at, action in enumerate(actions):
+        date = datetime.date(2026, 1, 1) + datetime.timedelta(days=at // COHORTS)
+        file.write(json.dumps({"date": date.isoformat(), "action": action}) + "\n")
 
 keyboard, terminal = pty.openpty()
 fcntl.ioctl(terminal, termios.TIOCSWINSZ, struct.pack("4H", 24, 120, 0, 0))
