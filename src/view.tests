@@ -48,6 +48,25 @@ test "labels differ by more than case, spaces at their ends or how an accent was
   expect desk.press("\x1bt{other}\t 5 \t5\r").contains("Added tank {other}: 5 L")
 }
 
+test "a new label's white space becomes plain spaces before it's checked to be free" {
+  var desk = Desk.with_coho(2)
+  _ = desk.press("nLot A\t10\t1\r")
+  desk.expect_refusal("nLot{each("  ", "\u{a0}")}A\t10\t1\r", "The label Lot A is already in use.")
+  _ = desk.press("nLot  B\t10\t1\r")
+  expect Fs.files["ledger"].contains(`"label":"Lot B"`)
+}
+
+test "a new label with an invisible character is refused" {
+  (keys, code) = each(
+    ("t\u{200b}\t5\t5\r", "200B"),
+    ("sLot C\u{200b}\t5\r", "200B"),
+    ("nLot\u{ad}D\t5\t5\r", "00AD"),
+    ("n\u{200e}Lot E\t5\t5\r", "200E"),
+  )
+  var desk = Desk.with_coho(2)
+  desk.expect_refusal(keys, "Label: this has an invisible character, U+{code}.")
+}
+
 test "Enter goes to the field that needs correcting" {
   var desk = Desk.new()
   volume = each("", "0", "-5", "1.5", "1,000", "1000000000", "99999999999999999999999")
