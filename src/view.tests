@@ -67,6 +67,35 @@ test "a new label with an invisible character is refused" {
   desk.expect_refusal(keys, "Label: this has an invisible character, U+{code}.")
 }
 
+test "an older file's labels that look alike or blank are still distinct, and can be used" {
+  labels: List<Text> = ["T 2", "T  2", "T\u{a0}2", "\u{200b}"]
+  line = `{"date":"2027-01-06","action":{"add_tank":{"label":"?","liters":1000,"limit":40}}}`
+  Fs.files["ledger"] = concat([labels.map(label => line.replace("?", label)).join("\n")])
+  var desk = Desk.new()
+  for at, tank in labels {
+    next = labels[(at + 1) % labels.size]
+    _ = desk.press(
+      "/{tank}\rnA{at}\t10\t1\rsB{at}\t1\t\t\tC{at}\t1\t\t{tank}\tD{at}\t1\t\t{next}\r"
+    )
+    _ = desk.press("m{next}\r")
+    state = Desk.new().state.book.ledger
+    homes = ["A", "B", "C", "D"].map(cohort => {
+      id = state.find_cohort(units.Label.of("{cohort}{at}") else panic("that's a label"))
+      Text(state.tanks.at(state.placements.owner_of(id) else panic("it's live")).label)
+    })
+
+    expect homes == [next, tank, tank, next]
+  }
+}
+
+test "an older file's cohort with such a label can still be recorded against" {
+  _ = Desk.stocked().press("nB\t10\t1\r")
+  label = each("A\u{200b}", "\u{200b}", "A  B")
+  Fs.files["ledger"] = Fs.files["ledger"].replace(`"label":"B"`, "\"label\":\"{label}\"")
+  _ = Desk.new().press("/{label}\rc12\rf2\rl1\rsC\t4\r")
+  expect Desk.new().press("/{label}\r").contains("Start 12 (2 found) = 7 live + 1 dead")
+}
+
 test "Enter goes to the field that needs correcting" {
   var desk = Desk.new()
   volume = each("", "0", "-5", "1.5", "1,000", "1000000000", "99999999999999999999999")
