@@ -1,7 +1,7 @@
 # Notes
 
 ## Open questions
-- **Should labels that look the same count as the same?** "T 1" with one space or two are different labels, and so is one with an invisible character, as a paste can bring. That character alone makes a label that looks blank. Refusing these could stop an existing file from loading.
+- **Should a new label be refused if it looks like an older file's odd one?** Only what's typed is tidied, as the ticket says. So if a file already has "Lot A" with two spaces or a no-break space, and has no plain "Lot A", the plain one is still free. Refusing it would stop that last pair from being made, but would take away a label that's free today.
 
 ## Rules that must always hold
 1. No fish goes unaccounted for: a cohort's starting count equals its live count, plus its deaths, its culls and the fish that it passed to its children. Only found fish change a starting count, and never by more than a count showed to be extra.
@@ -26,6 +26,7 @@
 - A move lists every tank. The cohort's own comes last unless it's the best match, and choosing it is refused.
 - The board never cuts a figure short. It shortens labels, to no fewer than 16 columns, and then wraps the row.
 - Labels ignore case. A cohort's label is never used again, but a retired tank's can be.
+- A label that's read from the file, or typed to name an existing tank in a split, keeps its inner spaces and any invisible characters. So an older file's tanks and cohorts stay distinct.
 - A tank's volume and limit are fixed. To change them, empty it, retire it and add it again.
 - Counts, liters and limits are whole numbers up to 999,999,999, typed without commas. A mean weight is from 0.001 to 999999.999 g. Kilograms are shown rounded up to a tenth.
 - An entry has the computer's local date. A cohort's losses are done if any of its entries of losses has today's date. Its details then give today's date, and otherwise that of the entry of losses that was made last. A board that's left open moves on to the new day by itself.

@@ -34,6 +34,11 @@ The arrows select a row. In a form, Tab goes to the next field, Enter records it
 | `u` | Removes the last entry, after asking |
 | `q` | Quits |
 
+## Labels
+When you type a new tank's or cohort's label, each run of white space becomes one plain space. A label with an invisible character, meaning any of Unicode's format characters, is refused. Labels that are already in the file stay as they are.
+
+Letters that merely look alike still differ, such as a Latin A and a Cyrillic А. And the few characters that draw nothing but are neither white space nor format characters, such as the Hangul filler, are accepted.
+
 ## What's proved
 These hold for every entry, whether it was typed or read from the file. Undo is outside them, since it takes an entry back.
 - A cohort's starting count always equals its live count plus its deaths, its culls and the fish passed to its children. No entry drops a cohort or lowers its losses.
@@ -62,5 +67,6 @@ The proofs take Stet's libraries as correct, and say nothing of a call that pani
 - Saving an entry or an undo, with a kill, a failing disk or a power cut partway through, and two terminals at once.
 - Reloading a board that's out of date, whatever is tried on it.
 - That figures are shown in full, in windows of 40 to 160 columns.
+- The white space and invisible characters in a new label, and that an older file's odd labels still work.
 - The search, the choice of a move's tank, and the history.
 - Size: with 1,000 cohorts and a year of daily losses, starting or recording takes about 0.2 s.

@@ -124,9 +124,10 @@ pub fn add_found(cohort: Cohort) -> Form {
 
 pub fn Form.action(self) -> Action {
   match @purpose {
-    :add_tank => :add_tank(Tank { label: @label(0), liters: @number(1, 1), limit: @number(2, 1) })
+    :add_tank =>
+      :add_tank(Tank { label: @new_label(0), liters: @number(1, 1), limit: @number(2, 1) })
     :stock(tank) =>
-      :stock(Batch { label: @label(0), count: @number(1, 1), grams: @weight(2), tank })
+      :stock(Batch { label: @new_label(0), count: @number(1, 1), grams: @weight(2), tank })
     :split(parent, home) => :split(@split(parent, home))
     :lose(cohort) => :lose(Loss { cohort, losses: @losses() })
     :count(cohort) => :count(FreshCount { cohort, counted: @number(0, 0) })
@@ -138,10 +139,10 @@ pub fn Form.action(self) -> Action {
 // A blank weight is the parent's, and so is a blank tank.
 fn Form.split(self, parent: Cohort, home: Label) -> Split {
   children = @child_starts().filter(start => not @is_blank_child(start)).map(start => Batch {
-    label: @label(start),
+    label: @new_label(start),
     count: @number(start + 1, 1),
     grams: @weight_or(start + 2, parent.weight),
-    tank: if @typed(start + 3).is_empty() { home } else { @label(start + 3) },
+    tank: if @typed(start + 3).is_empty() { home } else { @label(start + 3, @typed(start + 3)) },
   })
 
   Split { cohort: parent.label, children, rest_grams: @weight_or(0, parent.weight) }
@@ -161,8 +162,20 @@ fn Form.bad_field(self, field: Size, wanted: Str) -> BadField {
   BadField { field, message: "{@fields[field].title}: enter {wanted}." }
 }
 
-fn Form.label(self, field: Size) -> Label {
-  Label.of(@typed(field)) else fail @bad_field(field, "some printable text")
+fn Form.label(self, field: Size, text: Str) -> Label {
+  Label.of(text) else fail @bad_field(field, "some printable text")
+}
+
+// Only new labels are held to this. Older files have others, which must still load and be typed.
+fn Form.new_label(self, field: Size) -> Label {
+  text = unicode.words(@typed(field)).join(" ")
+  if text.chars.first_where(char => unicode.category(char) == :format) is some(char) {
+    code = Int(char).hex(4).upper_ascii()
+    message = "{@fields[field].title}: this has an invisible character, U+{code}. Type it again."
+    fail BadField { field, message }
+  }
+
+  @label(field, text)
 }
 
 fn Form.number(self, field: Size, least: Int) -> Int {
