@@ -23,6 +23,7 @@
 - A cohort is closed once its live count and its latest count are both zero. It leaves the board, and its entries stay in the ledger.
 - Stocking is refused above a tank's limit, as a move is. A count or a weight is never refused for that, and the tank is then marked as over its limit. Fish can still leave such a tank, or be graded in it if that adds no weight.
 - A split is made whole or not at all. Fish that aren't given to a child stay in the parent, and the split can give them a new mean weight.
+- Tanks, and the cohorts within each, are in order of label, ignoring case, with numbers by value.
 - A move lists every tank. The cohort's own comes last unless it's the best match, and choosing it is refused.
 - The board never cuts a figure short. It shortens labels, to no fewer than 16 columns, and then wraps the row.
 - Labels ignore case. A cohort's label is never used again, but a retired tank's can be.

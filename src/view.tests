@@ -145,6 +145,13 @@ test "the board shows each tank's biomass against its limit" {
   ]
 }
 
+test "a tank's cohorts are in order of label, ignoring case, with numbers by value" {
+  var desk = Desk.new()
+  _ = desk.press("tT1\t1000\t40\rnLot 10\t10\t1\rnlot 2\t10\t1\rnLot 1\t10\t1\r")
+  expect desk.board()[1..]
+    == ["Lot 1", "lot 2", "Lot 10"].map(label => "{label} 10 0.1 1 g each losses due")
+}
+
 test "a large tank's limit isn't cut off" {
   var desk = Desk.new()
   _ = desk.press("tPen 1\t30000000\t25\rnSmolts\t1800000\t250.125\r")
