@@ -152,6 +152,13 @@ test "a tank's cohorts are in order of label, ignoring case, with numbers by val
     == ["Lot 1", "lot 2", "Lot 10"].map(label => "{label} 10 0.1 1 g each losses due")
 }
 
+test "zeros at the start of a number don't move it down the board" {
+  var desk = Desk.new()
+  _ = desk.press("tT1\t1000\t40\rnLot 10\t10\t1\rnLot 007\t10\t1\rnLot 8\t10\t1\r")
+  expect desk.board()[1..]
+    == ["Lot 007", "Lot 8", "Lot 10"].map(label => "{label} 10 0.1 1 g each losses due")
+}
+
 test "a large tank's limit isn't cut off" {
   var desk = Desk.new()
   _ = desk.press("tPen 1\t30000000\t25\rnSmolts\t1800000\t250.125\r")
