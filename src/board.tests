@@ -1,17 +1,19 @@
 import ./units { Label }
 
-// A label such as "Lot 12b3". Its order is worked out from these parts, and not from its text.
-data Name { stem: Stem, is_upper: Bool, number: u32, grade: u8? }
+// A label such as "Lot 012b3". Its order is worked out from these parts, and not from its text.
+data Name { stem: Stem, is_upper: Bool, zeros: Zeros, number: u32, grade: u8? }
 type Stem = lot | pen | smolt
+type Zeros = Int where 0 <= it <= 3
 type Names = List<Name> where it.size <= 12
 
 fn Name.label(self) -> Label {
-  text = "{@stem} {@number}{@grade.map(grade => "b{grade}") else ""}"
+  text = "{@stem} {"0".repeat(@zeros)}{@number}{@grade.map(grade => "b{grade}") else ""}"
   Label.of(if @is_upper { text.upper_ascii() } else { text }) else panic("that's a label")
 }
 
-fn Name.rank(self) -> (Int, Int, Int) {
-  (Int(@stem), @number, @grade.map(grade => Int(grade)) else -1)
+// Of two labels with the same values, the one with fewer zeros comes first.
+fn Name.rank(self) -> (Int, Int, Int, Int) {
+  (Int(@stem), @number, @grade.map(grade => Int(grade)) else -1, @zeros)
 }
 
 test "tanks, and each one's cohorts, are in order of label, ignoring case, with numbers by value" (
