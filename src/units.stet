@@ -31,21 +31,27 @@ pub fn is_label(text: Str) -> Bool {
 // Labels that differ only in case name the same thing.
 pub fn label_key(label: Str) -> Text { unicode.name_key(label) }
 
-// Sorting by this puts T2 before T10, because each run of digits is preceded by its length.
-pub fn label_order(label: Str) -> Text {
+// Sorting by this puts T2 before T10, because each number is preceded by its length, less any
+// leading zeros. The size then keeps T2 before T02.
+pub fn label_order(label: Str) -> (Text, Size) {
+  key = label_key(label)
   var order = "", digits = ""
-  for char in "{label_key(label)} ".chars {
+  for char in "{key} ".chars {
     if char.is_digit() {
       digits.push_char(char)
       continue
     }
 
-    if not digits.is_empty() { order.add("{digits.size.zero_pad(9)}{digits}") }
+    if not digits.is_empty() {
+      number = digits[digits.skip(0, "0")..]
+      order.add("{number.size.zero_pad(9)}{number}")
+    }
+
     digits.clear()
     order.push_char(char)
   }
 
-  order
+  (order, key.size)
 }
 
 expect is_label("Bassin é 2") and not is_label(each("", " ", " T1", "T\x1b1"))
