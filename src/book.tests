@@ -87,7 +87,8 @@ test "undo doesn't remove another terminal's entry" {
   expect stale.undo("ledger") fails Outdated {}
 }
 
-// The built program wrote this file, which has every kind of entry. It must always load.
+// The built program wrote this file, which has every kind of entry but found fish. It must always
+// load.
 const sample: [u8] = embed "samples/hatchery.jsonl"
 
 test "a real file adds up to what was typed" {
@@ -99,4 +100,15 @@ test "a real file adds up to what was typed" {
   expect state.biomass(state.find_tank("Raceway 1")) == 19_945 * 13_500
   expect state.biomass(state.find_tank("Étang")) == 4000 * 8250 + 1000 * 20_000
   expect state.find_tank("Old") fails Refusal.no_such_tank(_)
+}
+
+test "found fish are saved in a form that must always load" {
+  added = [
+    `{"date":"2027-01-08","action":{"count":{"cohort":"Small","counted":4010}}}`,
+    `{"date":"2027-01-08","action":{"add_found":{"cohort":"Small","count":4}}}`,
+  ]
+  Fs.files["ledger"] = concat([sample, added.join("\n")])
+  state = load("ledger").ledger
+  small = state.cohorts.at(state.find_cohort("Small"))
+  expect (small.start, small.found, small.live, small.counted) == (4004, 4, 4004, 4010)
 }
