@@ -193,7 +193,7 @@ test "every figure is shown in full, however large it is and however narrow the 
   if counted != count {
     gap =
       "{(count - counted).abs().with_commas()} {if counted < count { "missing" } else { "extra" }}"
-    expect words.contains("each ! {gap}") and words.contains("by count, so {gap}.")
+    expect words.contains("each ! {gap}, losses due") and words.contains("by count, so {gap}.")
   }
 }
 
