@@ -96,6 +96,13 @@ test "an older file's cohort with such a label can still be recorded against" {
   expect Desk.new().press("/{label}\r").contains("Start 12 (2 found) = 7 live + 1 dead")
 }
 
+test "a plain label is free even if an older file has an odd one that looks like it" {
+  _ = Desk.stocked().press("nB\t10\t1\r")
+  odd = each("Lot  A", "Lot\u{a0}A", "Lot A\u{200b}")
+  Fs.files["ledger"] = Fs.files["ledger"].replace(`"label":"B"`, "\"label\":\"{odd}\"")
+  expect Desk.new().press("nLot A\t5\t1\r").contains("Stocked Lot A (5 at 1 g)")
+}
+
 test "Enter goes to the field that needs correcting" {
   var desk = Desk.new()
   volume = each("", "0", "-5", "1.5", "1,000", "1000000000", "99999999999999999999999")
