@@ -1,0 +1,35 @@
+// Live fish that leave the hatchery.
+import ./units { FishWeight, Kilograms, Milligrams, SomeCount }
+
+// How much is shipped, as it was typed. Trucks are loaded by weight.
+pub type Amount = fish(SomeCount) | kilograms(Kilograms)
+
+// Kilograms become the nearest number of fish at this mean weight, with a half going up. That may
+// be none, or more than any cohort has.
+pub fn Amount.count(self, weight: FishWeight) -> Int {
+  match self {
+    :fish(count) => count
+    :kilograms(kilograms) => (kilograms.units * 2000 + weight.units) / (2 * weight.units)
+  }
+}
+
+pub fn Amount.mass(self, weight: FishWeight) -> Milligrams {
+  match self {
+    :fish(count) => i128(count) * weight.units
+    :kilograms(kilograms) => i128(kilograms.units) * 1000
+  }
+}
+
+expect Amount.kilograms(1.003).count(8) == 125 and Amount.kilograms(1.004).count(8) == 126
+expect Amount.kilograms(0.003).count(8) == 0 and Amount.kilograms(0.004).count(8) == 1
+expect Amount.kilograms(999_999.999).count(0.001) == 999_999_999_000
+expect Amount.kilograms(1.004).mass(8) == 1_004_000 and Amount.fish(126).mass(8) == 1_008_000
+
+test "kilograms are never more than half a fish from the fish that they become" (
+  kilograms: Kilograms,
+  weight: FishWeight,
+) {
+  amount = Amount.kilograms(kilograms)
+  excess = i128(amount.count(weight)) * weight.units - amount.mass(weight)
+  expect -weight.units < 2 * excess <= weight.units
+}
