@@ -144,7 +144,8 @@ fn cohort_details(state: Ledger, id: Id<Cohort>, today: time.Date) {
   ]
   sum = terms.map(((count, name)) => "{count.with_commas()} {name}").join(" + ")
   found = if cohort.found > 0 { " ({cohort.found.with_commas()} found)" } else { "" }
-  ui.text("Start {cohort.start.with_commas()}{found} = {sum}")
+  shipped = if cohort.shipped > 0 { " + {cohort.shipped.with_commas()} shipped" } else { "" }
+  ui.text("Start {cohort.start.with_commas()}{found} = {sum}{shipped}")
   if not cohort.balances() {
     remedy = if cohort.missing() > 0 {
       "Count again, or write off under losses."

@@ -87,8 +87,8 @@ test "undo doesn't remove another terminal's entry" {
   expect stale.undo("ledger") fails Outdated {}
 }
 
-// The built program wrote this file, which has every kind of entry but found fish. It must always
-// load.
+// The built program wrote this file, which has every kind of entry but found fish and shipments. It
+// must always load.
 const sample: [u8] = embed "samples/hatchery.jsonl"
 
 test "a real file adds up to what was typed" {
@@ -111,4 +111,15 @@ test "found fish are saved in a form that must always load" {
   state = load("ledger").ledger
   small = state.cohorts.at(state.find_cohort("Small"))
   expect (small.start, small.found, small.live, small.counted) == (4004, 4, 4004, 4010)
+}
+
+test "shipments are saved in a form that must always load" {
+  added = [
+    `{"cohort":"Small","to":"Elk River","amount":{"fish":400},"grams":8.250}`,
+    `{"cohort":"Small","to":"Mill Pond","amount":{"kilograms":1.004},"grams":8.000}`,
+  ].map(shipping => `{"date":"2027-01-08","action":{"ship":?}}`.replace("?", shipping))
+  Fs.files["ledger"] = concat([sample, added.join("\n")])
+  state = load("ledger").ledger
+  small = state.cohorts.at(state.find_cohort("Small"))
+  expect (small.live, small.counted, small.shipped) == (3474, 3474, 526)
 }

@@ -17,6 +17,8 @@ pub type Cohort {
   pub readonly culled: Count = 0,
   // The fish that have gone to its children.
   pub readonly passed: Count = 0,
+  // The fish that have left the hatchery alive.
+  pub readonly shipped: Count = 0,
   // The latest count, less the fish that have been taken out since. It should equal `live`.
   pub readonly counted: Count,
   // The mean for one fish.
@@ -25,7 +27,7 @@ pub type Cohort {
   pub readonly losses_date: time.Date? = none,
 }
   // No fish goes unaccounted for.
-  claim @start == @live + @dead + @culled + @passed
+  claim @start == @live + @dead + @culled + @passed + @shipped
   claim @found < @start
 
 // Claims use these two to say that the rest of a record stays as it was.
@@ -89,6 +91,14 @@ pub fn Cohort.pass_on(edit self, count: Count) {
   @live -= count
   @counted -= count
   @passed += count
+}
+
+pub fn Cohort.ship(edit self, count: Int) {
+  if count < 1 { fail Refusal.no_fish_shipped }
+  if count > @on_hand() { fail Refusal.too_few_fish(@label, @on_hand()) }
+  @live -= count
+  @counted -= count
+  @shipped += count
 }
 
 pub fn Cohort.count(edit self, counted: Count) { @counted = counted }

@@ -7,8 +7,9 @@ import json { Json }
 import time
 import ./cohort { Cohort, Losses }
 import ./ledger { Child, Ledger }
+import ./shipment { Amount }
 import ./tank { Tank }
-import ./units { Count, FishWeight, Label, SomeCount, grams_text, label_key }
+import ./units { Count, FishWeight, Label, SomeCount, grams_text, kilograms_text, label_key }
 
 // A new cohort, and the tank that it goes into.
 pub data Batch { label: Label, count: SomeCount, grams: FishWeight, tank: Label }
@@ -20,6 +21,9 @@ pub data FreshCount { cohort: Label, counted: Count }
 pub data Weighing { cohort: Label, grams: FishWeight }
 pub data FoundFish { cohort: Label, count: SomeCount }
 
+// `grams` is the mean weight of the fish that leave.
+pub data Shipping { cohort: Label, to: Label, amount: Amount, grams: FishWeight }
+
 pub type Action =
   | add_tank(Tank)
   | retire(Label)
@@ -30,6 +34,7 @@ pub type Action =
   | count(FreshCount)
   | weigh(Weighing)
   | add_found(FoundFish)
+  | ship(Shipping)
 
 pub data Entry { date: time.Date, action: Action }
 pub Entry is Json { is_saved = true }
@@ -67,6 +72,16 @@ pub fn Entry.apply(self, edit state: Ledger) {
     }
   }
 
+  // No fish count as shipped but by a shipment from their own cohort, and that adds to no tank.
+  claim every id: Id<Cohort> {
+    shipped_from(state, id) == shipped_from(old state, id)
+      or (@action is :ship(shipping) and (old state).cohort_named(shipping.cohort) == id)
+  }
+
+  claim if @action is :ship(_) {
+    every tank: Id<Tank> { state.load(tank) <= (old state).load(tank) }
+  }
+
   match @action {
     :add_tank(tank) => _ = state.add_tank(tank)
     :retire(tank) => state.retire(state.find_tank(tank))
@@ -81,6 +96,8 @@ pub fn Entry.apply(self, edit state: Ledger) {
     :count(fresh) => state.count(state.find_cohort(fresh.cohort), fresh.counted)
     :weigh(weighing) => state.weigh(state.find_cohort(weighing.cohort), weighing.grams)
     :add_found(found) => state.add_found(state.find_cohort(found.cohort), found.count)
+    :ship(shipping) =>
+      state.ship(state.find_cohort(shipping.cohort), shipping.amount, shipping.grams)
   }
 }
 
@@ -109,6 +126,7 @@ pub fn Action.involves(self, cohort: Label) -> Bool {
     :count(fresh) => [fresh.cohort]
     :weigh(weighing) => [weighing.cohort]
     :add_found(found) => [found.cohort]
+    :ship(shipping) => [shipping.cohort]
   }
 
   labels.any(label => label_key(label) == label_key(cohort))
@@ -126,12 +144,24 @@ pub fn Action.describe(self) -> Text {
     :count(fresh) => "Counted {fresh.counted.with_commas()} in {fresh.cohort}"
     :weigh(weighing) => "Weighed {weighing.cohort} at {grams_text(weighing.grams)} g"
     :add_found(found) => "Found {found.count.with_commas()} in {found.cohort}"
+    :ship(shipping) => shipping.describe()
   }
 }
 
 fn Split.describe(self) -> Text {
   children = @children.map(batch => batch.describe()).join(", ")
   "Split from {@cohort}: {children}; any left at {grams_text(@rest_grams)} g"
+}
+
+fn Shipping.describe(self) -> Text {
+  (fish, mass) = (@amount.count(@grams).with_commas(), kilograms_text(@amount.mass(@grams)))
+  typed = if @amount is :kilograms(kilograms) {
+    "loaded as {kilograms.text().without_trailing_zeros()} kg "
+  } else {
+    ""
+  }
+
+  "Shipped {fish} fish ({mass} kg) from {@cohort} to {@to}, {typed}at {grams_text(@grams)} g"
 }
 
 fn Batch.describe(self) -> Text {

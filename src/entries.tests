@@ -33,6 +33,15 @@ fn action_of(step: Step) -> Action {
     :count(name, counted) => :count(FreshCount { cohort: label(name.name), counted })
     :weigh(name, weight) => :weigh(Weighing { cohort: label(name.name), grams: grams(weight) })
     :add_found(name, count) => :add_found(FoundFish { cohort: label(name.name), count })
+    :ship(name, truck) => {
+      amount: Amount = match truck.load {
+        :fish(count) => :fish(count)
+        :grams(payload) => :kilograms(units.Kilograms.units(payload))
+      }
+
+      to = label(truck.destination())
+      :ship(Shipping { cohort: label(name.name), to, amount, grams: grams(truck.weight) })
+    }
   }
 }
 
@@ -48,6 +57,7 @@ fn expect_same(state: Ledger, model: Model) {
     cohort = state.cohorts.at(id)
     expect (cohort.start, cohort.found, cohort.live, cohort.dead, cohort.culled)
       == (record.start, record.found, model.live(name), record.dead, record.culled)
+    expect cohort.shipped == record.shipped
     expect cohort.counted == record.counted
       and cohort.balances() == (record.counted == model.live(name))
     home = if model.is_open(name) { some(state.find_tank(label(record.tank.name))) } else { none }

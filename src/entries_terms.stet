@@ -7,6 +7,10 @@ spec fn missing_from(state: Ledger, id: Id<Cohort>) -> Int {
   if state.cohorts.get(id) is some(cohort) { cohort.live - cohort.counted } else { 0 }
 }
 
+spec fn shipped_from(state: Ledger, id: Id<Cohort>) -> Int {
+  if state.cohorts.get(id) is some(cohort) { cohort.shipped } else { 0 }
+}
+
 // The action is a fresh count of this very cohort, or writes off or finds some of its fish.
 spec fn Action.may_settle(self, state: Ledger, id: Id<Cohort>) -> Bool {
   match self {
@@ -50,6 +54,8 @@ pub spec fn Action.is_allowed(self, state: Ledger) -> Bool {
     :weigh(weighing) => state.cohort_named(weighing.cohort) is some(id) and state.is_open(id)
     :add_found(found) =>
       state.cohort_named(found.cohort) is some(id) and state.can_add_found(id, found.count)
+    :ship(shipping) => state.cohort_named(shipping.cohort) is some(id)
+      and state.can_ship(id, shipping.amount, shipping.grams)
   }
 }
 
@@ -73,5 +79,7 @@ pub spec fn Entry.was_applied(self, before: Ledger, after: Ledger) -> Bool {
       and ledger.was_weighed(before, after, id, weighing.grams)
     :add_found(found) => before.cohort_named(found.cohort) is some(id)
       and ledger.was_found(before, after, id, found.count)
+    :ship(shipping) => before.cohort_named(shipping.cohort) is some(id)
+      and ledger.was_shipped(before, after, id, shipping.amount, shipping.grams)
   }
 }

@@ -1,9 +1,12 @@
 // The forms that a technician fills in, and how what's typed becomes an action.
 import unicode
 import ./cohort { Cohort, Losses }
-import ./entries { Action, Batch, FoundFish, FreshCount, Loss, Split, Weighing }
+import ./entries { Action, Batch, FoundFish, FreshCount, Loss, Shipping, Split, Weighing }
+import ./shipment { Amount }
 import ./tank { Tank }
-import ./units { Count, FishWeight, Grams, Label, grams_text, max_number }
+import ./units {
+  Count, FishWeight, Grams, Kilograms, Label, ShipmentWeight, grams_text, max_number,
+}
 
 pub data Field { title: Text, typed: Text = "", hint: Text = "" }
 
@@ -15,6 +18,7 @@ pub type Purpose =
   | count(cohort: Label)
   | weigh(cohort: Label)
   | add_found(cohort: Label)
+  | ship(cohort: Label, usual_weight: FishWeight)
 
 pub data Form { purpose: Purpose, title: Text, fields: List<Field> }
 
@@ -122,6 +126,19 @@ pub fn add_found(cohort: Cohort) -> Form {
   }
 }
 
+pub fn ship(cohort: Cohort) -> Form {
+  Form {
+    purpose: :ship(cohort.label, cohort.weight),
+    title: "Ship from {cohort.label}",
+    fields: [
+      Field { title: "Destination" },
+      Field { title: "Fish", hint: "up to {cohort.on_hand().with_commas()}" },
+      Field { title: "Kilograms", hint: "in place of fish" },
+      Field { title: "Mean weight", hint: "grams, {grams_text(cohort.weight)} if blank" },
+    ],
+  }
+}
+
 pub fn Form.action(self) -> Action {
   match @purpose {
     :add_tank =>
@@ -133,6 +150,8 @@ pub fn Form.action(self) -> Action {
     :count(cohort) => :count(FreshCount { cohort, counted: @number(0, 0) })
     :weigh(cohort) => :weigh(Weighing { cohort, grams: @weight(0) })
     :add_found(cohort) => :add_found(FoundFish { cohort, count: @number(0, 1) })
+    :ship(cohort, usual) =>
+      :ship(Shipping { cohort, to: @new_label(0), amount: @amount(), grams: @weight_or(3, usual) })
   }
 }
 
@@ -153,6 +172,15 @@ fn Form.losses(self) -> Losses {
     deaths: @count_or_zero(0),
     culls: @count_or_zero(1),
     written_off: if @fields.size > 2 { @count_or_zero(2) } else { 0 },
+  }
+}
+
+fn Form.amount(self) -> Amount {
+  match (@typed(1).is_empty(), @typed(2).is_empty()) {
+    (false, true) => :fish(@number(1, 1))
+    (true, false) => :kilograms(@kilograms(2))
+    (true, true) => fail BadField { field: 1, message: "Enter either fish or kilograms." }
+    (false, false) => fail BadField { field: 1, message: "Enter fish or kilograms, but not both." }
   }
 }
 
@@ -202,4 +230,12 @@ fn Form.weight(self, field: Size) -> FishWeight {
   }
 
   fail @bad_field(field, "grams from 0.001 to 999999.999")
+}
+
+fn Form.kilograms(self, field: Size) -> ShipmentWeight {
+  if Kilograms.read(@typed(field)) is some(number) and ShipmentWeight.of(number) is some(weight) {
+    return weight
+  }
+
+  fail @bad_field(field, "a weight from 0.001 to 999999.999")
 }

@@ -1,4 +1,4 @@
-type Naming = tank | cohort | first_child | second_child
+type Naming = tank | cohort | first_child | second_child | destination
 
 // Fills in a form with this text for its new label, and returns the label that would be recorded.
 fn label_for(naming: Naming, typed: Str) -> Text {
@@ -7,6 +7,7 @@ fn label_for(naming: Naming, typed: Str) -> Text {
     :tank => add_tank()
     :cohort => stock(home)
     :first_child | :second_child => split(parent, home)
+    :destination => ship(parent)
   }
 
   if naming == :second_child {
@@ -16,10 +17,12 @@ fn label_for(naming: Naming, typed: Str) -> Text {
 
   at = form.child_starts().last() else 0
   (form.fields[at].typed, form.fields[at + 1].typed, form.fields[at + 2].typed) = (typed, "1", "1")
+  if naming == :destination { form.fields[2].typed = "" }  // It takes fish or kilograms.
   match form.action() {
     :add_tank(tank) => tank.label
     :stock(batch) => batch.label
     :split(split) => split.children[split.children.size - 1].label
+    :ship(shipping) => shipping.to
     else => panic("that's not one of these forms")
   }
 }

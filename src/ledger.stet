@@ -7,6 +7,7 @@ import time
 import ./cohort { Cohort, Losses }
 import ./proofs/group_sums { one_member_changed, share }
 import ./refusal { Refusal }
+import ./shipment { Amount }
 import ./tank { Tank }
 import ./units { Count, FishWeight, Label, Milligrams, SomeCount, label_key }
 
@@ -274,6 +275,23 @@ pub fn Ledger.add_found(edit self, cohort: Id<Cohort>, count: SomeCount) {
 
   var changed = @live_cohort(cohort)
   changed.add_found(count)
+  @update(cohort, changed)
+}
+
+// `weight` is the mean for the fish that leave. Those that stay keep theirs, so no tank gains.
+pub fn Ledger.ship(edit self, cohort: Id<Cohort>, amount: Amount, weight: FishWeight) {
+  require @cohorts.has(cohort)
+  claim succeeds == (old self).can_ship(cohort, amount, weight)
+  claim if fails {
+    identical(self, old self)
+  } else {
+    was_shipped(old self, self, cohort, amount, weight)
+  }
+
+  claim every tank: Id<Tank> { @load(tank) <= (old self).load(tank) }
+
+  var changed = @live_cohort(cohort)
+  changed.ship(amount.count(weight))
   @update(cohort, changed)
 }
 

@@ -8,6 +8,7 @@ spec fn keeps_record(was: Cohort, now: Cohort) -> Bool {
     and now.found >= was.found
     and now.dead >= was.dead
     and now.culled >= was.culled
+    and now.shipped >= was.shipped
 }
 
 pub spec fn keeps_records(before: Cohorts, after: Cohorts) -> Bool {
@@ -64,8 +65,8 @@ spec fn has_passed_on(was: Cohort, now: Cohort, count: Int) -> Bool {
   now.live == was.live - count
     and now.counted == was.counted - count
     and now.passed == was.passed + count
-    and (now.label, now.start, now.found, now.dead, now.culled, now.losses_date)
-      == (was.label, was.start, was.found, was.dead, was.culled, was.losses_date)
+    and (now.label, now.start, now.found, now.dead, now.culled, now.shipped, now.losses_date)
+      == (was.label, was.start, was.found, was.dead, was.culled, was.shipped, was.losses_date)
 }
 
 spec fn brought(children: [Child], tank: Id<Tank>) -> Int {
@@ -241,8 +242,8 @@ pub spec fn was_lost(
     and now.dead == was.dead + losses.deaths + losses.written_off
     and now.culled == was.culled + losses.culls
     and now.losses_date == date
-    and (now.label, now.start, now.found, now.passed, now.weight)
-      == (was.label, was.start, was.found, was.passed, was.weight)
+    and (now.label, now.start, now.found, now.passed, now.shipped, now.weight)
+      == (was.label, was.start, was.found, was.passed, was.shipped, was.weight)
 }
 
 pub spec fn Ledger.can_add_found(self, id: Id<Cohort>, count: Int) -> Bool {
@@ -259,8 +260,45 @@ pub spec fn was_found(before: Ledger, after: Ledger, id: Id<Cohort>, count: Int)
     and now.start == was.start + count
     and now.found == was.found + count
     and now.live == was.live + count
+    and now.shipped == was.shipped
     and (now.label, now.counted, now.dead, now.culled, now.passed, now.weight, now.losses_date)
       == (was.label, was.counted, was.dead, was.culled, was.passed, was.weight, was.losses_date)
+}
+
+// Kilograms make so many whole fish, and one more if at least half of one is left over.
+spec fn fish_in(amount: Amount, weight: FishWeight) -> Int {
+  match amount {
+    :fish(count) => count
+    :kilograms(kilograms) => {
+      milligrams = kilograms.units * 1000
+      milligrams / weight.units
+        + if 2 * (milligrams % weight.units) >= weight.units { 1 } else { 0 }
+    }
+  }
+}
+
+pub spec fn Ledger.can_ship(self, id: Id<Cohort>, amount: Amount, weight: FishWeight) -> Bool {
+  @cohorts.get(id) is some(cohort)
+    and 1 <= fish_in(amount, weight) <= min(cohort.live, cohort.counted)
+}
+
+pub spec fn was_shipped(
+  before: Ledger,
+  after: Ledger,
+  id: Id<Cohort>,
+  amount: Amount,
+  weight: FishWeight,
+) -> Bool {
+  changes_only(before, after, id)
+    and stays_put(before, after, id)
+    and before.cohorts.get(id) is some(was)
+    and after.cohorts.get(id) is some(now)
+    and now.live == was.live - fish_in(amount, weight)
+    and now.counted == was.counted - fish_in(amount, weight)
+    and now.shipped == was.shipped + fish_in(amount, weight)
+    and (now.label, now.start, now.found, now.dead, now.culled, now.passed)
+      == (was.label, was.start, was.found, was.dead, was.culled, was.passed)
+    and (now.weight, now.losses_date) == (was.weight, was.losses_date)
 }
 
 pub spec fn was_counted(before: Ledger, after: Ledger, id: Id<Cohort>, counted: Count) -> Bool {

@@ -22,6 +22,17 @@ pub type Brood = List<Fish> where it.size <= 6
 
 pub data Room { liters: Several, limit: Limit }
 
+// In order of label. Each can be spelled in either case.
+pub table Place | lower: Str | upper: Str {
+  lake          | "lake"     | "LAKE"
+  near          | "pond 2"   | "POND 2"
+  far           | "pond 10"  | "POND 10"
+}
+
+pub type Payload = Int where 1 <= it <= 16
+pub type Load = fish(Several) | grams(Payload)
+pub data Truck { place: Place, is_upper: Bool = false, load: Load, weight: Weight }
+
 pub type Step =
   | add_tank(TankName, Room)
   | retire(TankName)
@@ -32,6 +43,7 @@ pub type Step =
   | count(CohortName, Few)
   | weigh(CohortName, Weight)
   | add_found(CohortName, Several)
+  | ship(CohortName, Truck)
 
 pub data Record {
   start: Int,
@@ -42,6 +54,7 @@ pub data Record {
   dead: Int = 0,
   culled: Int = 0,
   found: Int = 0,
+  shipped: Int = 0,
   // The date of each of its entries of losses, in the order that they were made.
   losses_dates: List<time.Date> = [],
 }
@@ -50,11 +63,27 @@ pub data Model { tanks: Map<TankName, Room> = Map(), records: Map<CohortName, Re
 
 pub fn Weight.milligrams(self) -> Int { @grams * 1000 + @offset.milligrams }
 
+pub fn Truck.destination(self) -> Text {
+  if @is_upper { @place.upper } else { @place.lower }
+}
+
+// By weight, a fish is counted for as long as at least half of it would be on board.
+pub fn Truck.fish(self) -> Int {
+  match @load {
+    :fish(count) => count
+    :grams(grams) => {
+      var fish = 0
+      while (2 * fish + 1) * @weight.milligrams() <= 2 * grams * 1000 { fish += 1 }
+      fish
+    }
+  }
+}
+
 pub fn Model.live(self, name: CohortName) -> Int {
   record = @records[name]
   children = @records.values().filter(child => child.parent == name)
   passed = children.sum(child => child.start - child.found)
-  record.start - record.dead - record.culled - passed
+  record.start - record.dead - record.culled - passed - record.shipped
 }
 
 pub fn Model.is_open(self, name: CohortName) -> Bool {
@@ -89,6 +118,7 @@ pub fn Model.after(self, step: Step, date: time.Date) -> Model? {
         | :count(name, _)
         | :weigh(name, _)
         | :add_found(name, _)
+        | :ship(name, _)
       and not @is_open(name) {
     return none
   }
@@ -125,6 +155,11 @@ pub fn Model.after(self, step: Step, date: time.Date) -> Model? {
       next.records[name].start += count
       next.records[name].found += count
       if next.live(name) > @records[name].counted { return none }
+    }
+    :ship(name, truck) => {
+      if truck.fish() == 0 { return none }
+      next.records[name].shipped += truck.fish()
+      next.records[name].counted -= truck.fish()
     }
   }
 

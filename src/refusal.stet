@@ -13,6 +13,7 @@ pub type Refusal =
   | too_few_extra(cohort: Label, extra: Count)
   | start_too_large(Label)
   | no_children
+  | no_fish_shipped
   | not_empty(Label)
   | over_limit(tank: Tank, density: i128)
 
@@ -29,6 +30,7 @@ pub fn Refusal.message(self) -> Text {
     :too_few_extra(cohort, extra) => "{cohort} has only {extra.with_commas()} extra."
     :start_too_large(label) => "{label}'s starting count can't pass {max_number.with_commas()}."
     :no_children => "A split needs at least one new cohort."
+    :no_fish_shipped => "That's no fish, as it weighs less than half of one."
     :not_empty(label) => "{label} can't be retired while it holds a cohort."
     :over_limit(tank, density) =>
       "{tank.label} would be at {density} g/L, above its limit of {tank.limit}."

@@ -1,8 +1,8 @@
 // Live fish that leave the hatchery.
-import ./units { FishWeight, Kilograms, Milligrams, SomeCount }
+import ./units { FishWeight, Milligrams, ShipmentWeight, SomeCount }
 
 // How much is shipped, as it was typed. Trucks are loaded by weight.
-pub type Amount = fish(SomeCount) | kilograms(Kilograms)
+pub type Amount = fish(SomeCount) | kilograms(ShipmentWeight)
 
 // Kilograms become the nearest number of fish at this mean weight, with a half going up. That may
 // be none, or more than any cohort has.
@@ -26,7 +26,7 @@ expect Amount.kilograms(999_999.999).count(0.001) == 999_999_999_000
 expect Amount.kilograms(1.004).mass(8) == 1_004_000 and Amount.fish(126).mass(8) == 1_008_000
 
 test "kilograms are never more than half a fish from the fish that they become" (
-  kilograms: Kilograms,
+  kilograms: ShipmentWeight,
   weight: FishWeight,
 ) {
   amount = Amount.kilograms(kilograms)

@@ -15,7 +15,8 @@ pub type FishWeight = Grams where 0.001 <= it <= 999_999.999
 pub type Milligrams = i128
 
 // A shipment that's given by weight is kept to the gram.
-pub type Kilograms = Decimal(3) where 0.001 <= it <= 999_999.999
+pub type Kilograms = Decimal(3)
+pub type ShipmentWeight = Kilograms where 0.001 <= it <= 999_999.999
 
 pub fn grams_text(weight: Grams) -> Text { weight.text().without_trailing_zeros() }
 

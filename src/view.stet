@@ -51,8 +51,8 @@ fn board(edit state: App, today: time.Date, columns: Size) {
 }
 
 const key_help = """
-  l losses  c count  f found  w weigh  m move  s split  h history  n new cohort
-  t add tank  r retire tank  / jump  a all entries  u undo  q quit
+  l losses  c count  f found  w weigh  m move  s split  x ship  h history
+  n new cohort  t add tank  r retire tank  / jump  a all entries  u undo  q quit
   """
 
 // These act on the selected tank, or on the tank that holds the selected cohort.
@@ -76,6 +76,7 @@ fn cohort_keys(edit state: App) {
   if cohort_for_key(edit state, 'l') is some(id) { state.open(:form(forms.lose(cohorts.at(id)))) }
   if cohort_for_key(edit state, 'c') is some(id) { state.open(:form(forms.count(cohorts.at(id)))) }
   if cohort_for_key(edit state, 'w') is some(id) { state.open(:form(forms.weigh(cohorts.at(id)))) }
+  if cohort_for_key(edit state, 'x') is some(id) { state.open(:form(forms.ship(cohorts.at(id)))) }
   if cohort_for_key(edit state, 'f') is some(id) {
     state.open(:form(forms.add_found(cohorts.at(id))))
   }

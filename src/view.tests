@@ -456,6 +456,59 @@ test "the books can be brought to any true count, and no fish or warning is lost
   expect not desk.is_highlighted(1)
 }
 
+test "shipped fish are neither deaths nor culls, and leave the day's losses due" {
+  var desk = Desk.with_coho(20)
+  expect desk.press("").contains("x ship") and not desk.press("").contains("shipped")
+  expect desk.press("xElk River\t400\r")
+    .contains("Start 1,000 = 600 live + 0 dead + 0 culled + 0 split off + 400 shipped")
+  expect desk.board()
+    == ["T1 600 12.0 / 40.0 12 / 40 g/L ███░░░░░░░", "Coho 600 12.0 20 g each losses due"]
+}
+
+test "a shipment that's refused says why, and leaves the file alone" {
+  (keys, reason) = each(
+    ("Elk River\t0", "Fish: enter a whole number from 1"),
+    ("Elk River\t1001", "Coho has only 1,000 fish."),
+    ("Elk River\t\t2.001", "Coho has only 1,000 fish."),
+    ("Elk River\t\t999999.999\t0.001", "Coho has only 1,000 fish."),
+    ("Elk River\t\t0.003\t8", "That's no fish"),
+    ("Elk River\t500\t1", "Enter fish or kilograms, but not both."),
+    ("Elk River", "Enter either fish or kilograms."),
+    ("Elk River\t5\t\t0", "Mean weight: enter grams"),
+    ("\t5", "Destination: enter some printable text."),
+    ("Elk\u{200b}\t5", "Destination: this has an invisible character, U+200B."),
+  )
+  var desk = Desk.with_coho(2)
+  desk.expect_refusal("x{keys}\r", reason)
+}
+
+test "kilograms have to be a whole number of grams" {
+  typed = each("0", "-1", "0.0005", "1.2345", "1,5", "1000000", "99999999999999999999", "lots")
+  var desk = Desk.with_coho(2)
+  desk.expect_refusal("xElk River\t\t{typed}\r", "Kilograms: enter a weight from 0.001 to")
+}
+
+test "the history has a shipment's fish, kilograms and destination" {
+  var desk = Desk.with_coho(8)
+  desk.session.resize((120, 24))
+  history = desk.press("xElk River\t400\rxMill  Pond\t\t1.004\rh")
+  expect history.contains("2027-01-07  Shipped 400 fish (3.2 kg) from Coho to Elk River, at 8 g")
+  expect history.contains("126 fish (1.1 kg) from Coho to Mill Pond, loaded as 1.004 kg at 8 g")
+}
+
+test "a destination with a cohort's label has nothing to do with that cohort" {
+  var desk = Desk.with_coho(2)
+  expect desk.press("nChum\t10\t1\rxCoho\t5\r").contains("Shipped 5 fish")
+  expect not desk.press("/coho\rh").contains("Shipped")
+}
+
+test "whether kilograms make a fish isn't decided by a weight that's out of date" {
+  var first = Desk.with_coho(8), second = Desk.new()
+  _ = first.press("w2\r")
+  expect second.press("/coho\rxElk River\t\t0.003\r").contains("the file had changed")
+  expect second.press("xElk River\t\t0.003\r").contains("Shipped 2 fish")
+}
+
 test "fish can outgrow their tank, and the board says so" {
   var desk = Desk.stocked()
   expect desk.press("w40.5\r").contains("1 over limit")
@@ -612,7 +665,7 @@ test "a cohort's history has every kind of entry about it, however its label was
 const keystrokes = [
   "l", "c", "w", "m", "s", "h", "n", "t", "r", "/", "a", "u", "uy", "5", "1000", "999999999", "B",
   "T2", "é", "\t", "\r", "\r", "\x1b", "\x1b[A", "\x1b[B", "\x7f", "sB\t400\r", "nC\t9\t9\r",
-  "f", "c1010\r",
+  "f", "c1010\r", "x", "xB\t400\r", "xB\t\t5\r",
 ]
 
 type Choices = List<u8> where it.size <= 300
@@ -670,6 +723,16 @@ fn keys_for(step: Step, books: Model) -> Text? {
     :count(name, counted) => "{try jump_to_cohort(name, books)}c{counted}\r"
     :weigh(name, weight) => "{try jump_to_cohort(name, books)}w{weight.milligrams()}\r"
     :add_found(name, count) => "{try jump_to_cohort(name, books)}f{count}\r"
+    :ship(name, truck) => {
+      jump = try jump_to_cohort(name, books)
+      amount = match truck.load {
+        :fish(count) => "{count}\t"
+        :grams(payload) => "\t{payload}"
+      }
+
+      weight = unless_same(truck.weight.milligrams(), books.records[name].milligrams)
+      "{jump}x{truck.destination()}\t{amount}\t{weight}\r"
+    }
   }
 }
 
