@@ -1,6 +1,8 @@
 // Compares the ledger with the plain model.
+import ./lots
 import ./model {
-  Brood, CohortName, Few, Fish, Limit, Model, Record, Room, Step, TankName, Weight, opening,
+  Account, Brood, CohortName, Few, Fish, Limit, Model, Record, Room, Step, TankName, Truck, Weight,
+  opening,
 }
 import ./units
 
@@ -69,6 +71,18 @@ fn expect_same(state: Ledger, model: Model) {
   }
 }
 
+fn expect_same_lots(state: Ledger, model: Model) {
+  report = lots.report(state)
+  expect report.map(lot => Text(lot.label)) == model.lots().map(name => Text(name.name))
+  for at, name in model.lots() {
+    lots.Lot { stocked, found, live, dead, culled, shipped, missing, extra, .. } = report[at]
+    account = model.account(name)
+    expect Account { stocked, found, live, dead, culled, shipped, missing, extra } == account
+    expect stocked + found == live + dead + culled + shipped
+    expect report[at].survival() == account.survival()
+  }
+}
+
 // The ledger and the model, which take each step together. Each step has a date of its own.
 type Pair {
   state: Ledger = Ledger.new(),
@@ -87,6 +101,7 @@ fn Pair.try_step(edit self, step: Step) {
   expect is_accepted == (expected is not none)
   @model = expected else @model
   expect_same(@state, @model)
+  expect_same_lots(@state, @model)
 }
 
 test "the ledger agrees with a plain model" (steps: List<Step>) {
@@ -115,6 +130,12 @@ test "a split into many size classes agrees with the model" (
 
   children = List.filled_by(brood.size, at => Fish { ..brood[at], name: CohortName.all[2 + at] })
   pair.try_step(:split(:a, children, rest))
+}
+
+// Random steps seldom make a family three deep, and then do something to each of its cohorts.
+test "lots with several generations agree with the model" (trucks: [Truck; 5], steps: List<Step>) {
+  var pair = Pair {}
+  for step in model.generations(trucks) + steps { pair.try_step(step) }
 }
 
 test "an entry's description leaves out nothing that's saved" (step: Step) {

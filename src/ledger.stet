@@ -25,6 +25,8 @@ pub type Ledger {
   pub readonly placements: Groups<Tank, Cohort> = Groups.new(),
   // Links each parent with its children.
   pub readonly families: Groups<Cohort, Cohort> = Groups.new(),
+  // Links each stocked cohort with every cohort of its lot, itself included.
+  pub readonly lots: Groups<Cohort, Cohort> = Groups.new(),
   // Each day on which a cohort had an entry of losses. This grows daily, so it's kept out of
   // Cohort, which is copied for every entry.
   loss_days: Set<(Id<Cohort>, time.Date)> = Set(),
@@ -73,6 +75,13 @@ pub fn Ledger.biomass(self, tank: Id<Tank>) -> Milligrams {
   @placements.members_of(tank).sum(id => @cohorts.at(id).biomass())
 }
 
+// A lot is known by its stocked cohort.
+pub fn Ledger.lot_of(self, cohort: Id<Cohort>) -> Id<Cohort> {
+  require @cohorts.has(cohort)
+
+  @lots.owner_of(cohort) else panic("every cohort is in a lot")
+}
+
 pub fn Ledger.has_losses_on(self, cohort: Id<Cohort>, date: time.Date) -> Bool {
   @loss_days.has((cohort, date))
 }
@@ -114,6 +123,7 @@ pub fn Ledger.stock(
   @check_room(tank, cohort.biomass())
   id = @cohorts.add(label_key(label), cohort) else fail Refusal.label_taken(label)
   @placements.put(tank, id)
+  @lots.put(id, id)
   proof one_child_changed(old @families, old @cohorts, @families, @cohorts, id)
   proof one_mass_changed(old @placements, old @cohorts, @placements, @cohorts, id)
   id
@@ -233,6 +243,7 @@ fn Ledger.split_off(edit self, parent: Id<Cohort>, child: Child) {
   spec placements = @placements
   spec cohorts = @cohorts
   @families.put(parent, id)
+  @lots.put(@lot_of(parent), id)
   @cohorts.at(parent) = rest
   if not rest.is_live() { _ = @placements.remove_member(parent) }
   proof one_mass_changed(placements, cohorts, @placements, @cohorts, parent)

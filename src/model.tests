@@ -95,6 +95,51 @@ pub fn Model.milligrams_in(self, tank: TankName) -> Int {
   held.sum(name => max(@live(name), @records[name].counted) * @records[name].milligrams)
 }
 
+pub fn Model.lot_of(self, name: CohortName) -> CohortName {
+  if @records[name].parent is some(parent) { @lot_of(parent) } else { name }
+}
+
+pub data Account {
+  stocked: Int = 0,
+  found: Int = 0,
+  live: Int = 0,
+  dead: Int = 0,
+  culled: Int = 0,
+  shipped: Int = 0,
+  missing: Int = 0,
+  extra: Int = 0,
+}
+
+// In order of label.
+pub fn Model.lots(self) -> List<CohortName> {
+  CohortName.all.filter(name => @records.has(name) and @lot_of(name) == name)
+}
+
+pub fn Model.account(self, lot: CohortName) -> Account {
+  var account = Account {}
+  for name, record in @records {
+    if @lot_of(name) != lot { continue }
+    live = @live(name)
+    if name == lot { account.stocked = record.start - record.found }
+    account.found += record.found
+    account.live += live
+    account.dead += record.dead
+    account.culled += record.culled
+    account.shipped += record.shipped
+    if record.counted < live { account.missing += live - record.counted }
+    if record.counted > live { account.extra += record.counted - live }
+  }
+
+  account
+}
+
+// The most tenths of a percent that don't overstate it.
+pub fn Account.survival(self) -> Int {
+  var tenths = 1000
+  while tenths * (@stocked + @found) > 1000 * (@live + @shipped) { tenths -= 1 }
+  tenths
+}
+
 fn Model.add(edit self, fish: Fish, parent: CohortName?) -> Bool {
   if @records.has(fish.name) or not @tanks.has(fish.tank) { return false }
   @records[fish.name] = Record {
@@ -182,3 +227,22 @@ pub const opening: List<Step> = [
   :stock(Fish { name: :a, count: 6, weight: Weight { grams: 3 }, tank: :t1 }),
   :stock(Fish { name: :b, count: 4, weight: Weight { grams: 3 }, tank: :t2 }),
 ]
+
+// This leaves two lots. A's has D, its child, and C, its grandchild, and their counts disagree.
+pub fn generations(trucks: [Truck; 5]) -> List<Step> {
+  weight = Weight { grams: 2 }
+  opening + [
+    :count(:a, 4),
+    :split(:a, [Fish { name: :d, count: 3, weight, tank: :t1 }], weight),
+    :split(:d, [Fish { name: :c, count: 2, weight, tank: :t2 }], weight),
+    :count(:c, 4),
+    :add_found(:c, 1),
+    :ship(:c, trucks[0]),
+    :ship(:b, trucks[1]),
+    :ship(:a, trucks[2]),
+    :ship(:d, trucks[3]),
+    :ship(:c, trucks[4]),
+    :lose(:a, 0, 0, 1),
+    :lose(:d, 0, 1, 0),
+  ]
+}

@@ -1,0 +1,46 @@
+// What became of each lot: a stocked cohort, and all that were split from it.
+import idmap { Id }
+import ./cohort { Cohort }
+import ./ledger { Ledger }
+import ./units { Label, label_order }
+
+// `id` and `label` are the stocked cohort's. The counts are totals, so they can pass `max_number`.
+pub data Lot {
+  id: Id<Cohort>,
+  label: Label,
+  stocked: Int,
+  found: Int,
+  live: Int,
+  dead: Int,
+  culled: Int,
+  shipped: Int,
+  missing: Int,
+  extra: Int,
+}
+
+pub fn report(state: Ledger) -> List<Lot> {
+  stocked = state.cohorts.by_id.ids().filter(id => state.families.owner_of(id) is none)
+  stocked.sorted_by(id => label_order(state.cohorts.at(id).label)).map(id => add_up(state, id))
+}
+
+fn add_up(state: Ledger, id: Id<Cohort>) -> Lot {
+  first = state.cohorts.at(id)
+  members = state.lots.members_of(id)
+  Lot {
+    id,
+    label: first.label,
+    stocked: first.start - first.found,
+    found: members.sum(member => Int(state.cohorts.at(member).found)),
+    live: members.sum(member => Int(state.cohorts.at(member).live)),
+    dead: members.sum(member => Int(state.cohorts.at(member).dead)),
+    culled: members.sum(member => Int(state.cohorts.at(member).culled)),
+    shipped: members.sum(member => Int(state.cohorts.at(member).shipped)),
+    missing: members.sum(member => Int(state.cohorts.at(member).missing())),
+    extra: members.sum(member => Int(state.cohorts.at(member).extra())),
+  }
+}
+
+pub fn Lot.balances(self) -> Bool { @missing == 0 and @extra == 0 }
+
+// Returns tenths of a percent. It rounds down, so that only a lot with no losses reads 100.0%.
+pub fn Lot.survival(self) -> Int { (@live + @shipped) * 1000 / (@stocked + @found) }
