@@ -97,7 +97,7 @@ pub fn Entry.apply(self, edit state: Ledger) {
     :weigh(weighing) => state.weigh(state.find_cohort(weighing.cohort), weighing.grams)
     :add_found(found) => state.add_found(state.find_cohort(found.cohort), found.count)
     :ship(shipping) =>
-      state.ship(state.find_cohort(shipping.cohort), shipping.amount, shipping.grams)
+      state.ship(state.find_cohort(shipping.cohort), shipping.to, shipping.amount, shipping.grams)
   }
 }
 

@@ -80,6 +80,11 @@ fn expect_same_lots(state: Ledger, model: Model) {
     expect Account { stocked, found, live, dead, culled, shipped, missing, extra } == account
     expect stocked + found == live + dead + culled + shipped
     expect report[at].survival() == account.survival()
+
+    destinations = report[at].destinations
+    expect destinations.map(total => (Text(total.label), total.fish, Int(total.mass)))
+      == model.destinations(name)
+    expect destinations.sum(total => total.fish) == shipped
   }
 }
 

@@ -7,7 +7,7 @@ import time
 import ./cohort { Cohort, Losses }
 import ./proofs/group_sums { one_member_changed, share }
 import ./refusal { Refusal }
-import ./shipment { Amount }
+import ./shipment { Amount, Shipment }
 import ./tank { Tank }
 import ./units { Count, FishWeight, Label, Milligrams, SomeCount, label_key }
 
@@ -27,6 +27,8 @@ pub type Ledger {
   pub readonly families: Groups<Cohort, Cohort> = Groups.new(),
   // Links each stocked cohort with every cohort of its lot, itself included.
   pub readonly lots: Groups<Cohort, Cohort> = Groups.new(),
+  // Each lot's shipments, in the order that they were made.
+  shipments: Map<Id<Cohort>, List<Shipment>> = Map(),
   // Each day on which a cohort had an entry of losses. This grows daily, so it's kept out of
   // Cohort, which is copied for every entry.
   loss_days: Set<(Id<Cohort>, time.Date)> = Set(),
@@ -81,6 +83,8 @@ pub fn Ledger.lot_of(self, cohort: Id<Cohort>) -> Id<Cohort> {
 
   @lots.owner_of(cohort) else panic("every cohort is in a lot")
 }
+
+pub fn Ledger.shipments_of(self, lot: Id<Cohort>) -> [Shipment] { @shipments.get(lot) else [] }
 
 pub fn Ledger.has_losses_on(self, cohort: Id<Cohort>, date: time.Date) -> Bool {
   @loss_days.has((cohort, date))
@@ -290,7 +294,7 @@ pub fn Ledger.add_found(edit self, cohort: Id<Cohort>, count: SomeCount) {
 }
 
 // `weight` is the mean for the fish that leave. Those that stay keep theirs, so no tank gains.
-pub fn Ledger.ship(edit self, cohort: Id<Cohort>, amount: Amount, weight: FishWeight) {
+pub fn Ledger.ship(edit self, cohort: Id<Cohort>, to: Label, amount: Amount, weight: FishWeight) {
   require @cohorts.has(cohort)
   claim succeeds == (old self).can_ship(cohort, amount, weight)
   claim if fails {
@@ -302,8 +306,11 @@ pub fn Ledger.ship(edit self, cohort: Id<Cohort>, amount: Amount, weight: FishWe
   claim every tank: Id<Tank> { @load(tank) <= (old self).load(tank) }
 
   var changed = @live_cohort(cohort)
-  changed.ship(amount.count(weight))
+  fish = amount.count(weight)
+  changed.ship(fish)
   @update(cohort, changed)
+  @shipments.get_or_insert(@lot_of(cohort), [])
+    .push(Shipment { to, fish, mass: amount.mass(weight) })
 }
 
 // A count and a weight are facts, so they're accepted even if they put a tank over its limit.

@@ -2,7 +2,11 @@
 import idmap { Id }
 import ./cohort { Cohort }
 import ./ledger { Ledger }
-import ./units { Label, label_order }
+import ./shipment { Shipment }
+import ./units { Label, Milligrams, label_key, label_order }
+
+// All that a lot has shipped to one place.
+pub data Destination { label: Label, fish: Int = 0, mass: Milligrams = 0 }
 
 // `id` and `label` are the stocked cohort's. The counts are totals, so they can pass `max_number`.
 pub data Lot {
@@ -16,6 +20,7 @@ pub data Lot {
   shipped: Int,
   missing: Int,
   extra: Int,
+  destinations: List<Destination>,
 }
 
 pub fn report(state: Ledger) -> List<Lot> {
@@ -37,7 +42,20 @@ fn add_up(state: Ledger, id: Id<Cohort>) -> Lot {
     shipped: members.sum(member => Int(state.cohorts.at(member).shipped)),
     missing: members.sum(member => Int(state.cohorts.at(member).missing())),
     extra: members.sum(member => Int(state.cohorts.at(member).extra())),
+    destinations: destinations(state.shipments_of(id)),
   }
+}
+
+// Each is spelled as in the first shipment there.
+fn destinations(shipments: [Shipment]) -> List<Destination> {
+  var totals = Map<Text, Destination>()
+  for shipment in shipments {
+    edit total = totals.get_or_insert(label_key(shipment.to), Destination { label: shipment.to })
+    total.fish += shipment.fish
+    total.mass += shipment.mass
+  }
+
+  totals.values().sorted_by(total => label_order(total.label))
 }
 
 pub fn Lot.balances(self) -> Bool { @missing == 0 and @extra == 0 }

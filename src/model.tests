@@ -59,7 +59,12 @@ pub data Record {
   losses_dates: List<time.Date> = [],
 }
 
-pub data Model { tanks: Map<TankName, Room> = Map(), records: Map<CohortName, Record> = Map() }
+pub data Model {
+  tanks: Map<TankName, Room> = Map(),
+  records: Map<CohortName, Record> = Map(),
+  // Every shipment, in the order that they were made.
+  trucks: List<(CohortName, Truck)> = [],
+}
 
 pub fn Weight.milligrams(self) -> Int { @grams * 1000 + @offset.milligrams }
 
@@ -76,6 +81,13 @@ pub fn Truck.fish(self) -> Int {
       while (2 * fish + 1) * @weight.milligrams() <= 2 * grams * 1000 { fish += 1 }
       fish
     }
+  }
+}
+
+fn Truck.milligrams(self) -> Int {
+  match @load {
+    :fish(count) => count * @weight.milligrams()
+    :grams(grams) => grams * 1000
   }
 }
 
@@ -131,6 +143,20 @@ pub fn Model.account(self, lot: CohortName) -> Account {
   }
 
   account
+}
+
+// Returns each one's label, fish and milligrams.
+pub fn Model.destinations(self, lot: CohortName) -> List<(Text, Int, Int)> {
+  from_lot = @trucks.filter(((name, _)) => @lot_of(name) == lot).map(((_, truck)) => truck)
+  Place.all.filter_map(place => {
+    trucks = from_lot.filter(truck => truck.place == place)
+    first = try trucks.first()
+    (
+      first.destination(),
+      trucks.sum(truck => truck.fish()),
+      trucks.sum(truck => truck.milligrams()),
+    )
+  })
 }
 
 // The most tenths of a percent that don't overstate it.
@@ -205,6 +231,7 @@ pub fn Model.after(self, step: Step, date: time.Date) -> Model? {
       if truck.fish() == 0 { return none }
       next.records[name].shipped += truck.fish()
       next.records[name].counted -= truck.fish()
+      next.trucks.push((name, truck))
     }
   }
 

@@ -1,5 +1,8 @@
 // Live fish that leave the hatchery.
-import ./units { FishWeight, Milligrams, ShipmentWeight, SomeCount }
+import ./units { FishWeight, Label, Milligrams, ShipmentWeight, SomeCount }
+
+// What left, which no later entry changes.
+pub data Shipment { to: Label, fish: SomeCount, mass: Milligrams }
 
 // How much is shipped, as it was typed. Trucks are loaded by weight.
 pub type Amount = fish(SomeCount) | kilograms(ShipmentWeight)
