@@ -7,7 +7,9 @@ import ./book { Book }
 import ./cohort { Cohort }
 import ./entries { Action, Entry }
 import ./forms { Form }
+import ./lots
 import ./refusal { Refusal }
+import ./report
 
 // A list that's narrowed by typing. `selected` is a position among the matches.
 pub data Picker { typed: Text = "", selected: Size = 0 }
@@ -15,12 +17,15 @@ pub data Picker { typed: Text = "", selected: Size = 0 }
 // `shown` has positions in the book's entries.
 pub data History { title: Text, shown: Frozen<List<Size>> }
 
+pub data Report { lines: Frozen<List<report.Line>> }
+
 pub type Dialog =
   | form(Form)
   | move(Id<Cohort>, Picker)
   | jump(Picker)
   | undo(Entry)
   | history(History)
+  | report(Report)
 
 // What came of the last thing that the technician did.
 pub type Notice = done(Text) | problem(Text)
@@ -84,6 +89,11 @@ pub fn App.open_history(edit self, cohort: Id<Cohort>?) {
   }
 
   @open(:history(History { title, shown: Frozen.of(shown) }))
+}
+
+pub fn App.open_report(edit self) {
+  lines = lots.all(@book.ledger).flat_map(lot => report.lines(lot))
+  @open(:report(Report { lines: Frozen.of(lines) }))
 }
 
 pub fn App.ask_to_undo(edit self) {

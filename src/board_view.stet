@@ -17,7 +17,7 @@ pub type Widths = [Int; 5]
 const gap = "  "
 const least_label_width = 16
 const gauge_cells = 10
-const unbalanced_style = Style { color: :yellow, bold: true }
+pub const unbalanced_style = Style { color: :yellow, bold: true }
 const over_limit_style = Style { color: :red, bold: true }
 
 // Counts what needs attention, since it may be scrolled out of sight.

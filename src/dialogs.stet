@@ -3,7 +3,8 @@ import idmap { Id }
 import time
 import extra/term_ui as ui
 import extra/tui { Style }
-import ./app { App, History, Notice, Picker }
+import ./app { App, History, Notice, Picker, Report }
+import ./board_view { unbalanced_style }
 import ./cohort { Cohort }
 import ./entries { Entry, Move }
 import ./forms { Form, fields_per_child }
@@ -16,6 +17,7 @@ pub fn show(edit state: App, today: time.Date) {
     :jump(picker) => jump_dialog(edit state, picker)
     :undo(last) => undo_dialog(edit state, last)
     :history(history) => history_dialog(edit state, history)
+    :report(report) => report_dialog(edit state, report)
   }
 }
 
@@ -201,6 +203,23 @@ fn history_dialog(edit state: App, history: History) {
       ui.row(gap: 2, () => {
         ui.label("{entry.date}", style: Style { dim: true }, width: :fixed(10))
         ui.text(entry.action.describe(), width: :fill)
+      })
+    })
+
+    hint("↑↓ scroll   Esc close")
+    if ui.is_pressed(:escape) { state.close() }
+  })
+}
+
+fn report_dialog(edit state: App, report: Report) {
+  ui.dialog("report", "Lots", width: :percent(95), height: :percent(90), () => {
+    if report.lines.is_empty() { ui.text("There are no lots yet.") }
+    ui.scroll_list("lots", report.lines.size, row => {
+      line = report.lines[row]
+      style = if line.is_highlighted { unbalanced_style } else { Style { bold: line.is_heading } }
+      ui.row(() => {
+        if not line.is_heading { ui.label("", width: :fixed(2)) }
+        ui.text(line.text, style: style, width: :fill)
       })
     })
 

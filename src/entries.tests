@@ -72,7 +72,7 @@ fn expect_same(state: Ledger, model: Model) {
 }
 
 fn expect_same_lots(state: Ledger, model: Model) {
-  report = lots.report(state)
+  report = lots.all(state)
   expect report.map(lot => Text(lot.label)) == model.lots().map(name => Text(name.name))
   for at, name in model.lots() {
     lots.Lot { stocked, found, live, dead, culled, shipped, missing, extra, .. } = report[at]

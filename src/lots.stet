@@ -23,7 +23,8 @@ pub data Lot {
   destinations: List<Destination>,
 }
 
-pub fn report(state: Ledger) -> List<Lot> {
+// In the board's order of labels.
+pub fn all(state: Ledger) -> List<Lot> {
   stocked = state.cohorts.by_id.ids().filter(id => state.families.owner_of(id) is none)
   stocked.sorted_by(id => label_order(state.cohorts.at(id).label)).map(id => add_up(state, id))
 }

@@ -20,6 +20,7 @@ pub fn show(edit state: App, today: time.Date) {
   if ui.is_pressed(:char('t')) { state.open(:form(forms.add_tank())) }
   if ui.is_pressed(:char('/')) { state.open(:jump(Picker {})) }
   if ui.is_pressed(:char('a')) { state.open_history(none) }
+  if ui.is_pressed(:char('o')) { state.open_report() }
   if ui.is_pressed(:char('u')) { state.ask_to_undo() }
   if ui.is_pressed(:char('q')) { ui.quit() }
   dialogs.show(edit state, today)
@@ -51,7 +52,7 @@ fn board(edit state: App, today: time.Date, columns: Size) {
 }
 
 const key_help = """
-  l losses  c count  f found  w weigh  m move  s split  x ship  h history
+  l losses  c count  f found  w weigh  m move  s split  x ship  h history  o lots
   n new cohort  t add tank  r retire tank  / jump  a all entries  u undo  q quit
   """
 

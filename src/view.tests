@@ -662,10 +662,151 @@ test "a cohort's history has every kind of entry about it, however its label was
   expect history.contains("Losses in a: 1 dead, 2 culled, 3 missing written off")
 }
 
+// Returns the lines that the open report shows, with a star before any that's highlighted.
+fn report_lines(frame: tui.Frame) -> List<Text> {
+  var shown = List<Text>()
+  runs = frame.runs()
+  for at, line in frame.text().lines() {
+    inside = line.split_text("│").get(1) else continue
+    text = inside.replace("┃", "").replace("█", "").words().list().join(" ")
+    if text.is_empty() or text.contains("Esc close") { continue }
+    is_highlighted = runs[at].any(run => run.style.color is :yellow and run.text.contains(text))
+    shown.push(if is_highlighted { "* {text}" } else { text })
+  }
+
+  shown
+}
+
+// Opens the report, reads it and closes it.
+fn Desk.report(edit self) -> List<Text> {
+  lines = report_lines(@frame_after("o"))
+  _ = @press("\x1b")
+  lines
+}
+
+test "a lot that's shipped to the last fish leaves the board, and stays in the report" {
+  var desk = Desk.with_coho(20)
+  _ = desk.press("xElk River\t400\rw30\r")
+  expect desk.report().last() == "To Elk River: 400 fish, 8.0 kg"
+  _ = desk.press("xelk  river\t600\t\t32.5\r")
+  if each(false, true) { desk = Desk.new() }
+  expect desk.state.rows.size == 1 and not desk.press("").contains("due")
+  expect desk.report() == [
+    "Coho: 1,000 stocked, 0 found, 100.0% survival",
+    "0 live, 0 dead, 0 culled, 1,000 shipped",
+    "To Elk River: 1,000 fish, 27.5 kg",
+  ]
+
+  _ = desk.press("uy")
+  expect desk.board()[0].starts_with("T1 600")
+  expect desk.board()[1] == "Coho 600 18.0 30 g each losses due"
+  expect desk.report().last() == "To Elk River: 400 fish, 8.0 kg"
+}
+
+test "a shipment by weight takes the nearest number of fish, and weighs what was typed" {
+  var desk = Desk.with_coho(8)
+  _ = desk.press("xMill Pond\t\t1.004\rxElk River\t\t2\t12\r")
+  expect desk.board()[1] == "Coho 707 5.7 8 g each losses due"
+  expect desk.report()[2..] == ["To Elk River: 167 fish, 2.0 kg", "To Mill Pond: 126 fish, 1.1 kg"]
+  desk.expect_refusal("xElk River\t\t0.003\r", "That's no fish")
+}
+
+test "a destination's kilograms are added up before they're rounded" {
+  var desk = Desk.with_coho(1)
+  _ = desk.press("xElk River\t\t0.099\r" + "xElk River\t1\t\t0.5\r".repeat(2))
+  expect desk.report().last() == "To Elk River: 101 fish, 0.1 kg"
+  _ = desk.press("xElk River\t1\t\t0.001\r")
+  expect desk.report().last() == "To Elk River: 102 fish, 0.2 kg"
+}
+
+test "a destination may have a tank's label, and a lot outlasts its tank" {
+  var desk = Desk.with_coho(2)
+  expect desk.press("xT1\t\t2\rr").contains("Retired tank T1")
+  expect desk.report()[1..]
+    == ["0 live, 0 dead, 0 culled, 1,000 shipped", "To T1: 1,000 fish, 2.0 kg"]
+}
+
+test "missing fish can't be shipped, and keep their cohort and lot highlighted" {
+  var desk = Desk.with_coho(2)
+  _ = desk.press("c990\r")
+  desk.expect_refusal("xElk River\t991\r", "Coho has only 990 fish.")
+  _ = desk.press("xElk River\t990\r")
+  expect desk.board()[1] == "Coho 10 0.1 2 g each ! 10 missing, losses due"
+  expect desk.is_highlighted(1)
+  desk.expect_refusal("r", "T1 can't be retired")
+  expect desk.report() == [
+    "* Coho: 1,000 stocked, 0 found, 100.0% survival",
+    "* 10 live, 0 dead, 0 culled, 990 shipped",
+    "* ! 10 missing, 0 extra",
+    "To Elk River: 990 fish, 2.0 kg",
+  ]
+
+  _ = desk.press("l\t\t10\r")
+  expect desk.state.rows.size == 1
+  expect desk.report() == [
+    "Coho: 1,000 stocked, 0 found, 99.0% survival",
+    "0 live, 10 dead, 0 culled, 990 shipped",
+    "To Elk River: 990 fish, 2.0 kg",
+  ]
+}
+
+test "fish can be shipped from a tank that's over its limit, and the rest keep their weight" {
+  var desk = Desk.with_coho(40)
+  _ = desk.press("w50\rxElk River\t100\t\t60\r")
+  expect desk.board()[0] == "T1 900 45.0 / 40.0 45 / 40 g/L ! OVER LIMIT"
+  _ = desk.press("xElk River\t100\r")
+  expect desk.board()[0] == "T1 800 40.0 / 40.0 40 / 40 g/L ██████████"
+  expect desk.report().last() == "To Elk River: 200 fish, 11.0 kg"
+}
+
+test "a lot has all that were split from it, at any depth, and closed ones too" {
+  var desk = Desk.new()
+  _ = desk.press("tT1\t1000\t40\rnCoho\t3000\t2\rl101\t20\rsSmall\t1000\r/small\rsTiny\t300\r")
+  _ = desk.press("/tiny\rc305\rf5\rxPond 10\t305\r/small\rxpond 2\t700\rnChum\t10\t1\r")
+  expect desk.report() == [
+    "Chum: 10 stocked, 0 found, 100.0% survival",
+    "10 live, 0 dead, 0 culled, 0 shipped",
+    "Coho: 3,000 stocked, 5 found, 95.9% survival",
+    "1,879 live, 101 dead, 20 culled, 1,005 shipped",
+    "To pond 2: 700 fish, 1.4 kg",
+    "To Pond 10: 305 fish, 0.7 kg",
+  ]
+}
+
+test "each lot spells a destination as its own first shipment there did, from whichever cohort" {
+  var desk = Desk.with_coho(2)
+  _ = desk.press("sSmall\t400\rnChum\t10\t1\rxÉTANG\t1\r/small\rxÉtang\t2\r/coho\rxétang\t3\r")
+  expect desk.report().filter(line => line.starts_with("To "))
+    == ["To ÉTANG: 1 fish, 0.1 kg", "To Étang: 5 fish, 0.1 kg"]
+}
+
+test "a lot's missing fish and its extra fish never cancel" {
+  var desk = Desk.with_coho(2)
+  _ = desk.press("sSmall\t400\rc590\r/small\rc410\r")
+  expect desk.report()[1..]
+    == ["* 1,000 live, 0 dead, 0 culled, 0 shipped", "* ! 10 missing, 10 extra"]
+  desk.expect_refusal("xElk River\t401\r", "Small has only 400 fish.")
+  _ = desk.press("xElk River\t400\r")
+  expect desk.board()[2] == "Small 0 0.1 2 g each ! 10 extra, losses due"
+}
+
+test "the report says so if there are no lots" {
+  var desk = Desk.new()
+  expect desk.press(each("", "tT1\t100000\t40\r")).contains("o lots")
+  expect desk.report() == ["There are no lots yet."]
+}
+
+test "no key changes anything while the report is open" {
+  var desk = Desk.stocked()
+  (saved, board) = (copy Fs.files["ledger"], desk.board())
+  _ = desk.press("o" + each("l\r", "uy", "xB\t5\r", "\x1b[B", "\x1b[H") + "\x1b")
+  expect Fs.files["ledger"] == saved and desk.board() == board and desk.state.selected == 1
+}
+
 const keystrokes = [
   "l", "c", "w", "m", "s", "h", "n", "t", "r", "/", "a", "u", "uy", "5", "1000", "999999999", "B",
   "T2", "é", "\t", "\r", "\r", "\x1b", "\x1b[A", "\x1b[B", "\x7f", "sB\t400\r", "nC\t9\t9\r",
-  "f", "c1010\r", "x", "xB\t400\r", "xB\t\t5\r",
+  "f", "c1010\r", "x", "xB\t400\r", "xB\t\t5\r", "o",
 ]
 
 type Choices = List<u8> where it.size <= 300
