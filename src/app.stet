@@ -17,7 +17,8 @@ pub data Picker { typed: Text = "", selected: Size = 0 }
 // `shown` has positions in the book's entries.
 pub data History { title: Text, shown: Frozen<List<Size>> }
 
-pub data Report { lines: Frozen<List<report.Line>> }
+// `opens_at` is a line to scroll to, and is none once that has been done.
+pub data Report { lines: Frozen<List<report.Line>>, opens_at: Size? }
 
 pub type Dialog =
   | form(Form)
@@ -92,8 +93,14 @@ pub fn App.open_history(edit self, cohort: Id<Cohort>?) {
 }
 
 pub fn App.open_report(edit self) {
-  lines = lots.all(@book.ledger).flat_map(lot => report.lines(lot))
-  @open(:report(Report { lines: Frozen.of(lines) }))
+  selected_lot = @selected_row()?.cohort.map(cohort => @book.ledger.lot_of(cohort))
+  var lines = List<report.Line>(), opens_at: Size? = none
+  for lot in lots.all(@book.ledger) {
+    if lot.id == selected_lot { opens_at = lines.size }
+    lines.append(report.lines(lot))
+  }
+
+  @open(:report(Report { lines: Frozen.of(lines), opens_at }))
 }
 
 pub fn App.ask_to_undo(edit self) {

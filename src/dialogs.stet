@@ -223,6 +223,12 @@ fn report_dialog(edit state: App, report: Report) {
       })
     })
 
+    // The list can only be scrolled once it has been drawn.
+    if report.opens_at is some(line) {
+      ui.scroll_to("lots", line)
+      state.dialog = :report(Report { ..report, opens_at: none })
+    }
+
     hint("↑↓ scroll   Esc close")
     if ui.is_pressed(:escape) { state.close() }
   })

@@ -796,6 +796,43 @@ test "the report says so if there are no lots" {
   expect desk.report() == ["There are no lots yet."]
 }
 
+// The lot Fry has 1,000,000,004 live fish, in Fry and Small. Sixty lots come before it.
+fn Desk.with_fry() -> Desk {
+  var desk = Desk.new()
+  _ = desk.press("tT1\t100000\t40\rnFry\t999999999\t0.001\rsSmall\t400\r/small\rc405\rf5\r")
+  _ = desk.press(List.filled_by(60, n => "nA {n + 1}\t1\t1\r").join(""))
+  desk
+}
+
+test "the report opens with the selected cohort's lot in view, and its total in full" {
+  var desk = Desk.with_fry()
+  desk.session.resize((each(80, 40), 24))
+  _ = desk.press("/small\r")
+  lines = desk.report()
+  expect lines.any(line => line.starts_with("Fry: 999,999,999 stocked"))
+  expect lines.any(line => line.starts_with("1,000,000,004 live"))
+
+  _ = desk.press("/a 30\r")
+  expect desk.report()[0].starts_with("A 30: ")
+  _ = desk.press("/t1\r")
+  expect desk.report()[0].starts_with("A 1: ")
+}
+
+test "the report scrolls away from the lot that it opened at" {
+  var desk = Desk.with_fry()
+  _ = desk.press("/a 30\r")
+  expect report_lines(desk.frame_after("o\x1b[A\x1b[A"))[0].starts_with("A 29: ")
+  expect report_lines(desk.frame_after("\x1b[H"))[0].starts_with("A 1: ")
+  expect desk.press("\x1b[F").contains("1,000,000,004 live")
+}
+
+test "a lot can have more destinations than the screen has rows" {
+  var desk = Desk.with_coho(2)
+  _ = desk.press(List.filled_by(30, n => "xPond {n + 1}\t1\r").join(""))
+  expect desk.press("o").contains("Coho: 1,000 stocked")
+  expect desk.press("\x1b[F").contains("To Pond 30: 1 fish")
+}
+
 test "no key changes anything while the report is open" {
   var desk = Desk.stocked()
   (saved, board) = (copy Fs.files["ledger"], desk.board())
