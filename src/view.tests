@@ -833,6 +833,30 @@ test "a lot can have more destinations than the screen has rows" {
   expect desk.press("\x1b[F").contains("To Pond 30: 1 fish")
 }
 
+test "the report shows every figure in full, however large it is and however narrow the window" (
+  columns: Columns,
+  shipped: [units.SomeCount; 2],
+  weight: units.FishWeight,
+) {
+  label = each("A", "Steelhead 2026, the small grade from the north raceway")
+  (most, grams) = (units.max_number, units.grams_text(weight))
+  var desk = Desk.new()
+  _ = desk.press("tT1\t{most}\t{most}\rn{label}\t{most}\t0.001\rsB\t1\rsC\t1\r")
+  for at, cohort in ["B", "C"] {
+    _ = desk.press("/{cohort}\rc{most}\rf{most - 1}\rx{label}\t{shipped[at]}\t\t{grams}\r")
+  }
+
+  desk.session.resize((columns, 40))  // This is tall enough that nothing has to be scrolled to.
+  (found, fish) = (2 * (most - 1), Int(shipped[0]) + shipped[1])
+  mass = units.kilograms_text(i128(fish) * weight.units)
+  expect desk.report().join(" ")
+    == [
+      "{label}: 999,999,999 stocked, 1,999,999,996 found, 100.0% survival",
+      "{(most + found - fish).with_commas()} live, 0 dead, 0 culled, {fish.with_commas()} shipped",
+      "To {label}: {fish.with_commas()} fish, {mass} kg",
+    ].join(" ")
+}
+
 test "no key changes anything while the report is open" {
   var desk = Desk.stocked()
   (saved, board) = (copy Fs.files["ledger"], desk.board())
@@ -1006,6 +1030,23 @@ fn Desk.expect_to_show(edit self, books: Model) {
     == given.map(date => "Losses were last recorded on {date}.")
 }
 
+fn expected_report(books: Model) -> List<Text> {
+  var lines = List<Text>()
+  for name in books.lots() {
+    lot = books.account(name)
+    mark = if lot.missing + lot.extra > 0 { "* " } else { "" }
+    survival = "{lot.survival() / 10}.{lot.survival() % 10}% survival"
+    lines.push("{mark}{name}: {lot.stocked} stocked, {lot.found} found, {survival}")
+    lines.push("{mark}{lot.live} live, {lot.dead} dead, {lot.culled} culled, {lot.shipped} shipped")
+    if mark != "" { lines.push("* ! {lot.missing} missing, {lot.extra} extra") }
+    for (place, fish, grams) in books.destinations(name) {
+      lines.push("To {place}: {fish} fish, {kilograms(grams)} kg")
+    }
+  }
+
+  if lines.is_empty() { ["There are no lots yet."] } else { lines }
+}
+
 // Types the keys, and then leaves any dialog that a refusal has kept open.
 fn Desk.enter(edit self, keys: Str) -> Text {
   screen = @press(keys)
@@ -1033,6 +1074,9 @@ fn expect_board_follows_model(chores: [Chore]) {
     expect desk.state.book.entries.size == earlier.size
     desk.expect_to_show(books)
   }
+
+  desk.session.resize((80, 60))  // This is tall enough that nothing has to be scrolled to.
+  expect desk.report() == expected_report(books)
 }
 
 test "the board shows what the model has, through undos, restarts and new days" (chores: Chores) {
@@ -1097,6 +1141,13 @@ test "the board follows the model as fish are found in a parent and its child" {
     :enter(:add_found(:c, 1)),
     :undo,
   ])
+}
+
+test "the board and the report follow the model through several generations" (
+  trucks: [model.Truck; 5],
+) {
+  steps = model.generations(trucks)[opening.size..].map(step => Chore.enter(step))
+  expect_board_follows_model(steps + [:undo])
 }
 
 type Steps = List<Step> where it.size <= 6
