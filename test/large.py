@@ -11,13 +11,16 @@ import subprocess
 import termios
 import time
 
-TANKS, COHORTS, DAYS, MOST = 500, 1000, 365, 999_999_999
+TANKS, COHORTS, DAYS, SHIPMENTS, MOST = 500, 1000, 365, 50_000, 999_999_999
 
 actions = [{"add_tank": {"label": f"T{n}", "liters": 10_000, "limit": 50}} for n in range(TANKS)]
 for n in range(COHORTS):
     actions.append({"stock": {"label": f"C{n}", "count": 9000, "grams": 2, "tank": f"T{n % TANKS}"}})
 for n in range(COHORTS * DAYS):
     actions.append({"lose": {"cohort": f"C{n % COHORTS}", "losses": {"deaths": 1}}})
+for n in range(SHIPMENTS):
+    shipping = {"cohort": f"C{n % 100}", "to": f"Pond {n}", "amount": {"fish": 1}, "grams": 2}
+    actions.append({"ship": shipping})
 with open("ledger.jsonl", "w") as file:
     for at, action in enumerate(actions):
         date = datetime.date(2026, 1, 1) + datetime.timedelta(days=at // COHORTS)
@@ -47,6 +50,10 @@ try:
     press("mt499\r", "Moved C777 to T499")
     press("sBig\t100\t3\tT1\r", "Split from C777")
     press("uy", "Undone: Split")
+    press("xElk River\t\t1.001\r", "Shipped 501 fish")
+    press("o", "To Elk River: 501 fish, 1.1 kg")
+    press("\x1b[H", "To Pond 100: 1 fish")
+    press("\x1b", "Biomass", redraw=b"")
     press("h", "History of C777")
     press("\x1b", "Biomass", redraw=b"")  # A key just after Esc would be read as Alt.
     press("a", "Every entry")
@@ -57,6 +64,9 @@ try:
     press(f"c{MOST}\r", "999,999,998 extra")
     press("w0.001\r", "Weighed Whales")
     press(f"nFry\t1\t0.001\rc{MOST}\rf{MOST - 1}\r", "Found 999,999,998 in Fry")
+    press(f"xSea\t{MOST - 1}\t\t999999.999\r", "(999,999,997,000.1 kg)")
+    press("o", "To Sea: 999,999,998 fish, 999,999,997,000.1 kg")
+    press("\x1b", "Biomass", redraw=b"")
     press("r", "can't be retired")
     os.write(keyboard, b"q")
     try:
@@ -70,5 +80,5 @@ finally:
 
 with open("ledger.jsonl") as file:
     added = [next(iter(json.loads(line)["action"])) for line in file.readlines()[len(actions):]]
-expected = ["lose", "count", "add_found", "move", "add_tank", "stock", "split", "count", "weigh"]
-assert added == expected + ["stock", "count", "add_found"], added
+expected = ["lose", "count", "add_found", "move", "ship", "add_tank", "stock", "split", "count"]
+assert added == expected + ["weigh", "stock", "count", "add_found", "ship"], added
