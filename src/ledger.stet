@@ -57,6 +57,16 @@ pub type Ledger {
   claim every id: Id<Cohort> {
     if @cohorts.get(id) is some(parent) { parent.passed == children_total(@families, @cohorts, id) }
   }
+  // A stocked cohort begins a lot, and any other is in its parent's. It can't be in two.
+  claim @lots.joins(@cohorts.by_id, @cohorts.by_id)
+  claim every id: Id<Cohort> {
+    if @cohorts.has(id) { is_in_its_lot(@lots, @families, id) }
+  }
+  // Splits stay within a lot, so its cohorts have kept just the fish that were stocked.
+  claim every lot: Id<Cohort> {
+    lot_total(@lots, @cohorts, lot, :kept)
+      == if @lots.owner_of(lot) == lot { first_count(@cohorts, lot) } else { 0 }
+  }
   // Nothing makes the counts balance by dropping a cohort, forgetting a loss or changing its start,
   // other than by found fish. Nor does a label ever come to mean another cohort.
   claim every method { keeps_records(old @cohorts, @cohorts) }
@@ -130,6 +140,7 @@ pub fn Ledger.stock(
   @lots.put(id, id)
   proof one_child_changed(old @families, old @cohorts, @families, @cohorts, id)
   proof one_mass_changed(old @placements, old @cohorts, @placements, @cohorts, id)
+  proof one_lot_member_changed(old @lots, old @cohorts, @lots, @cohorts, id)
   id
 }
 
@@ -238,19 +249,22 @@ fn Ledger.split_off(edit self, parent: Id<Cohort>, child: Child) {
         + if tank == child.tank { child.count * child.weight.units } else { 0 }
   }
 
+  lot = @lot_of(parent)
   var rest = @cohorts.at(parent)
   rest.pass_on(child.count)
   id = @cohorts.add(label_key(child.label), Cohort.new(child.label, child.count, child.weight))
     else panic("a split checks its labels first")
   @placements.put(child.tank, id)
+  @lots.put(lot, id)
   proof one_mass_changed(old @placements, old @cohorts, @placements, @cohorts, id)
+  proof one_lot_member_changed(old @lots, old @cohorts, @lots, @cohorts, id)
   spec placements = @placements
   spec cohorts = @cohorts
   @families.put(parent, id)
-  @lots.put(@lot_of(parent), id)
   @cohorts.at(parent) = rest
   if not rest.is_live() { _ = @placements.remove_member(parent) }
   proof one_mass_changed(placements, cohorts, @placements, @cohorts, parent)
+  proof one_lot_member_changed(@lots, cohorts, @lots, @cohorts, parent)
   proof one_child_changed(old @families, old @cohorts, @families, @cohorts, id)
 
   // The new child has no children of its own.
@@ -360,6 +374,7 @@ fn Ledger.update(edit self, id: Id<Cohort>, take changed: Cohort) {
 
   if not changed.is_live() { _ = @placements.remove_member(id) }
   @cohorts.at(id) = changed
+  proof one_lot_member_changed(@lots, old @cohorts, @lots, @cohorts, id)
   proof one_mass_changed(old @placements, old @cohorts, @placements, @cohorts, id)
 }
 

@@ -314,3 +314,39 @@ pub spec fn was_weighed(before: Ledger, after: Ledger, id: Id<Cohort>, weight: F
     and before.cohorts.get(id) is some(was)
     and after.cohorts.get(id) == was.with_weight(weight)
 }
+
+spec fn is_in_its_lot(
+  lots: Groups<Cohort, Cohort>,
+  families: Groups<Cohort, Cohort>,
+  id: Id<Cohort>,
+) -> Bool {
+  lots.owner_of(id) is some(lot)
+    and families.owner_of(lot) is none
+    and if families.owner_of(id) is some(parent) { lots.owner_of(parent) == lot } else { lot == id }
+}
+
+// What a cohort has kept is the fish that it was stocked or split off with, less those passed on.
+pub type Figure = kept | found | live | dead | culled | shipped | missing | extra
+
+pub spec fn figure_of(cohorts: Cohorts, id: Id<Cohort>, figure: Figure) -> Int {
+  cohort = cohorts.get(id) else return 0
+  match figure {
+    :kept => cohort.start - cohort.found - cohort.passed
+    :found => cohort.found
+    :live => cohort.live
+    :dead => cohort.dead
+    :culled => cohort.culled
+    :shipped => cohort.shipped
+    :missing => max(cohort.live - cohort.counted, 0)
+    :extra => max(cohort.counted - cohort.live, 0)
+  }
+}
+
+pub spec fn lot_total(
+  lots: Groups<Cohort, Cohort>,
+  cohorts: Cohorts,
+  lot: Id<Cohort>,
+  figure: Figure,
+) -> Int {
+  lots.members_of(lot).sum(id => figure_of(cohorts, id, figure))
+}

@@ -1,7 +1,7 @@
 // What became of each lot: a stocked cohort, and all that were split from it.
 import idmap { Id }
 import ./cohort { Cohort }
-import ./ledger { Ledger }
+import ./ledger { Figure, Ledger }
 import ./shipment { Shipment }
 import ./units { Label, Milligrams, label_key, label_order }
 
@@ -25,13 +25,57 @@ pub data Lot {
 
 // In the board's order of labels.
 pub fn all(state: Ledger) -> List<Lot> {
+  claim every lot in result { lot.accounts_for(state) }
+
+  // Every cohort counts in exactly one.
+  claim every id: Id<Cohort> {
+    if state.cohorts.has(id) { result.any(lot => state.lots.owner_of(id) == lot.id) }
+  }
+
+  claim every j in 0..result.size {
+    every i in 0..j { result[i].id != result[j].id }
+  }
+
+  stocked_cohorts(state).map(id => add_up(state, id))
+}
+
+fn stocked_cohorts(state: Ledger) -> List<Id<Cohort>> {
+  claim every id: Id<Cohort> { result.has(id) == (state.lots.owner_of(id) == id) }
+  claim every j in 0..result.size {
+    every i in 0..j { result[i] != result[j] }
+  }
+
   stocked = state.cohorts.by_id.ids().filter(id => state.families.owner_of(id) is none)
-  stocked.sorted_by(id => label_order(state.cohorts.at(id).label)).map(id => add_up(state, id))
+  stocked.sorted_by(id => label_order(state.cohorts.at(id).label))
+}
+
+// The figures are those of the lot's own cohorts, and no fish is unaccounted for.
+spec fn Lot.accounts_for(self, state: Ledger) -> Bool {
+  state.lots.owner_of(@id) == @id
+    and state.cohorts.get(@id) is some(first)
+    and @label == first.label
+    and @stocked == first.start - first.found
+    and @found == @total(state, :found)
+    and @live == @total(state, :live)
+    and @dead == @total(state, :dead)
+    and @culled == @total(state, :culled)
+    and @shipped == @total(state, :shipped)
+    and @missing == @total(state, :missing)
+    and @extra == @total(state, :extra)
+    and @stocked + @found == @live + @dead + @culled + @shipped
+}
+
+spec fn Lot.total(self, state: Ledger, figure: Figure) -> Int {
+  ledger.lot_total(state.lots, state.cohorts, @id, figure)
 }
 
 fn add_up(state: Ledger, id: Id<Cohort>) -> Lot {
+  require state.lots.owner_of(id) == id
+  claim result.id == id and result.accounts_for(state)
+
   first = state.cohorts.at(id)
   members = state.lots.members_of(id)
+  proof ledger.balances_add_up(state.cohorts, members)
   Lot {
     id,
     label: first.label,

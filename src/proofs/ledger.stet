@@ -64,3 +64,45 @@ proof fn one_mass_changed(
     )
   }
 }
+
+proof fn one_lot_member_changed(
+  lots: Groups<Cohort, Cohort>,
+  cohorts: Cohorts,
+  new_lots: Groups<Cohort, Cohort>,
+  new_cohorts: Cohorts,
+  changed: Id<Cohort>,
+) {
+  require every id: Id<Cohort> {
+    id == changed
+      or (lots.owner_of(id) == new_lots.owner_of(id) and cohorts.get(id) == new_cohorts.get(id))
+  }
+
+  claim every lot: Id<Cohort> {
+    every figure: Figure {
+      lot_total(new_lots, new_cohorts, lot, figure)
+          - share(new_lots, lot, changed, figure_of(new_cohorts, changed, figure))
+        == lot_total(lots, cohorts, lot, figure)
+          - share(lots, lot, changed, figure_of(cohorts, changed, figure))
+    }
+  } by {
+    one_member_changed(
+      lots,
+      new_lots,
+      lot,
+      changed,
+      id => figure_of(cohorts, id, figure),
+      id => figure_of(new_cohorts, id, figure),
+    )
+  }
+}
+
+// Each cohort balances, so any number of them do together.
+pub proof fn balances_add_up(cohorts: Cohorts, ids: [Id<Cohort>]) {
+  claim ids.sum(id => figure_of(cohorts, id, :kept)) + ids.sum(id => figure_of(cohorts, id, :found))
+    == ids.sum(id => figure_of(cohorts, id, :live))
+      + ids.sum(id => figure_of(cohorts, id, :dead))
+      + ids.sum(id => figure_of(cohorts, id, :culled))
+      + ids.sum(id => figure_of(cohorts, id, :shipped))
+
+  if ids.size > 0 { balances_add_up(cohorts, ids[..ids.size - 1]) }
+}
