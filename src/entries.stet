@@ -72,14 +72,17 @@ pub fn Entry.apply(self, edit state: Ledger) {
     }
   }
 
-  // No fish count as shipped but by a shipment from their own cohort, and that adds to no tank.
+  // No fish count as shipped but by a shipment from their own cohort.
   claim every id: Id<Cohort> {
     shipped_from(state, id) == shipped_from(old state, id)
       or (@action is :ship(shipping) and (old state).cohort_named(shipping.cohort) == id)
   }
 
+  // A shipment adds to no tank's biomass, and no other entry changes what was shipped.
   claim if @action is :ship(_) {
     every tank: Id<Tank> { state.load(tank) <= (old state).load(tank) }
+  } else {
+    ledger.keeps_shipments(old state, state)
   }
 
   match @action {

@@ -80,6 +80,6 @@ pub spec fn Entry.was_applied(self, before: Ledger, after: Ledger) -> Bool {
     :add_found(found) => before.cohort_named(found.cohort) is some(id)
       and ledger.was_found(before, after, id, found.count)
     :ship(shipping) => before.cohort_named(shipping.cohort) is some(id)
-      and ledger.was_shipped(before, after, id, shipping.amount, shipping.grams)
+      and ledger.was_shipped(before, after, id, shipping.to, shipping.amount, shipping.grams)
   }
 }

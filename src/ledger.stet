@@ -67,6 +67,10 @@ pub type Ledger {
     lot_total(@lots, @cohorts, lot, :kept)
       == if @lots.owner_of(lot) == lot { first_count(@cohorts, lot) } else { 0 }
   }
+  // A lot's shipments are exactly the fish that its cohorts have shipped.
+  claim every lot: Id<Cohort> {
+    fish_shipped(@shipments, lot) == lot_total(@lots, @cohorts, lot, :shipped)
+  }
   // Nothing makes the counts balance by dropping a cohort, forgetting a loss or changing its start,
   // other than by found fish. Nor does a label ever come to mean another cohort.
   claim every method { keeps_records(old @cohorts, @cohorts) }
@@ -314,17 +318,22 @@ pub fn Ledger.ship(edit self, cohort: Id<Cohort>, to: Label, amount: Amount, wei
   claim if fails {
     identical(self, old self)
   } else {
-    was_shipped(old self, self, cohort, amount, weight)
+    was_shipped(old self, self, cohort, to, amount, weight)
   }
 
   claim every tank: Id<Tank> { @load(tank) <= (old self).load(tank) }
 
-  var changed = @live_cohort(cohort)
+  lot = @lot_of(cohort)
   fish = amount.count(weight)
-  changed.ship(fish)
-  @update(cohort, changed)
-  @shipments.get_or_insert(@lot_of(cohort), [])
-    .push(Shipment { to, fish, mass: amount.mass(weight) })
+  var rest = @live_cohort(cohort)
+  rest.ship(fish)
+
+  // This can't use `update`, as the cohort and its lot's shipments have to change together.
+  @shipments.get_or_insert(lot, []).push(Shipment { to, fish, mass: amount.mass(weight) })
+  if not rest.is_live() { _ = @placements.remove_member(cohort) }
+  @cohorts.at(cohort) = rest
+  proof one_mass_changed(old @placements, old @cohorts, @placements, @cohorts, cohort)
+  proof one_lot_member_changed(@lots, old @cohorts, @lots, @cohorts, cohort)
 }
 
 // A count and a weight are facts, so they're accepted even if they put a tank over its limit.
@@ -368,6 +377,7 @@ fn Ledger.update(edit self, id: Id<Cohort>, take changed: Cohort) {
   proved require @cohorts.has(id) and @cohorts.at(id).is_live()
   proved require keeps_record(@cohorts.at(id), changed)
   proved require changed.label == @cohorts.at(id).label and changed.passed == @cohorts.at(id).passed
+  proved require changed.shipped == @cohorts.at(id).shipped
   claim changes_only(old self, self, id) and @cohorts.get(id) == changed
   claim stays_put(old self, self, id)
   claim every tank: Id<Tank> { @load_besides(tank, id) == (old self).load_besides(tank, id) }

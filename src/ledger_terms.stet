@@ -277,6 +277,30 @@ spec fn fish_in(amount: Amount, weight: FishWeight) -> Int {
   }
 }
 
+spec fn milligrams_in(amount: Amount, weight: FishWeight) -> Int {
+  match amount {
+    :fish(count) => count * weight.units
+    :kilograms(kilograms) => kilograms.units * 1000
+  }
+}
+
+spec fn fish_shipped(shipments: Map<Id<Cohort>, List<Shipment>>, lot: Id<Cohort>) -> Int {
+  if shipments.get(lot) is some(made) { made.sum(shipment => shipment.fish) } else { 0 }
+}
+
+pub spec fn keeps_shipments(before: Ledger, after: Ledger) -> Bool {
+  identical(after.shipments, before.shipments)
+}
+
+// The lot has one more shipment, and every earlier one is as it was.
+spec fn adds_shipment(before: Ledger, after: Ledger, lot: Id<Cohort>) -> Bool {
+  after.shipments_of(lot).size == before.shipments_of(lot).size + 1
+    and before.shipments_of(lot).is_prefix_of(after.shipments_of(lot))
+    and every other: Id<Cohort> {
+      other == lot or after.shipments_of(other) == before.shipments_of(other)
+    }
+}
+
 pub spec fn Ledger.can_ship(self, id: Id<Cohort>, amount: Amount, weight: FishWeight) -> Bool {
   @cohorts.get(id) is some(cohort)
     and 1 <= fish_in(amount, weight) <= min(cohort.live, cohort.counted)
@@ -286,6 +310,7 @@ pub spec fn was_shipped(
   before: Ledger,
   after: Ledger,
   id: Id<Cohort>,
+  to: Label,
   amount: Amount,
   weight: FishWeight,
 ) -> Bool {
@@ -299,6 +324,12 @@ pub spec fn was_shipped(
     and (now.label, now.start, now.found, now.dead, now.culled, now.passed)
       == (was.label, was.start, was.found, was.dead, was.culled, was.passed)
     and (now.weight, now.losses_date) == (was.weight, was.losses_date)
+    and before.lots.owner_of(id) is some(lot)
+    and adds_shipment(before, after, lot)
+    and after.shipments_of(lot).last() is some(added)
+    and added.to == to
+    and added.fish == fish_in(amount, weight)
+    and added.mass == milligrams_in(amount, weight)
 }
 
 pub spec fn was_counted(before: Ledger, after: Ledger, id: Id<Cohort>, counted: Count) -> Bool {

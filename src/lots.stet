@@ -63,6 +63,8 @@ spec fn Lot.accounts_for(self, state: Ledger) -> Bool {
     and @missing == @total(state, :missing)
     and @extra == @total(state, :extra)
     and @stocked + @found == @live + @dead + @culled + @shipped
+    and @destinations.sum(to => to.fish) == @shipped
+    and @destinations.sum(to => to.mass) == state.shipments_of(@id).sum(shipment => shipment.mass)
 }
 
 spec fn Lot.total(self, state: Ledger, figure: Figure) -> Int {
@@ -76,6 +78,9 @@ fn add_up(state: Ledger, id: Id<Cohort>) -> Lot {
   first = state.cohorts.at(id)
   members = state.lots.members_of(id)
   proof ledger.balances_add_up(state.cohorts, members)
+  prove ledger.lot_total(state.lots, state.cohorts, id, :kept) == first.start - first.found
+  prove state.shipments_of(id).sum(shipment => shipment.fish)
+    == ledger.lot_total(state.lots, state.cohorts, id, :shipped)
   Lot {
     id,
     label: first.label,
@@ -93,8 +98,14 @@ fn add_up(state: Ledger, id: Id<Cohort>) -> Lot {
 
 // Each is spelled as in the first shipment there.
 fn destinations(shipments: [Shipment]) -> List<Destination> {
+  claim result.sum(to => to.fish) == shipments.sum(shipment => shipment.fish)
+  claim result.sum(to => to.mass) == shipments.sum(shipment => shipment.mass)
+
   var totals = Map<Text, Destination>()
-  for shipment in shipments {
+  for at, shipment in shipments {
+    invariant totals.values().sum(to => to.fish) == shipments[..at].sum(done => done.fish)
+    invariant totals.values().sum(to => to.mass) == shipments[..at].sum(done => done.mass)
+
     edit total = totals.get_or_insert(label_key(shipment.to), Destination { label: shipment.to })
     total.fish += shipment.fish
     total.mass += shipment.mass
@@ -106,4 +117,11 @@ fn destinations(shipments: [Shipment]) -> List<Destination> {
 pub fn Lot.balances(self) -> Bool { @missing == 0 and @extra == 0 }
 
 // Returns tenths of a percent. It rounds down, so that only a lot with no losses reads 100.0%.
-pub fn Lot.survival(self) -> Int { (@live + @shipped) * 1000 / (@stocked + @found) }
+pub fn Lot.survival(self) -> Int {
+  require @live + @shipped >= 0 and @stocked + @found > 0
+  claim result * (@stocked + @found)
+    <= 1000 * (@live + @shipped)
+    < (result + 1) * (@stocked + @found)
+
+  (@live + @shipped) * 1000 / (@stocked + @found)
+}
