@@ -27,6 +27,8 @@ pub fn load(path: Path) -> Book {
 }
 
 fn parse(contents: [u8]) -> Book {
+  claim if succeeds { result.contents == contents }
+
   var book = Book { contents }
   for index, line in contents.split('\n').list() {
     if line.trim().is_empty() { continue }
@@ -97,6 +99,9 @@ pub fn Book.undo(self, path: Path) -> Book {
   (_, last_line) = @contents.trim_end().cut_last('\n')
   kept = if last_line is some(line) { @contents.trim_end().size - line.size } else { 0 }
   next = parse(@contents[..kept]) catch _ { panic("these lines have been replayed before") }
+
+  // Without this, the search for the proof is long enough to fail.
+  prove next.contents == @contents[..kept] and drops_line(@contents, @contents[..kept])
   @replace_file(path, next)
   next
 }
