@@ -26,29 +26,50 @@ The arrows select a row. In a form, Tab goes to the next field, Enter records it
 | `w` | Enters a new mean weight |
 | `m` | Moves the cohort to another tank |
 | `s` | Splits or grades the cohort. Each row is a new cohort, whose weight and tank are the parent's if they're left blank |
+| `x` | Ships live fish to a destination, by their number or by kilograms. Their mean weight is the cohort's if it's left blank |
 | `h` | Shows the cohort's history |
 | `n` | Stocks a new cohort in the selected tank |
 | `t`, `r` | Adds a tank, or retires an empty one |
 | `/` | Jumps to a tank or cohort by part of its label |
+| `o` | Opens the report on every lot |
 | `a` | Shows every entry |
 | `u` | Removes the last entry, after asking |
 | `q` | Quits |
 
+## Lots
+A lot is a stocked cohort and all that were split from it. The report says what became of each, even when none of it is left on the board.
+
+```
+Coho: 3,000 stocked, 5 found, 95.9% survival
+  1,879 live, 101 dead, 20 culled, 1,005 shipped
+  To pond 2: 700 fish, 1.4 kg
+  To Pond 10: 305 fish, 0.7 kg
+```
+
+The figures are by the books, so missing fish count as live until they're written off. A lot with an unbalanced cohort is highlighted, and gives its missing fish and its extra fish.
+
 ## Labels
-When you type a new tank's or cohort's label, each run of white space becomes one plain space. A label with an invisible character, meaning any of Unicode's format characters, is refused. Labels that are already in the file stay as they are.
+When you type a destination, or a new tank's or cohort's label, each run of white space becomes one plain space. A label with an invisible character, meaning any of Unicode's format characters, is refused. Labels that are already in the file stay as they are.
 
 Letters that merely look alike still differ, such as a Latin A and a Cyrillic А. And the few characters that draw nothing but are neither white space nor format characters, such as the Hangul filler, are accepted.
 
 ## What's proved
 These hold for every entry, whether it was typed or read from the file. Undo is outside them, since it takes an entry back.
-- A cohort's starting count always equals its live count plus its deaths, its culls and the fish passed to its children. No entry drops a cohort or lowers its losses.
+- A cohort's starting count always equals its live count plus its deaths, its culls, the fish passed to its children and the fish that it shipped. No entry drops a cohort or lowers its losses.
 - Only found fish change a starting count, and never by more than the latest count showed to be extra. They change no tank's biomass.
+- Only a shipment changes a cohort's shipped fish. It takes from one fish up to the smaller of the live count and the latest count, off both, and adds to no tank's biomass. Kilograms become the nearest number of fish, with a half going up.
+- A shipment is kept with its destination, its fish and its weight, which is its kilograms, or else its fish times its mean weight. No later entry changes those.
 - A parent's children, less the fish found in them since, started with exactly the fish that it passed on, and a split takes just their total from it. Each child gets the label, count, weight and tank that the entry gives it.
 - After any entry but a fresh count or a weighing, every tank that has gained weight is within its limit.
 - Every live cohort is in exactly one tank, which hasn't been retired. A tank can be retired exactly when it holds no cohort.
 - The difference between a cohort's live count and its latest count changes only by a fresh count of that cohort, by writing off its missing fish, or by recording found fish in it.
 - An entry of losses marks them done for its own cohort and date. Nothing else does, and no later entry takes that away. Showing it on the board is only tested.
 - An entry is accepted exactly when the rules allow it, so a move or a split that fits is never refused. It then does what it says, and changes no other cohort. One that's refused leaves the ledger as it was, and isn't saved.
+
+About the report's figures, before they're put into words:
+- Every cohort counts in exactly one lot, which is its parent's, or its own if it was stocked. A lot's found, live, dead, culled, shipped, missing and extra fish are each the total over its cohorts.
+- For every lot, stocked plus found equals live plus dead, culled and shipped. Its survival is rounded down to a tenth of a percent.
+- A lot's destinations add up to its shipped fish, and to the weight of its shipments. Which destination a shipment counts under is only tested.
 
 About the board and the file:
 - The board's rows are the tanks and the live cohorts, each cohort paired with its own tank. A cohort's row is given the highlight exactly when its counts disagree, and a tank's exactly when it's over its limit. Their order, which puts a cohort under its tank, and drawing them are only tested.
@@ -62,11 +83,12 @@ The proofs take Stet's libraries as correct, and say nothing of a call that pani
 - Sums, indexes and lookups that aren't proved safe are checked where they happen. If one failed, the board would report it and drop that key, and at the start the program would stop.
 
 ## What's only tested
-- The keys, the forms, the figures and colors on the screen, the ledger after an undo, and loading the file. Random entries are typed in, with undos, restarts and new days between them, and the board is compared with a plain model after each. The ledger alone is compared with it too, on splits of up to six children.
+- The keys, the forms, the figures and colors on the screen, the ledger after an undo, and loading the file. Random entries are typed in, with undos, restarts and new days between them, and the board is compared with a plain model after each, and the report at the end. The ledger alone is compared with it too, on splits of up to six children.
 - The date: in several time zones, with a clock that was wrong, and on a board that's left open past midnight.
 - Saving an entry or an undo, with a kill, a failing disk or a power cut partway through, and two terminals at once.
 - Reloading a board that's out of date, whatever is tried on it.
 - That figures are shown in full, in windows of 40 to 160 columns.
-- The white space and invisible characters in a new label, and that an older file's odd labels still work.
+- The white space and invisible characters in a new label or a destination, and that an older file's odd labels still work.
+- The report's wording, order, highlight and scrolling, the spelling of its destinations, and the lot that it opens at.
 - The search, the choice of a move's tank, and the history.
-- Size: with 1,000 cohorts and a year of daily losses, starting or recording takes about 0.2 s.
+- Size: with 1,000 cohorts, a year of daily losses and 50,000 shipments, starting or recording takes about 0.2 s, and the report opens in less.
