@@ -1,7 +1,7 @@
 # Notes
 
 ## Open questions
-None.
+- What should `all` do for a cohort whose counts disagree? The ticket says that the cohort closes with nothing more to enter, but that would hide its missing or extra fish, against rules 5 and 9. For now it's refused, and says how to settle the count. It could instead ship the smaller count and leave the rest on the board, highlighted, but with extra fish the truck's number and mean weight would then be wrong.
 
 ## Rules that must always hold
 1. No fish goes unaccounted for: a cohort's starting count equals its live count, plus its deaths, its culls, the fish that it passed to its children and the fish that it shipped. Only found fish change a starting count, and never by more than a count showed to be extra. Only a shipment changes the fish shipped.
@@ -13,6 +13,8 @@ None.
 7. Every file that opened before still opens, with the same counts and biomass.
 8. For every lot, stocked plus found equals live plus dead, culled and shipped. Every cohort counts in exactly one lot, and a lot's destinations add up to its shipped fish.
 9. A shipment never settles or hides a count that disagrees, and never adds to a tank's biomass.
+10. A load that was weighed goes into the report at exactly that weight.
+11. One undo of a shipment of `all` brings the cohort back just as it was.
 
 ## Other rules
 - A count never overwrites the books. It's kept beside the live count, and the cohort is highlighted until the two agree.
@@ -22,9 +24,11 @@ None.
 - A cohort that doesn't balance shows its difference and also whether its losses are due, and its details give the date of its losses.
 - Fish that are written off go down as deaths, and can't be more than are missing.
 - Found fish raise the starting count and the live count, and leave the latest count and any parent alone. They can't be more than are extra, or take the starting count past 999,999,999. A tank's limit never refuses them, and they aren't an entry of losses.
-- A shipment is given in fish or in kilograms, and never both. Kilograms are from 0.001 to 999999.999. They become fish at the shipment's mean weight, rounded to the nearest fish, with a half going up. A shipment of no fish is refused, and a tank's limit never refuses one.
-- A shipment's mean weight is the cohort's if it's left blank. The fish that stay keep theirs either way.
-- A shipment weighs the kilograms that were typed, or else its fish times its mean weight. Later entries never change that. The history gives its fish, kilograms and destination, and also its mean weight and any kilograms exactly as typed.
+- A shipment is given as a number of fish, in kilograms or as `all`, and never as both a number and kilograms. Kilograms are from 0.001 to 999999.999. On their own, they become fish at the shipment's mean weight, rounded to the nearest fish, with a half going up. A shipment of no fish is refused, and a tank's limit never refuses one.
+- `all`, in any case and with any spaces around it, ships every fish of a cohort that balances, and closes it. Only the shipping form's fish take it. It's one entry, which has the number of fish, so a line in the file with any other number breaks a rule.
+- `all` takes kilograms or a mean weight, and never both. With kilograms, its mean weight is those divided among its fish, to the nearest 0.001 g, with a half going up. It's refused if that's outside a mean weight's range once it's rounded.
+- Otherwise a shipment's mean weight is the cohort's if it's left blank. The fish that stay keep theirs either way.
+- A shipment weighs the kilograms that were typed, or else its fish times its mean weight. Later entries never change that. The history gives its fish, kilograms and destination, and also its mean weight, and any kilograms exactly as typed.
 - A destination is required, and is tidied and checked as a new label is. It can be reused, and may match any label.
 - Shipped fish are neither deaths nor culls, and aren't an entry of losses. A cohort's details show them once there are any.
 - A lot is a stocked cohort and all that were split from it, at any depth, closed ones too. It has the stocked cohort's label.
