@@ -1,5 +1,5 @@
 // Live fish that leave the hatchery.
-import ./units { FishWeight, Label, Milligrams, ShipmentWeight, SomeCount }
+import ./units { FishWeight, Grams, Label, Milligrams, ShipmentWeight, SomeCount }
 
 // What left, which no later entry changes.
 pub data Shipment { to: Label, fish: SomeCount, mass: Milligrams }
@@ -36,3 +36,35 @@ test "kilograms are never more than half a fish from the fish that they become" 
   excess = i128(amount.count(weight)) * weight.units - amount.mass(weight)
   expect -weight.units < 2 * excess <= weight.units
 }
+
+// What's known of the weight of a load whose fish are already counted.
+pub type LoadWeight = grams_each(FishWeight) | kilograms(ShipmentWeight)
+
+// Kilograms are divided among the fish to the nearest milligram, with a half going up. That may be
+// less or more than a fish can weigh.
+pub fn LoadWeight.mean(self, fish: SomeCount) -> Grams {
+  claim -fish < 2 * (result.units * fish - @mass(fish)) <= fish
+
+  match self {
+    :grams_each(weight) => weight
+    :kilograms(kilograms) => Grams.units((kilograms.units * 2000 + fish) / (2 * fish))
+  }
+}
+
+// Kilograms stay as they were weighed, and don't go through the rounded mean.
+pub fn LoadWeight.mass(self, fish: SomeCount) -> Milligrams {
+  match self {
+    :grams_each(weight) => i128(fish) * weight.units
+    :kilograms(kilograms) => i128(kilograms.units) * 1000
+  }
+}
+
+expect LoadWeight.kilograms(101.2).mean(7537) == 13.427
+expect LoadWeight.kilograms(39.8).mean(400_000) == 0.1
+expect LoadWeight.kilograms(39.799).mean(400_000) == 0.099
+expect LoadWeight.kilograms(0.001).mean(2000) == 0.001
+expect LoadWeight.kilograms(0.001).mean(2001) == 0
+expect LoadWeight.kilograms(999_999.999).mean(1) == 999_999_999
+expect LoadWeight.kilograms(39.8).mass(400_000) == 39_800_000
+expect LoadWeight.grams_each(2.5).mean(565) == 2.5
+expect LoadWeight.grams_each(2.5).mass(565) == 1_412_500
