@@ -101,6 +101,13 @@ pub fn Cohort.ship(edit self, count: Int) {
   @shipped += count
 }
 
+// A cohort whose counts disagree can't be emptied, as closing it would hide the difference.
+pub fn Cohort.check_is_all(self, count: Count) {
+  if @missing() > 0 { fail Refusal.has_missing(@label, @missing()) }
+  if @extra() > 0 { fail Refusal.has_extra(@label, @extra()) }
+  if count != @live { fail Refusal.not_every_fish(@label, @live) }
+}
+
 pub fn Cohort.count(edit self, counted: Count) { @counted = counted }
 
 pub fn Cohort.weigh(edit self, weight: FishWeight) { @weight = weight }

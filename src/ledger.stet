@@ -7,7 +7,7 @@ import time
 import ./cohort { Cohort, Losses }
 import ./proofs/group_sums { one_member_changed, share }
 import ./refusal { Refusal }
-import ./shipment { Amount, Shipment }
+import ./shipment { Amount, LoadWeight, Shipment }
 import ./tank { Tank }
 import ./units { Count, FishWeight, Label, Milligrams, SomeCount, label_key }
 
@@ -323,13 +323,50 @@ pub fn Ledger.ship(edit self, cohort: Id<Cohort>, to: Label, amount: Amount, wei
 
   claim every tank: Id<Tank> { @load(tank) <= (old self).load(tank) }
 
+  @send(cohort, to, amount.count(weight), amount.mass(weight))
+}
+
+// Ships every fish, which closes the cohort. `fish` has to be the number that it has.
+pub fn Ledger.ship_all(
+  edit self,
+  cohort: Id<Cohort>,
+  to: Label,
+  fish: SomeCount,
+  weight: LoadWeight,
+) {
+  require @cohorts.has(cohort)
+  claim succeeds == (old self).can_ship_all(cohort, fish, weight)
+  claim if fails {
+    identical(self, old self)
+  } else {
+    was_all_shipped(old self, self, cohort, to, fish, weight)
+  }
+
+  claim every tank: Id<Tank> { @load(tank) <= (old self).load(tank) }
+
+  @live_cohort(cohort).check_is_all(fish)
+  mean = weight.mean(fish)
+  if FishWeight.of(mean) is none { fail Refusal.mean_out_of_range(fish, mean) }
+  @send(cohort, to, fish, weight.mass(fish))
+}
+
+fn Ledger.send(edit self, cohort: Id<Cohort>, to: Label, fish: Int, mass: Milligrams) {
+  require @cohorts.has(cohort)
+  claim succeeds == (old self).can_send(cohort, fish)
+  claim if fails {
+    identical(self, old self)
+  } else {
+    was_sent(old self, self, cohort, to, fish, mass)
+  }
+
+  claim every tank: Id<Tank> { @load(tank) <= (old self).load(tank) }
+
   lot = @lot_of(cohort)
-  fish = amount.count(weight)
   var rest = @live_cohort(cohort)
   rest.ship(fish)
 
   // This can't use `update`, as the cohort and its lot's shipments have to change together.
-  @shipments.get_or_insert(lot, []).push(Shipment { to, fish, mass: amount.mass(weight) })
+  @shipments.get_or_insert(lot, []).push(Shipment { to, fish, mass })
   if not rest.is_live() { _ = @placements.remove_member(cohort) }
   @cohorts.at(cohort) = rest
   proof one_mass_changed(old @placements, old @cohorts, @placements, @cohorts, cohort)

@@ -65,6 +65,36 @@ test "a tank that's over its limit can be graded, if that adds no weight" {
   site.state.split(site.a, [child("L", 500, 60, site.t1)], 40)
 }
 
+test "shipping all of a cohort closes it, and keeps the weight on the scale" {
+  var site = Hatchery.new()
+  site.state.ship_all(site.a, "Elk River", 1000, :kilograms(10.123))
+  expect site.state.shipments_of(site.a)
+    == [Shipment { to: "Elk River", fish: 1000, mass: 10_123_000 }]
+  expect site.state.ship_all(site.a, "Elk River", 1000, :grams_each(10)) fails Refusal.closed("A")
+  site.state.retire(site.t1)
+}
+
+test "all of a cohort is neither more nor fewer fish than it has" {
+  var site = Hatchery.new()
+  expect site.state.ship_all(
+    site.a,
+    "Elk River",
+    each(999, 1001),
+    :grams_each(10),
+  ) fails Refusal.not_every_fish("A", 1000)
+}
+
+test "a cohort whose counts disagree can't all be shipped, by either count" {
+  var site = Hatchery.new()
+  (counted, refusal) = each((980, Refusal.has_missing("A", 20)), (1001, Refusal.has_extra("A", 1)))
+  site.state.count(site.a, counted)
+  site.state.ship_all(site.a, "Elk River", each(1000, counted), :grams_each(10)) catch reason {
+    expect reason == refusal
+  }
+
+  expect site.state.shipments_of(site.a).is_empty()
+}
+
 test "missing fish can't be passed on, and stay with the parent" {
   var site = Hatchery.new()
   site.state.count(site.a, 980)

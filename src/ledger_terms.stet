@@ -301,9 +301,38 @@ spec fn adds_shipment(before: Ledger, after: Ledger, lot: Id<Cohort>) -> Bool {
     }
 }
 
+spec fn Ledger.can_send(self, id: Id<Cohort>, fish: Int) -> Bool {
+  @cohorts.get(id) is some(cohort) and 1 <= fish <= min(cohort.live, cohort.counted)
+}
+
+spec fn was_sent(
+  before: Ledger,
+  after: Ledger,
+  id: Id<Cohort>,
+  to: Label,
+  fish: Int,
+  milligrams: Int,
+) -> Bool {
+  changes_only(before, after, id)
+    and stays_put(before, after, id)
+    and before.cohorts.get(id) is some(was)
+    and after.cohorts.get(id) is some(now)
+    and now.live == was.live - fish
+    and now.counted == was.counted - fish
+    and now.shipped == was.shipped + fish
+    and (now.label, now.start, now.found, now.dead, now.culled, now.passed)
+      == (was.label, was.start, was.found, was.dead, was.culled, was.passed)
+    and (now.weight, now.losses_date) == (was.weight, was.losses_date)
+    and before.lots.owner_of(id) is some(lot)
+    and adds_shipment(before, after, lot)
+    and after.shipments_of(lot).last() is some(added)
+    and added.to == to
+    and added.fish == fish
+    and added.mass == milligrams
+}
+
 pub spec fn Ledger.can_ship(self, id: Id<Cohort>, amount: Amount, weight: FishWeight) -> Bool {
-  @cohorts.get(id) is some(cohort)
-    and 1 <= fish_in(amount, weight) <= min(cohort.live, cohort.counted)
+  @can_send(id, fish_in(amount, weight))
 }
 
 pub spec fn was_shipped(
@@ -314,22 +343,37 @@ pub spec fn was_shipped(
   amount: Amount,
   weight: FishWeight,
 ) -> Bool {
-  changes_only(before, after, id)
-    and stays_put(before, after, id)
-    and before.cohorts.get(id) is some(was)
-    and after.cohorts.get(id) is some(now)
-    and now.live == was.live - fish_in(amount, weight)
-    and now.counted == was.counted - fish_in(amount, weight)
-    and now.shipped == was.shipped + fish_in(amount, weight)
-    and (now.label, now.start, now.found, now.dead, now.culled, now.passed)
-      == (was.label, was.start, was.found, was.dead, was.culled, was.passed)
-    and (now.weight, now.losses_date) == (was.weight, was.losses_date)
-    and before.lots.owner_of(id) is some(lot)
-    and adds_shipment(before, after, lot)
-    and after.shipments_of(lot).last() is some(added)
-    and added.to == to
-    and added.fish == fish_in(amount, weight)
-    and added.mass == milligrams_in(amount, weight)
+  was_sent(before, after, id, to, fish_in(amount, weight), milligrams_in(amount, weight))
+}
+
+spec fn milligrams_loaded(fish: Int, weight: LoadWeight) -> Int {
+  match weight {
+    :grams_each(grams) => fish * grams.units
+    :kilograms(kilograms) => kilograms.units * 1000
+  }
+}
+
+// Both counts agree with the entry. The mean is at least half a milligram, and isn't as much as
+// half a milligram above the largest.
+pub spec fn Ledger.can_ship_all(self, id: Id<Cohort>, fish: Int, weight: LoadWeight) -> Bool {
+  @cohorts.get(id) is some(cohort)
+    and cohort.live == fish
+    and cohort.counted == fish
+    and fish <= 2 * milligrams_loaded(fish, weight) < (2 * 999_999_999 + 1) * fish
+}
+
+// Nothing is left of the cohort, by the books or by count, and it holds no tank.
+pub spec fn was_all_shipped(
+  before: Ledger,
+  after: Ledger,
+  id: Id<Cohort>,
+  to: Label,
+  fish: Int,
+  weight: LoadWeight,
+) -> Bool {
+  was_sent(before, after, id, to, fish, milligrams_loaded(fish, weight))
+    and not after.is_open(id)
+    and after.placements.owner_of(id) is none
 }
 
 pub spec fn was_counted(before: Ledger, after: Ledger, id: Id<Cohort>, counted: Count) -> Bool {
