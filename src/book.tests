@@ -123,3 +123,23 @@ test "shipments are saved in a form that must always load" {
   small = state.cohorts.at(state.find_cohort("Small"))
   expect (small.live, small.counted, small.shipped) == (3474, 3474, 526)
 }
+
+test "shipments of all are saved in a form that must always load" {
+  added = [
+    `{"cohort":"Small","to":"Elk River","fish":4000,"weight":{"kilograms":33.100}}`,
+    `{"cohort":"Large","to":"Mill Pond","fish":1000,"weight":{"grams_each":20.500}}`,
+  ].map(last => `{"date":"2027-01-08","action":{"ship_all":?}}`.replace("?", last))
+  Fs.files["ledger"] = concat([sample, added.join("\n")])
+  book = load("ledger")
+  expect book.entries.last_items(2).map(entry => entry.action.describe()) == [
+    "Shipped all 4,000 fish (33.1 kg) from Small to Elk River, loaded as 33.1 kg at 8.275 g",
+    "Shipped all 1,000 fish (20.5 kg) from Large to Mill Pond, at 20.5 g",
+  ]
+  expect book.ledger.biomass(book.ledger.find_tank("Étang")) == 0
+}
+
+test "a line that ships all of a cohort breaks a rule if it has another number of fish" {
+  last = `{"cohort":"Small","to":"Elk River","fish":3999,"weight":{"kilograms":33.100}}`
+  line = `{"date":"2027-01-08","action":{"ship_all":?}}`.replace("?", last)
+  expect parse(concat([sample, line])) fails BadLine { reason: "All of Small is 4,000 fish.", .. }
+}

@@ -7,9 +7,11 @@ import json { Json }
 import time
 import ./cohort { Cohort, Losses }
 import ./ledger { Child, Ledger }
-import ./shipment { Amount }
+import ./shipment { Amount, LoadWeight }
 import ./tank { Tank }
-import ./units { Count, FishWeight, Label, SomeCount, grams_text, kilograms_text, label_key }
+import ./units {
+  Count, FishWeight, Label, ShipmentWeight, SomeCount, grams_text, kilograms_text, label_key,
+}
 
 // A new cohort, and the tank that it goes into.
 pub data Batch { label: Label, count: SomeCount, grams: FishWeight, tank: Label }
@@ -24,6 +26,9 @@ pub data FoundFish { cohort: Label, count: SomeCount }
 // `grams` is the mean weight of the fish that leave.
 pub data Shipping { cohort: Label, to: Label, amount: Amount, grams: FishWeight }
 
+// `fish` is all that the cohort had. It's saved so that the entry can be read by itself.
+pub data LastLoad { cohort: Label, to: Label, fish: SomeCount, weight: LoadWeight }
+
 pub type Action =
   | add_tank(Tank)
   | retire(Label)
@@ -35,6 +40,7 @@ pub type Action =
   | weigh(Weighing)
   | add_found(FoundFish)
   | ship(Shipping)
+  | ship_all(LastLoad)
 
 pub data Entry { date: time.Date, action: Action }
 pub Entry is Json { is_saved = true }
@@ -74,12 +80,11 @@ pub fn Entry.apply(self, edit state: Ledger) {
 
   // No fish count as shipped but by a shipment from their own cohort.
   claim every id: Id<Cohort> {
-    shipped_from(state, id) == shipped_from(old state, id)
-      or (@action is :ship(shipping) and (old state).cohort_named(shipping.cohort) == id)
+    shipped_from(state, id) == shipped_from(old state, id) or @action.ships_from(old state, id)
   }
 
   // A shipment adds to no tank's biomass, and no other entry changes what was shipped.
-  claim if @action is :ship(_) {
+  claim if @action is :ship(_) | :ship_all(_) {
     every tank: Id<Tank> { state.load(tank) <= (old state).load(tank) }
   } else {
     ledger.keeps_shipments(old state, state)
@@ -101,6 +106,8 @@ pub fn Entry.apply(self, edit state: Ledger) {
     :add_found(found) => state.add_found(state.find_cohort(found.cohort), found.count)
     :ship(shipping) =>
       state.ship(state.find_cohort(shipping.cohort), shipping.to, shipping.amount, shipping.grams)
+    :ship_all(load) =>
+      state.ship_all(state.find_cohort(load.cohort), load.to, load.fish, load.weight)
   }
 }
 
@@ -130,6 +137,7 @@ pub fn Action.involves(self, cohort: Label) -> Bool {
     :weigh(weighing) => [weighing.cohort]
     :add_found(found) => [found.cohort]
     :ship(shipping) => [shipping.cohort]
+    :ship_all(load) => [load.cohort]
   }
 
   labels.any(label => label_key(label) == label_key(cohort))
@@ -148,6 +156,7 @@ pub fn Action.describe(self) -> Text {
     :weigh(weighing) => "Weighed {weighing.cohort} at {grams_text(weighing.grams)} g"
     :add_found(found) => "Found {found.count.with_commas()} in {found.cohort}"
     :ship(shipping) => shipping.describe()
+    :ship_all(load) => load.describe()
   }
 }
 
@@ -158,13 +167,19 @@ fn Split.describe(self) -> Text {
 
 fn Shipping.describe(self) -> Text {
   (fish, mass) = (@amount.count(@grams).with_commas(), kilograms_text(@amount.mass(@grams)))
-  typed = if @amount is :kilograms(kilograms) {
-    "loaded as {kilograms.text().without_trailing_zeros()} kg "
-  } else {
-    ""
-  }
-
+  typed = if @amount is :kilograms(kilograms) { loaded_as(kilograms) } else { "" }
   "Shipped {fish} fish ({mass} kg) from {@cohort} to {@to}, {typed}at {grams_text(@grams)} g"
+}
+
+fn LastLoad.describe(self) -> Text {
+  (fish, mass) = (@fish.with_commas(), kilograms_text(@weight.mass(@fish)))
+  typed = if @weight is :kilograms(kilograms) { loaded_as(kilograms) } else { "" }
+  mean = grams_text(@weight.mean(@fish))
+  "Shipped all {fish} fish ({mass} kg) from {@cohort} to {@to}, {typed}at {mean} g"
+}
+
+fn loaded_as(kilograms: ShipmentWeight) -> Text {
+  "loaded as {kilograms.text().without_trailing_zeros()} kg "
 }
 
 fn Batch.describe(self) -> Text {

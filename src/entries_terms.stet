@@ -21,6 +21,14 @@ spec fn Action.may_settle(self, state: Ledger, id: Id<Cohort>) -> Bool {
   }
 }
 
+spec fn Action.ships_from(self, state: Ledger, id: Id<Cohort>) -> Bool {
+  match self {
+    :ship(shipping) => state.cohort_named(shipping.cohort) == id
+    :ship_all(load) => state.cohort_named(load.cohort) == id
+    else => false
+  }
+}
+
 spec fn Entry.is_losses_of(self, state: Ledger, id: Id<Cohort>, date: time.Date) -> Bool {
   @date == date and @action is :lose(loss) and state.cohort_named(loss.cohort) == id
 }
@@ -56,6 +64,8 @@ pub spec fn Action.is_allowed(self, state: Ledger) -> Bool {
       state.cohort_named(found.cohort) is some(id) and state.can_add_found(id, found.count)
     :ship(shipping) => state.cohort_named(shipping.cohort) is some(id)
       and state.can_ship(id, shipping.amount, shipping.grams)
+    :ship_all(load) =>
+      state.cohort_named(load.cohort) is some(id) and state.can_ship_all(id, load.fish, load.weight)
   }
 }
 
@@ -81,5 +91,7 @@ pub spec fn Entry.was_applied(self, before: Ledger, after: Ledger) -> Bool {
       and ledger.was_found(before, after, id, found.count)
     :ship(shipping) => before.cohort_named(shipping.cohort) is some(id)
       and ledger.was_shipped(before, after, id, shipping.to, shipping.amount, shipping.grams)
+    :ship_all(load) => before.cohort_named(load.cohort) is some(id)
+      and ledger.was_all_shipped(before, after, id, load.to, load.fish, load.weight)
   }
 }
