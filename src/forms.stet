@@ -1,8 +1,8 @@
 // The forms that a technician fills in, and how what's typed becomes an action.
 import unicode
 import ./cohort { Cohort, Losses }
-import ./entries { Action, Batch, FoundFish, FreshCount, Loss, Shipping, Split, Weighing }
-import ./shipment { Amount }
+import ./entries { Action, Batch, FoundFish, FreshCount, LastLoad, Loss, Shipping, Split, Weighing }
+import ./shipment { Amount, LoadWeight }
 import ./tank { Tank }
 import ./units {
   Count, FishWeight, Grams, Kilograms, Label, ShipmentWeight, grams_text, max_number,
@@ -18,7 +18,7 @@ pub type Purpose =
   | count(cohort: Label)
   | weigh(cohort: Label)
   | add_found(cohort: Label)
-  | ship(cohort: Label, usual_weight: FishWeight)
+  | ship(Cohort)
 
 pub data Form { purpose: Purpose, title: Text, fields: List<Field> }
 
@@ -128,12 +128,12 @@ pub fn add_found(cohort: Cohort) -> Form {
 
 pub fn ship(cohort: Cohort) -> Form {
   Form {
-    purpose: :ship(cohort.label, cohort.weight),
+    purpose: :ship(cohort),
     title: "Ship from {cohort.label}",
     fields: [
       Field { title: "Destination" },
-      Field { title: "Fish", hint: "up to {cohort.on_hand().with_commas()}" },
-      Field { title: "Kilograms", hint: "in place of fish" },
+      Field { title: "Fish", hint: "up to {cohort.on_hand().with_commas()}, or all" },
+      Field { title: "Kilograms", hint: "in place of fish, or with all" },
       Field { title: "Mean weight", hint: "grams, {grams_text(cohort.weight)} if blank" },
     ],
   }
@@ -150,8 +150,8 @@ pub fn Form.action(self) -> Action {
     :count(cohort) => :count(FreshCount { cohort, counted: @number(0, 0) })
     :weigh(cohort) => :weigh(Weighing { cohort, grams: @weight(0) })
     :add_found(cohort) => :add_found(FoundFish { cohort, count: @number(0, 1) })
-    :ship(cohort, usual) =>
-      :ship(Shipping { cohort, to: @new_label(0), amount: @amount(), grams: @weight_or(3, usual) })
+    :ship(cohort) if @typed(1).equals_no_case_ascii("all") => :ship_all(@last_load(cohort))
+    :ship(cohort) => :ship(@shipping(cohort))
   }
 }
 
@@ -175,6 +175,15 @@ fn Form.losses(self) -> Losses {
   }
 }
 
+fn Form.shipping(self, cohort: Cohort) -> Shipping {
+  Shipping {
+    cohort: cohort.label,
+    to: @new_label(0),
+    amount: @amount(),
+    grams: @weight_or(3, cohort.weight),
+  }
+}
+
 fn Form.amount(self) -> Amount {
   match (@typed(1).is_empty(), @typed(2).is_empty()) {
     (false, true) => :fish(@number(1, 1))
@@ -182,6 +191,23 @@ fn Form.amount(self) -> Amount {
     (true, true) => fail BadField { field: 1, message: "Enter either fish or kilograms." }
     (false, false) => fail BadField { field: 1, message: "Enter fish or kilograms, but not both." }
   }
+}
+
+// What depends on the cohort's counts is left for the ledger to refuse, since the board then checks
+// that they aren't out of date. The larger count is never zero for a cohort on the board.
+fn Form.last_load(self, cohort: Cohort) -> LastLoad {
+  LastLoad {
+    cohort: cohort.label,
+    to: @new_label(0),
+    fish: max(cohort.live, cohort.counted),
+    weight: @load_weight(cohort.weight),
+  }
+}
+
+fn Form.load_weight(self, usual: FishWeight) -> LoadWeight {
+  if @typed(2).is_empty() { return :grams_each(@weight_or(3, usual)) }
+  if @typed(3).is_empty() { return :kilograms(@kilograms(2)) }
+  fail BadField { field: 3, message: "With all, enter kilograms or a mean weight, but not both." }
 }
 
 fn Form.typed(self, field: Size) -> Str { unicode.trim(@fields[field].typed) }
