@@ -19,7 +19,7 @@ fn batch_of(fish: Fish) -> Batch {
   }
 }
 
-fn action_of(step: Step) -> Action {
+fn action_of(step: Step, books: Model) -> Action {
   match step {
     :add_tank(tank, room) =>
       :add_tank(Tank { label: label(tank.name), liters: room.liters, limit: room.limit })
@@ -41,8 +41,19 @@ fn action_of(step: Step) -> Action {
         :grams(payload) => :kilograms(units.Kilograms.units(payload))
       }
 
-      to = label(truck.destination())
+      to = label(truck.place.spelled(truck.is_upper))
       :ship(Shipping { cohort: label(name.name), to, amount, grams: grams(truck.weight) })
+    }
+    :ship_all(name, truck) => {
+      weight: LoadWeight = match truck.scale {
+        :each_fish(mean) => :grams_each(grams(mean))
+        :grams(payload) => :kilograms(units.Kilograms.units(payload))
+      }
+
+      // An entry has at least one fish, even for a cohort that has none.
+      fish = if books.records.has(name) { max(books.live(name), 1) } else { 1 }
+      to = label(truck.place.spelled(truck.is_upper))
+      :ship_all(LastLoad { cohort: label(name.name), to, fish, weight })
     }
   }
 }
@@ -97,7 +108,7 @@ type Pair {
 
 fn Pair.try_step(edit self, step: Step) {
   @date = @date.plus_days(1) else panic("no test is that long")
-  entry = Entry { date: @date, action: action_of(step) }
+  entry = Entry { date: @date, action: action_of(step, @model) }
   expect json.decode_saved<Entry>(json.encode(entry)) == entry
 
   var is_accepted = true
@@ -144,7 +155,7 @@ test "lots with several generations agree with the model" (trucks: [Truck; 5], s
 }
 
 test "an entry's description leaves out nothing that's saved" (step: Step) {
-  entry = Entry { date: Pair {}.date, action: action_of(step) }
+  entry = Entry { date: Pair {}.date, action: action_of(step, Model {}) }
   line = json.encode(entry)
   for at in 0..line.size {
     changed = concat([line.bytes[..at], "7", line.bytes[at + 1..]])

@@ -33,6 +33,13 @@ pub type Payload = Int where 1 <= it <= 16
 pub type Load = fish(Several) | grams(Payload)
 pub data Truck { place: Place, is_upper: Bool = false, load: Load, weight: Weight }
 
+// The last truck takes all that's left. Its loads are too small for a mean weight to be refused.
+pub type Scale = each_fish(Weight) | grams(Payload)
+pub data LastTruck { place: Place, is_upper: Bool = false, scale: Scale }
+
+// What a truck of either kind took away.
+pub data Trip { from: CohortName, place: Place, is_upper: Bool, fish: Int, milligrams: Int }
+
 pub type Step =
   | add_tank(TankName, Room)
   | retire(TankName)
@@ -44,6 +51,7 @@ pub type Step =
   | weigh(CohortName, Weight)
   | add_found(CohortName, Several)
   | ship(CohortName, Truck)
+  | ship_all(CohortName, LastTruck)
 
 pub data Record {
   start: Int,
@@ -63,13 +71,13 @@ pub data Model {
   tanks: Map<TankName, Room> = Map(),
   records: Map<CohortName, Record> = Map(),
   // Every shipment, in the order that they were made.
-  trucks: List<(CohortName, Truck)> = [],
+  trips: List<Trip> = [],
 }
 
 pub fn Weight.milligrams(self) -> Int { @grams * 1000 + @offset.milligrams }
 
-pub fn Truck.destination(self) -> Text {
-  if @is_upper { @place.upper } else { @place.lower }
+pub fn Place.spelled(self, is_upper: Bool) -> Text {
+  if is_upper { @upper } else { @lower }
 }
 
 // By weight, a fish is counted for as long as at least half of it would be on board.
@@ -147,14 +155,14 @@ pub fn Model.account(self, lot: CohortName) -> Account {
 
 // Returns each one's label, fish and milligrams.
 pub fn Model.destinations(self, lot: CohortName) -> List<(Text, Int, Int)> {
-  from_lot = @trucks.filter(((name, _)) => @lot_of(name) == lot).map(((_, truck)) => truck)
+  from_lot = @trips.filter(trip => @lot_of(trip.from) == lot)
   Place.all.filter_map(place => {
-    trucks = from_lot.filter(truck => truck.place == place)
-    first = try trucks.first()
+    trips = from_lot.filter(trip => trip.place == place)
+    first = try trips.first()
     (
-      first.destination(),
-      trucks.sum(truck => truck.fish()),
-      trucks.sum(truck => truck.milligrams()),
+      place.spelled(first.is_upper),
+      trips.sum(trip => trip.fish),
+      trips.sum(trip => trip.milligrams),
     )
   })
 }
@@ -180,6 +188,12 @@ fn Model.add(edit self, fish: Fish, parent: CohortName?) -> Bool {
   true
 }
 
+fn Model.send(edit self, trip: Trip) {
+  @records[trip.from].shipped += trip.fish
+  @records[trip.from].counted -= trip.fish
+  @trips.push(trip)
+}
+
 // Takes the step blindly, and returns none if the outcome makes no sense.
 pub fn Model.after(self, step: Step, date: time.Date) -> Model? {
   var next = copy self
@@ -190,6 +204,7 @@ pub fn Model.after(self, step: Step, date: time.Date) -> Model? {
         | :weigh(name, _)
         | :add_found(name, _)
         | :ship(name, _)
+        | :ship_all(name, _)
       and not @is_open(name) {
     return none
   }
@@ -229,9 +244,18 @@ pub fn Model.after(self, step: Step, date: time.Date) -> Model? {
     }
     :ship(name, truck) => {
       if truck.fish() == 0 { return none }
-      next.records[name].shipped += truck.fish()
-      next.records[name].counted -= truck.fish()
-      next.trucks.push((name, truck))
+      (fish, milligrams) = (truck.fish(), truck.milligrams())
+      next.send(Trip { from: name, place: truck.place, is_upper: truck.is_upper, fish, milligrams })
+    }
+    :ship_all(name, truck) => {
+      fish = @live(name)
+      milligrams = match truck.scale {
+        :each_fish(weight) => fish * weight.milligrams()
+        :grams(grams) => grams * 1000
+      }
+
+      next.send(Trip { from: name, place: truck.place, is_upper: truck.is_upper, fish, milligrams })
+      if next.is_open(name) { return none }
     }
   }
 

@@ -1,6 +1,7 @@
 // A Session runs the view with no terminal.
 import system { FakeDisk }
 import ./book
+import ./lots
 import ./model { CohortName, Fish, Model, Room, Step, TankName, Weight, opening }
 import ./units
 
@@ -848,6 +849,23 @@ test "all is refused if its fish would each be too heavy" {
   expect desk.last_entry().ends_with("loaded as 999.999 kg at 999999 g")
 }
 
+test "a weighed load of all keeps its exact weight, unless no fish could have its mean" (
+  fish: units.SomeCount,
+  kilograms: units.ShipmentWeight,
+) {
+  var desk = Desk.new()
+  _ = desk.press("tT1\t100000\t40\rnFry\t{fish}\t0.001\r")
+  keys = "xElk River\tall\t{kilograms}\r"
+  mass = kilograms.units * 1000
+  mean = mass / fish + Int(2 * (mass % fish) >= fish)
+  if mean < 1 or mean > 999_999_999 { return desk.expect_refusal(keys, "g each for") }
+
+  _ = desk.press(keys)
+  expect desk.last_entry().ends_with(" kg at {units.grams_text(units.Grams.units(mean))} g")
+  expect lots.all(Desk.new().state.book.ledger)[0].destinations
+    == [lots.Destination { label: "Elk River", fish, mass }]
+}
+
 test "all can leave a tank that's over its limit, which can then be restocked" {
   var desk = Desk.with_coho(40)
   expect desk.press("w50\r").contains("1 over limit")
@@ -1061,7 +1079,16 @@ fn keys_for(step: Step, books: Model) -> Text? {
       }
 
       weight = unless_same(truck.weight.milligrams(), books.records[name].milligrams)
-      "{jump}x{truck.destination()}\t{amount}\t{weight}\r"
+      "{jump}x{truck.place.spelled(truck.is_upper)}\t{amount}\t{weight}\r"
+    }
+    :ship_all(name, truck) => {
+      jump = try jump_to_cohort(name, books)
+      weight = match truck.scale {
+        :each_fish(mean) => "\t{unless_same(mean.milligrams(), books.records[name].milligrams)}"
+        :grams(payload) => "{payload}"
+      }
+
+      "{jump}x{truck.place.spelled(truck.is_upper)}\tall\t{weight}\r"
     }
   }
 }
@@ -1278,6 +1305,28 @@ test "the board and the report follow the model through several generations" (
   expect_board_follows_model(steps + [:undo])
 }
 
+// Random steps seldom empty a cohort that has been through this much. D is unbalanced at first.
+test "the board and the report follow the model as each generation's last truck leaves" (
+  trucks: [model.LastTruck; 5],
+) {
+  weight = Weight { grams: 2 }
+  expect_board_follows_model([
+    :enter(:split(:a, [Fish { name: :d, count: 4, weight, tank: :t1 }], weight)),
+    :enter(:split(:d, [Fish { name: :c, count: 2, weight, tank: :t2 }], weight)),
+    :enter(:lose(:a, 1, 0, 0)),
+    :enter(:count(:d, 3)),
+    :enter(:ship_all(:d, trucks[0])),
+    :enter(:add_found(:d, 1)),
+    :enter(:ship_all(:d, trucks[1])),
+    :enter(:ship_all(:a, trucks[2])),
+    :restart,
+    :undo,
+    :enter(:ship_all(:c, trucks[3])),
+    :enter(:ship_all(:a, trucks[4])),
+    :enter(:retire(:t1)),
+  ])
+}
+
 type Steps = List<Step> where it.size <= 6
 
 // Takes the steps that the model allows, and returns the model after them.
@@ -1290,6 +1339,24 @@ fn Desk.take_steps(edit self, steps: [Step], from: Model) -> Model {
   }
 
   books
+}
+
+test "one undo of all brings a cohort back just as it was, whatever it had been through" (
+  steps: Steps,
+  truck: model.LastTruck,
+) {
+  var desk = Desk.new()
+  books = desk.take_steps(opening + [:lose(:a, 1, 1, 0)] + steps, Model {})
+  for name in CohortName.all {
+    step = Step.ship_all(name, truck)
+    if books.after(step, desk.today) is none { continue }
+    (saved, before) = (copy Fs.files["ledger"], copy desk.state.book.ledger)
+    expect desk.press(keys_for(step, books) else panic("it's open")).contains("Shipped all")
+    _ = desk.press("uy")
+    expect Fs.files["ledger"] == saved
+    expect desk.state.book.ledger.cohorts.by_id.values == before.cohorts.by_id.values
+    desk.expect_to_show(books)
+  }
 }
 
 test "whatever is tried on a board that's out of date, it's reloaded and the file is left alone" (
