@@ -68,6 +68,10 @@ try:
     press("o", "To Sea: 999,999,998 fish, 999,999,997,000.1 kg")
     press("\x1b", "Biomass", redraw=b"")
     press("r", "can't be retired")
+    press(f"nEggs\t{MOST}\t0.001\rxSea\tall\t999999.999\r", "loaded as 999999.999 kg at 1 g")
+    press("uy", "Undone: Shipped all")
+    press("/eggs\rxSea\tall\t\t999999.999\r", "all 999,999,999 fish (999,999,998,000.1 kg)")
+    press("/c99\rxThe last pond\tall\t16.3\r", "Shipped all 8,135 fish (16.3 kg) from C99 ")
     os.write(keyboard, b"q")
     try:
         while os.read(keyboard, 65536):
@@ -81,4 +85,5 @@ finally:
 with open("ledger.jsonl") as file:
     added = [next(iter(json.loads(line)["action"])) for line in file.readlines()[len(actions):]]
 expected = ["lose", "count", "add_found", "move", "ship", "add_tank", "stock", "split", "count"]
-assert added == expected + ["weigh", "stock", "count", "add_found", "ship"], added
+expected += ["weigh", "stock", "count", "add_found", "ship", "stock", "ship_all", "ship_all"]
+assert added == expected, added
