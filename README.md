@@ -26,7 +26,7 @@ The arrows select a row. In a form, Tab goes to the next field, Enter records it
 | `w` | Enters a new mean weight |
 | `m` | Moves the cohort to another tank |
 | `s` | Splits or grades the cohort. Each row is a new cohort, whose weight and tank are the parent's if they're left blank |
-| `x` | Ships live fish to a destination, by their number or by kilograms. Their mean weight is the cohort's if it's left blank |
+| `x` | Ships live fish to a destination, by their number or by kilograms. Their mean weight is the cohort's if it's left blank. Type `all` for the fish to empty the cohort |
 | `h` | Shows the cohort's history |
 | `n` | Stocks a new cohort in the selected tank |
 | `t`, `r` | Adds a tank, or retires an empty one |
@@ -35,6 +35,11 @@ The arrows select a row. In a form, Tab goes to the next field, Enter records it
 | `a` | Shows every entry |
 | `u` | Removes the last entry, after asking |
 | `q` | Quits |
+
+## The last truck
+In the shipping form, `all` takes every fish, so the cohort closes and leaves the board. Give the truck's kilograms with it, and the load weighs exactly those, and its mean weight is worked out from them. Or give a mean weight, or neither.
+
+`all` is refused while the cohort's counts disagree, since closing it would hide the difference. First count again, write off its missing fish or record its found ones.
 
 ## Lots
 A lot is a stocked cohort and all that were split from it. The report says what became of each, even when none of it is left on the board.
@@ -57,7 +62,8 @@ Letters that merely look alike still differ, such as a Latin A and a Cyrillic А
 These hold for every entry, whether it was typed or read from the file. Undo is outside them, since it takes an entry back.
 - A cohort's starting count always equals its live count plus its deaths, its culls, the fish passed to its children and the fish that it shipped. No entry drops a cohort or lowers its losses.
 - Only found fish change a starting count, and never by more than the latest count showed to be extra. They change no tank's biomass.
-- Only a shipment changes a cohort's shipped fish. It takes from one fish up to the smaller of the live count and the latest count, off both, and adds to no tank's biomass. Kilograms become the nearest number of fish, with a half going up.
+- Only a shipment changes a cohort's shipped fish. It takes from one fish up to the smaller of the live count and the latest count, off both, and adds to no tank's biomass. Kilograms on their own become the nearest number of fish, with a half going up.
+- A shipment of `all` closes its cohort and takes it out of its tank. It's accepted exactly when the live count and the latest count both equal its number of fish, and its mean weight is in range. With kilograms, that mean is to the nearest 0.001 g, with a half going up. That the form gives it the cohort's number of fish is only tested.
 - A shipment is kept with its destination, its fish and its weight, which is its kilograms, or else its fish times its mean weight. No later entry changes those.
 - A parent's children, less the fish found in them since, started with exactly the fish that it passed on, and a split takes just their total from it. Each child gets the label, count, weight and tank that the entry gives it.
 - After any entry but a fresh count or a weighing, every tank that has gained weight is within its limit.
@@ -83,7 +89,7 @@ The proofs take Stet's libraries as correct, and say nothing of a call that pani
 - Sums, indexes and lookups that aren't proved safe are checked where they happen. If one failed, the board would report it and drop that key, and at the start the program would stop.
 
 ## What's only tested
-- The keys, the forms, the figures and colors on the screen, the ledger after an undo, and loading the file. Random entries are typed in, with undos, restarts and new days between them, and the board is compared with a plain model after each, and the report at the end. The ledger alone is compared with it too, on splits of up to six children.
+- The keys, the forms, the figures and colors on the screen, the ledger after an undo, including one of `all`, and loading the file. Random entries are typed in, with undos, restarts and new days between them, and the board is compared with a plain model after each, and the report at the end. The ledger alone is compared with it too, on splits of up to six children.
 - The date: in several time zones, with a clock that was wrong, and on a board that's left open past midnight.
 - Saving an entry or an undo, with a kill, a failing disk or a power cut partway through, and two terminals at once.
 - Reloading a board that's out of date, whatever is tried on it.
