@@ -59,30 +59,46 @@ When you type a destination, or a new tank's or cohort's label, each run of whit
 Letters that merely look alike still differ, such as a Latin A and a Cyrillic А. And the few characters that draw nothing but are neither white space nor format characters, such as the Hangul filler, are accepted.
 
 ## What's proved
-These hold for every entry, whether it was typed or read from the file. Undo is outside them, since it takes an entry back.
-- A cohort's starting count always equals its live count plus its deaths, its culls, the fish passed to its children and the fish that it shipped. No entry drops a cohort or lowers its losses.
-- Only found fish change a starting count, and never by more than the latest count showed to be extra. They change no tank's biomass.
-- Only a shipment changes a cohort's shipped fish. It takes from one fish up to the smaller of the live count and the latest count, off both, and adds to no tank's biomass. Kilograms on their own become the nearest number of fish, with a half going up.
-- A shipment of `all` closes its cohort and takes it out of its tank. It's accepted exactly when the live count and the latest count both equal its number of fish, and its mean weight is in range. With kilograms, that mean is to the nearest 0.001 g, with a half going up. That the form gives it the cohort's number of fish is only tested.
-- A shipment is kept with its destination, its fish and its weight, which is its kilograms, or else its fish times its mean weight. No later entry changes those.
-- A parent's children, less the fish found in them since, started with exactly the fish that it passed on, and a split takes just their total from it. Each child gets the label, count, weight and tank that the entry gives it.
-- After any entry but a fresh count or a weighing, every tank that has gained weight is within its limit.
-- Every live cohort is in exactly one tank, which hasn't been retired. A tank can be retired exactly when it holds no cohort.
-- The difference between a cohort's live count and its latest count changes only by a fresh count of that cohort, by writing off its missing fish, or by recording found fish in it.
-- An entry of losses marks them done for its own cohort and date. Nothing else does, and no later entry takes that away. Showing it on the board is only tested.
-- An entry is accepted exactly when the rules allow it, so a move or a split that fits is never refused. It then does what it says, and changes no other cohort. One that's refused leaves the ledger as it was, and isn't saved.
+The ledger keeps these rules for every entry that it's given. Getting an entry to it is only tested: that a form makes the entry that you typed, and that opening the file reads every line. So is the ledger after an undo.
 
-About the report's figures, before they're put into words:
+Counts:
+- A cohort's starting count always equals its live count plus its deaths, its culls, the fish passed to its children and the fish that it shipped. No entry erases a cohort's record or lowers its losses.
+- Only found fish change a starting count, and never by more than the latest count showed to be extra. They change no tank's biomass.
+- A split takes from the parent exactly the fish that its children start with. Each child gets the label, count, weight and tank that the entry gives it.
+- Only three things change the difference between a cohort's live count and its latest count: counting it again, writing off its missing fish, and recording its found fish.
+- An entry of losses marks them done for its own cohort and date. Nothing else does, and no later entry takes that away.
+
+Tanks:
+- Only a fresh count or a weighing can put a tank over its limit, or further over it.
+- Every live cohort is in exactly one tank, which hasn't been retired. A tank can be retired exactly when it holds no cohort.
+
+Shipments:
+- Only a shipment changes a cohort's shipped fish. It takes the same number off the live count and the latest count: at least one, and no more than the smaller of the two. It adds to no tank's biomass.
+- Kilograms on their own become the nearest number of fish, with a half going up.
+- A shipment of `all` takes every fish, closes the cohort and takes it out of its tank. It's allowed exactly when the cohort's two counts agree with each other and with the entry, and the mean weight is from 0.001 to 999999.999 g. With kilograms, that mean is to the nearest 0.001 g, with a half going up.
+- A shipment is kept with its destination, its fish and its weight. That weight is its kilograms, or else its fish times its mean weight. No later entry changes any of them.
+
+Any entry:
+- The ledger accepts it exactly when the rules allow it, so a move or a split that fits is never refused for lack of room. It then does what it says, and changes no other cohort.
+- If it's refused, the ledger stays as it was, and nothing is saved.
+
+The report:
 - Every cohort counts in exactly one lot, which is its parent's, or its own if it was stocked. A lot's found, live, dead, culled, shipped, missing and extra fish are each the total over its cohorts.
 - For every lot, stocked plus found equals live plus dead, culled and shipped. Its survival is rounded down to a tenth of a percent.
-- A lot's destinations add up to its shipped fish, and to the weight of its shipments. Which destination a shipment counts under is only tested.
+- A lot's destinations add up to its shipped fish, and to the exact weight of its shipments. Which destination a shipment counts under is only tested.
 
-About the board and the file:
-- The board's rows are the tanks and the live cohorts, each cohort paired with its own tank. A cohort's row is given the highlight exactly when its counts disagree, and a tank's exactly when it's over its limit. Their order, which puts a cohort under its tank, and drawing them are only tested.
-- An entry or an undo is reported as done exactly when its save has succeeded. An entry's save is all that the file had, plus a line that reads back as the same entry. An undo's is all that it had, less the last line that isn't blank. The program writes files in no other way. That a save outlasts a crash is only tested.
-- A save is made only if the file still held what the board last saw. Other copies of this program wait their turn, but an editor doesn't, so a change that it saves in that same instant can be lost.
+The board:
+- It has a row for every tank and every live cohort, and for nothing else. Each cohort's row is tied to its own tank. That each row comes once, with a cohort under its tank, is only tested.
+- A cohort is highlighted exactly when its counts disagree, and a tank exactly when it's over its limit.
 
-The proofs take Stet's libraries as correct, and say nothing of a call that panics. Which labels count as the same is only tested.
+The file:
+- An entry or an undo is reported as done only once it has been saved. If the board says that saving failed, the change may or may not be in the file. That a save outlasts a crash is only tested.
+- An entry adds one line, which reads back as the same entry. An undo removes the last line that isn't blank. Both keep every earlier line, and nothing else writes to the file.
+- A save is made only if the file still holds what the board last saw. Other copies of this program wait their turn, but an editor doesn't, so a change that it saves in that same instant can be lost.
+
+These rules are about the figures that the program keeps. Putting them on the screen is only tested, and kilograms are rounded up to a tenth there, so the report shows a load of 101.21 kg as 101.3. The history also has the kilograms that were typed.
+
+Which labels count as the same is only tested. The proofs take Stet's libraries as correct, and don't rule out the failed checks that the next section describes.
 
 ## What's checked as it runs
 - Each label and number is checked against its range as it's typed or read from the file.
