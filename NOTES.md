@@ -1,8 +1,5 @@
 # Notes
 
-## Open questions
-- What should `all` do for a cohort whose counts disagree? The ticket says that the cohort closes with nothing more to enter, but that would hide its missing or extra fish, against rules 5 and 9. For now it's refused, and says how to settle the count. It could instead ship the smaller count and leave the rest on the board, highlighted, but with extra fish the truck's number and mean weight would then be wrong.
-
 ## Rules that must always hold
 1. No fish goes unaccounted for: a cohort's starting count equals its live count, plus its deaths, its culls, the fish that it passed to its children and the fish that it shipped. Only found fish change a starting count, and never by more than a count showed to be extra. Only a shipment changes the fish shipped.
 2. The children of a split, less the fish found in them since, add up exactly to what left the parent.
@@ -15,6 +12,7 @@
 9. A shipment never settles or hides a count that disagrees, and never adds to a tank's biomass.
 10. A load that was weighed goes into the report at exactly that weight.
 11. One undo of a shipment of `all` brings the cohort back just as it was.
+12. `all` is refused while a cohort's counts disagree.
 
 ## Other rules
 - A count never overwrites the books. It's kept beside the live count, and the cohort is highlighted until the two agree.
