@@ -595,6 +595,30 @@ test "only y removes the last entry" {
   expect desk.state.book.entries.size == 3 and Desk.new().state.book.entries.size == 3
 }
 
+test "typing into a form that didn't open removes no entry" {
+  _ = Desk.with_coho(2).press("l35\r")
+  saved = copy Fs.files["ledger"]
+  var desk = Desk.new()
+  for keys in ["xQuarry Pond\t100\r", "xBuyer\t100\r", "xBuy\r", "uy\r"] {
+    _ = desk.press("{keys}\x1b")
+    expect Fs.files["ledger"] == saved and desk.board()[1].starts_with("Coho 965 ")
+  }
+
+  _ = desk.press("u YES \r")
+  expect desk.board()[1].starts_with("Coho 1,000 ") and Desk.new().state.book.entries.size == 2
+}
+
+test "typing into a form that didn't open retires no tank" {
+  _ = Desk.new().press("tT1\t1000\t40\rtT2\t1000\t40\rnCoho\t1000\t2\r")
+  saved = copy Fs.files["ledger"]
+  var desk = Desk.new()
+  _ = desk.press("xElk River\t100\r\x1b")
+  expect Fs.files["ledger"] == saved
+  expect desk.press("r").contains("│ T1 ")
+  expect desk.press("yes\r").contains("Retired tank T1")
+  expect desk.press("/t2\rr").contains("T2 can't be retired") and desk.state.dialog is none
+}
+
 test "an undo that can't be saved says so, and the entry stays on the board" {
   var desk = Desk.stocked()
   Fs.free_bytes = 0
