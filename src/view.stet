@@ -5,12 +5,17 @@ import extra/term_ui as ui
 import extra/tui { Style }
 import ./app { App, Dialog, Picker }
 import ./board_view
+import ./book
 import ./cohort { Cohort }
 import ./dialogs
 import ./forms
 
 // This runs again after every key, so it changes the state only inside a handler.
 pub fn show(edit state: App, today: time.Date) {
+  // No key but Enter changes the file. An input returns true only for that key.
+  claim before book.Book.record(_, _, _) { ui.text_input returned true }
+  claim before book.Book.undo(_, _) { ui.text_input returned true }
+
   // Losses fall due at midnight, when nobody is there to press a key.
   _ = ui.every("date", 10s)
   ui.with_size((columns, _) => board(edit state, today, columns))

@@ -1055,6 +1055,36 @@ test "whatever is typed, at any size, the board matches the file" (
     and desk.state.rows == restarted.state.rows
 }
 
+// A key or a click that the screen is listening for, or any key or paste at all.
+type Press = listened_for(u8) | key(tui.Key, tui.Mods) | paste(Text)
+type Presses = List<Press> where it.size <= 20
+
+test "only Enter changes the file, and stray keys lose neither an entry nor a tank" (
+  presses: Presses,
+) {
+  var desk = Desk.stocked()
+  _ = desk.press(each("", "/t2\r") + each("", "u", "r"))
+  expect Desk.new().state.book.entries.size == 3
+  for press in presses {
+    (saved, tanks) = (copy Fs.files["ledger"], desk.state.rows.count(row => row.cohort is none))
+    listened_for = desk.session.active_events()
+    event: tui.Event = match press {
+      :listened_for(pick) => listened_for[pick % listened_for.size]
+      :key(key, mods) => :key(key, mods)
+      :paste(text) => :paste(text)
+    }
+
+    has_typed_yes = desk.press("").lower_ascii().replace("type yes", "").contains("yes")
+    desk.session.send_event(copy event)
+    _ = desk.press("")
+    if event is not :key(:enter, _) { expect Fs.files["ledger"] == saved }
+    if not has_typed_yes {
+      expect Fs.files["ledger"].starts_with(saved)
+      expect desk.state.rows.count(row => row.cohort is none) >= tanks
+    }
+  }
+}
+
 test "a file that's damaged while it's open is reported, and left alone" {
   var desk = Desk.stocked()
   Fs.files["ledger"] = copy "shopping list".bytes
