@@ -13,6 +13,7 @@
 10. A load that was weighed goes into the report at exactly that weight.
 11. One undo of a shipment of `all` brings the cohort back just as it was.
 12. `all` is refused while a cohort's counts disagree.
+13. No key but Enter changes the file.
 
 ## Other rules
 - A count never overwrites the books. It's kept beside the live count, and the cohort is highlighted until the two agree.
@@ -46,6 +47,7 @@
 - A tank's volume and limit are fixed. To change them, empty it, retire it and add it again.
 - Counts, liters and limits are whole numbers up to 999,999,999, typed without commas. A mean weight is from 0.001 to 999999.999 g. Kilograms are shown rounded up to a tenth.
 - An entry has the computer's local date. A cohort's losses are done if any of its entries of losses has today's date. Its details then give today's date, and otherwise that of the entry of losses that was made last. A board that's left open moves on to the new day by itself.
+- The question for `u` or `r` names the entry or the tank. It takes `yes` in any case and with any spaces around it. Any other answer is cleared, and the question stays open. A tank that holds a cohort is refused with no question.
 - Undo can be repeated, also after a restart, and leaves no trace in the file.
 - The file has a line of JSON for each entry. If a line is damaged or breaks a rule, the program names it and exits with 1, and leaves the file alone.
 - A board follows another terminal only when a change is tried, so until then it may show old figures.

@@ -29,11 +29,11 @@ The arrows select a row. In a form, Tab goes to the next field, Enter records it
 | `x` | Ships live fish to a destination, by their number or by kilograms. Their mean weight is the cohort's if it's left blank. Type `all` for the fish to empty the cohort |
 | `h` | Shows the cohort's history |
 | `n` | Stocks a new cohort in the selected tank |
-| `t`, `r` | Adds a tank, or retires an empty one |
+| `t`, `r` | Adds a tank, or retires an empty one once you type `yes` and press Enter |
 | `/` | Jumps to a tank or cohort by part of its label |
 | `o` | Opens the report on every lot |
 | `a` | Shows every entry |
-| `u` | Removes the last entry, after asking |
+| `u` | Removes the last entry, once you type `yes` and press Enter |
 | `q` | Quits |
 
 ## The last truck

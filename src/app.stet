@@ -10,6 +10,8 @@ import ./forms { Form }
 import ./lots
 import ./refusal { Refusal }
 import ./report
+import ./tank { Tank }
+import ./units { Label }
 
 // A list that's narrowed by typing. `selected` is a position among the matches.
 pub data Picker { typed: Text = "", selected: Size = 0 }
@@ -20,11 +22,14 @@ pub data History { title: Text, shown: Frozen<List<Size>> }
 // `opens_at` is a line to scroll to, and is none once that has been done.
 pub data Report { lines: Frozen<List<report.Line>>, opens_at: Size? }
 
+// A change that's only made once the technician has typed yes.
+pub type Question = undo(Entry) | retire(Label)
+
 pub type Dialog =
   | form(Form)
   | move(Id<Cohort>, Picker)
   | jump(Picker)
-  | undo(Entry)
+  | question(Question, answer: Text)
   | history(History)
   | report(Report)
 
@@ -103,9 +108,18 @@ pub fn App.open_report(edit self) {
   @open(:report(Report { lines: Frozen.of(lines), opens_at }))
 }
 
+pub fn App.ask_to_retire(edit self, tank: Id<Tank>) {
+  label = @book.ledger.tanks.at(tank).label
+  if @book.ledger.placements.members_of(tank).is_empty() {
+    @open(:question(:retire(label), ""))
+  } else {
+    @refuse(Refusal.not_empty(label).message())
+  }
+}
+
 pub fn App.ask_to_undo(edit self) {
   if @book.entries.last() is some(last) {
-    @open(:undo(last))
+    @open(:question(:undo(last), ""))
   } else {
     @refuse("There's nothing to undo.")
   }

@@ -1,12 +1,13 @@
 // The dialogs that open over the board.
 import idmap { Id }
 import time
+import unicode
 import extra/term_ui as ui
 import extra/tui { Style }
-import ./app { App, History, Notice, Picker, Report }
+import ./app { App, History, Notice, Picker, Question, Report }
 import ./board_view { unbalanced_style }
 import ./cohort { Cohort }
-import ./entries { Entry, Move }
+import ./entries { Move }
 import ./forms { Form, fields_per_child }
 import ./search
 
@@ -15,7 +16,7 @@ pub fn show(edit state: App, today: time.Date) {
     :form(form) => form_dialog(edit state, form, today)
     :move(cohort, picker) => move_dialog(edit state, cohort, picker, today)
     :jump(picker) => jump_dialog(edit state, picker)
-    :undo(last) => undo_dialog(edit state, last)
+    :question(question, answer) => question_dialog(edit state, question, answer, today)
     :history(history) => history_dialog(edit state, history)
     :report(report) => report_dialog(edit state, report)
   }
@@ -186,14 +187,37 @@ fn pick(edit picker: Picker, labels: [Text], detail: fn(Size) -> Text) -> Size? 
   if is_submitted { found[picker.selected] } else { none }
 }
 
-fn undo_dialog(edit state: App, last: Entry) {
-  ui.dialog("undo", "Remove the last entry?", width: :fixed(72), () => {
-    ui.text("{last.date}  {last.action.describe()}")
+// The answer is a whole word, since any one key might be part of something that was typed blind.
+fn question_dialog(edit state: App, question: Question, answer: Str, today: time.Date) {
+  (title, subject, verb) = match question {
+    :undo(last) => ("Remove the last entry?", "{last.date}  {last.action.describe()}", "remove")
+    :retire(tank) => ("Retire this tank?", Text(tank), "retire")
+  }
+
+  var edited = Text(answer)
+  ui.dialog("question", title, width: :fixed(72), () => {
+    // A long entry scrolls, so that its start and the answer are both in view.
+    ui.scroll("subject", takes_focus: false, height: :at_most(10), () => ui.text(subject))
+    is_submitted = ui.text_input("answer", edit edited, placeholder: "type yes to {verb} it")
+    state.dialog = :question(question, edited)
     notice_text(state.notice)
-    hint("y remove it   Esc keep it")
-    if ui.is_pressed(:char('y')) { state.undo(last) }
-    if ui.is_pressed(:escape) or ui.is_pressed(:char('n')) { state.close() }
+    hint("Enter answer   Esc keep it")
+    if is_submitted { submit_answer(edit state, question, edited, today) }
+    if ui.is_pressed(:escape) { state.close() }
   })
+}
+
+fn submit_answer(edit state: App, question: Question, answer: Str, today: time.Date) {
+  if not unicode.trim(answer).equals_no_case_ascii("yes") {
+    state.dialog = :question(question, "")
+    state.notice = :problem("Nothing has changed. Type yes to go ahead.")
+    return
+  }
+
+  match question {
+    :undo(last) => state.undo(last)
+    :retire(tank) => state.record(:retire(tank), today)
+  }
 }
 
 fn history_dialog(edit state: App, history: History) {

@@ -106,7 +106,8 @@ fn saved_actions() -> List<Text> {
 
 test "whatever fails during a save, the file is whole, and has any change that the board showed"
     with scenarios {
-  (keys, confirmation, size_after) = each(("l5\r", "Losses in A: 5 dead", 3), ("uy", "Undone", 1))
+  (keys, confirmation, size_after) =
+    each(("l5\r", "Losses in A: 5 dead", 3), ("uyes\r", "Undone", 1))
   scenarios.run(main, autostart: false, () => {
     program = start()
     press(program, stocking_keys, "Stocked A")

@@ -21,7 +21,7 @@ pub fn show(edit state: App, today: time.Date) {
   ui.with_size((columns, _) => board(edit state, today, columns))
 
   cohort_keys(edit state)
-  tank_keys(edit state, today)
+  tank_keys(edit state)
   if ui.is_pressed(:char('t')) { state.open(:form(forms.add_tank())) }
   if ui.is_pressed(:char('/')) { state.open(:jump(Picker {})) }
   if ui.is_pressed(:char('a')) { state.open_history(none) }
@@ -62,11 +62,11 @@ const key_help = """
   """
 
 // These act on the selected tank, or on the tank that holds the selected cohort.
-fn tank_keys(edit state: App, today: time.Date) {
+fn tank_keys(edit state: App) {
   row = state.selected_row() else return
   tank = state.book.ledger.tanks.at(row.tank)
   if ui.is_pressed(:char('n')) { state.open(:form(forms.stock(tank))) }
-  if ui.is_pressed(:char('r')) { state.record(:retire(tank.label), today) }
+  if ui.is_pressed(:char('r')) { state.ask_to_retire(row.tank) }
 }
 
 fn cohort_keys(edit state: App) {

@@ -220,7 +220,7 @@ test "a weight has to be a whole number of milligrams" {
 test "only an empty tank can be retired" {
   var desk = Desk.stocked()
   expect desk.press("r").contains("T1 can't be retired while it holds a cohort.")
-  expect desk.press("\x1b[Br").contains("Retired tank T2") and desk.state.rows.size == 2
+  expect desk.press("\x1b[Bryes\r").contains("Retired tank T2") and desk.state.rows.size == 2
 }
 
 test "a cohort is moved, and stays selected" {
@@ -323,7 +323,7 @@ test "today's losses stay done after an entry that was made while the clock said
 test "a cohort with no fish left leaves its tank" {
   var desk = Desk.stocked()
   _ = desk.press("l400\t600\r")
-  expect desk.state.rows.size == 2 and desk.press("\x1b[Hr").contains("Retired tank T1")
+  expect desk.state.rows.size == 2 and desk.press("\x1b[Hryes\r").contains("Retired tank T1")
 }
 
 fn Desk.is_highlighted(edit self, row: Size) -> Bool {
@@ -387,7 +387,7 @@ test "extra fish in a full tank are put on the books, and it stays over its limi
   expect desk.press("/coho\r").contains("Start 1,010 (10 found) = 1,010 live + 0 dead")
   expect not desk.is_highlighted(1)
 
-  expect desk.press("uy").contains("Start 1,000 = 1,000 live")
+  expect desk.press("uyes\r").contains("Start 1,000 = 1,000 live")
   expect desk.board()[1].contains("! 10 extra") and desk.is_highlighted(1)
 }
 
@@ -579,20 +579,45 @@ test "part of a label jumps to its tank or cohort" {
 test "a slip can be undone, even after a restart" {
   var desk = Desk.stocked()
   before = desk.board()
-  _ = desk.press(each("l1000\r", "c5\r", "w99\r", "m\r", "sB\t1000\r", "/t2\rr"))
+  _ = desk.press(each("l1000\r", "c5\r", "w99\r", "m\r", "sB\t1000\r", "/t2\rryes\r"))
 
   var later = Desk.new()
   expect later.press("u").contains("Remove the last entry?")
   _ = later.press("\x1b")
   expect later.board() != before
-  expect later.press("uy").contains("Undone: ")
+  expect later.press("uyes\r").contains("Undone: ")
   expect later.board() == before and Desk.new().board() == before
 }
 
-test "only y removes the last entry" {
+test "any answer but yes changes nothing, and leaves the question open" {
+  (key, done) = each(("u", "Undone: Stocked A"), ("r", "Retired tank T2"))
+  answer = each("", "y", "n", "u", "no", "ye", "yess", "y es", "yes no", "eyes", "yes.")
   var desk = Desk.stocked()
-  _ = desk.press("u" + each("n", "\r", "u", "\x1b"))
+  expect desk.press("/t2\r{key}{answer}\r").contains("Type yes to go ahead.")
   expect desk.state.book.entries.size == 3 and Desk.new().state.book.entries.size == 3
+  expect desk.press("\u{a0}yEs \r").contains(done)
+}
+
+test "Esc cancels a question, even after yes" {
+  var desk = Desk.stocked()
+  _ = desk.press("/t2\r{each("u", "r")}{each("", "yes")}\x1b\r")
+  expect desk.state.dialog is none and Desk.new().state.book.entries.size == 3
+}
+
+test "the question names an entry that's longer than the screen" {
+  var desk = Desk.stocked()
+  children = List.filled_by(12, n => "class {n}{" of the small grade".repeat(7)}\t1")
+  _ = desk.press("s{children.join("\t\t\t")}\r")
+  screen = desk.press("u")
+  expect screen.contains("2027-01-07  Split from A: class 0") and screen.contains("type yes")
+  expect desk.press("\x1b[6~".repeat(3)).contains("any left at 10 g")
+}
+
+test "a tank that another terminal stocks while the question is open isn't retired" {
+  var first = Desk.stocked(), second = Desk.new()
+  _ = second.press("/t2\rryes")
+  _ = first.press("m\r")
+  second.expect_refusal("\r", "the file had changed")
 }
 
 test "typing into a form that didn't open removes no entry" {
@@ -622,15 +647,15 @@ test "typing into a form that didn't open retires no tank" {
 test "an undo that can't be saved says so, and the entry stays on the board" {
   var desk = Desk.stocked()
   Fs.free_bytes = 0
-  expect desk.press("uy").contains("Saving failed") and desk.state.rows.size == 3
+  expect desk.press("uyes\r").contains("Saving failed") and desk.state.rows.size == 3
   Fs.free_bytes = 1 << 20
-  expect desk.press("y").contains("Undone: Stocked A")
+  expect desk.press("\r").contains("Undone: Stocked A")
 }
 
 test "a reload closes a dialog about a cohort that another terminal has undone" {
   var first = Desk.stocked(), second = Desk.new()
   _ = second.press("/a\r" + each("m", "l5", "sB\t5"))
-  _ = first.press("uy")
+  _ = first.press("uyes\r")
   expect second.press("\r").contains("Not done") and second.state.dialog is none
   expect second.board() == first.board()
 }
@@ -638,7 +663,7 @@ test "a reload closes a dialog about a cohort that another terminal has undone" 
 test "a reload doesn't move the selection to another cohort" {
   var first = Desk.stocked(), second = Desk.new()
   _ = second.press("/a\r")
-  _ = first.press("uy/t1\rnB\t500\t10\rnA\t900\t10\r")
+  _ = first.press("uyes\r/t1\rnB\t500\t10\rnA\t900\t10\r")
   expect second.press("l5\r").contains("Not done")
   expect second.press("l5\r").contains("Losses in A: 5 dead")
 }
@@ -647,7 +672,7 @@ test "a board that's out of date doesn't refuse what the file allows" {
   var first = Desk.stocked(), second = Desk.new()
   _ = first.press("m\r")
   expect second.press("/t1\rr").contains("the file had changed")
-  expect second.press("r").contains("Retired tank T1")
+  expect second.press("ryes\r").contains("Retired tank T1")
 }
 
 test "a board doesn't follow another terminal until a change is tried" {
@@ -660,7 +685,7 @@ test "a board doesn't follow another terminal until a change is tried" {
 }
 
 test "an empty ledger has nothing to undo" {
-  expect Desk.new().press("tT1\t1\t1\ruyu").contains("There's nothing to undo.")
+  expect Desk.new().press("tT1\t1\t1\ruyes\ru").contains("There's nothing to undo.")
 }
 
 test "a cohort's history has its own entries, and the whole ledger's has them all" {
@@ -722,7 +747,7 @@ test "a lot that's shipped to the last fish leaves the board, and stays in the r
     "To Elk River: 1,000 fish, 27.5 kg",
   ]
 
-  _ = desk.press("uy")
+  _ = desk.press("uyes\r")
   expect desk.board()[0].starts_with("T1 600")
   expect desk.board()[1] == "Coho 600 18.0 30 g each losses due"
   expect desk.report().last() == "To Elk River: 400 fish, 8.0 kg"
@@ -746,7 +771,7 @@ test "a destination's kilograms are added up before they're rounded" {
 
 test "a destination may have a tank's label, and a lot outlasts its tank" {
   var desk = Desk.with_coho(2)
-  expect desk.press("xT1\t\t2\rr").contains("Retired tank T1")
+  expect desk.press("xT1\t\t2\rryes\r").contains("Retired tank T1")
   expect desk.report()[1..]
     == ["0 live, 0 dead, 0 culled, 1,000 shipped", "To T1: 1,000 fish, 2.0 kg"]
 }
@@ -794,7 +819,7 @@ test "all of a cohort is shipped, and its tank can be retired straight away" {
     "0 live, 0 dead, 0 culled, 1,000 shipped",
     "To Elk River: 1,000 fish, 20.0 kg",
   ]
-  expect desk.press("r").contains("Retired tank T1")
+  expect desk.press("ryes\r").contains("Retired tank T1")
 }
 
 // Returns the last line of the whole ledger's history, without its date.
@@ -816,7 +841,7 @@ test "the last truck takes what's left at its own weight, and one undo brings th
   expect desk.state.rows.size == 1
   expect desk.report().last() == "To Elk River: 15,000 fish, 201.2 kg"
 
-  _ = desk.press("uy")
+  _ = desk.press("uyes\r")
   expect desk.board()[0].starts_with("T1 7,537")
   expect desk.board()[1] == "Coho 7,537 98.0 13 g each losses due"
   expect desk.report().last() == "To Elk River: 7,463 fish, 100.0 kg"
@@ -1030,14 +1055,14 @@ test "the report shows every figure in full, however large it is and however nar
 test "no key changes anything while the report is open" {
   var desk = Desk.stocked()
   (saved, board) = (copy Fs.files["ledger"], desk.board())
-  _ = desk.press("o" + each("l\r", "uy", "xB\t5\r", "\x1b[B", "\x1b[H") + "\x1b")
+  _ = desk.press("o" + each("l\r", "uyes\r", "xB\t5\r", "\x1b[B", "\x1b[H") + "\x1b")
   expect Fs.files["ledger"] == saved and desk.board() == board and desk.state.selected == 1
 }
 
 const keystrokes = [
-  "l", "c", "w", "m", "s", "h", "n", "t", "r", "/", "a", "u", "uy", "5", "1000", "999999999", "B",
-  "T2", "é", "\t", "\r", "\r", "\x1b", "\x1b[A", "\x1b[B", "\x7f", "sB\t400\r", "nC\t9\t9\r",
-  "f", "c1010\r", "x", "xB\t400\r", "xB\t\t5\r", "o", "all", "xB\tall\r", "xB\tall\t5\r",
+  "l", "c", "w", "m", "s", "h", "n", "t", "r", "/", "a", "u", "uyes\r", "5", "1000", "999999999",
+  "B", "T2", "é", "\t", "\r", "\r", "\x1b", "\x1b[A", "\x1b[B", "\x7f", "sB\t400\r", "nC\t9\t9\r",
+  "f", "c1010\r", "x", "xB\t400\r", "xB\t\t5\r", "o", "all", "xB\tall\r", "xB\tall\t5\r", "ryes\r",
 ]
 
 type Choices = List<u8> where it.size <= 300
@@ -1088,7 +1113,7 @@ test "only Enter changes the file, and stray keys lose neither an entry nor a ta
 test "a file that's damaged while it's open is reported, and left alone" {
   var desk = Desk.stocked()
   Fs.files["ledger"] = copy "shopping list".bytes
-  expect desk.press(each("l5\r", "uy")).contains("The file has changed, and can't be read")
+  expect desk.press(each("l5\r", "uyes\r")).contains("The file has changed, and can't be read")
   expect Fs.files["ledger"] == "shopping list"
 }
 
@@ -1107,7 +1132,10 @@ type Chores = List<Chore> where it.size <= 20
 fn keys_for(step: Step, books: Model) -> Text? {
   match step {
     :add_tank(tank, room) => "t{tank}\t{room.liters * 1000}\t{room.limit}\r"
-    :retire(tank) => "{try jump_to_tank(tank, books)}r"
+    :retire(tank) => {
+      is_asked = books.milligrams_in(tank) == 0
+      "{try jump_to_tank(tank, books)}r{if is_asked { "yes\r" } else { "" }}"
+    }
     :stock(fish) =>
       "{try jump_to_tank(fish.tank, books)}n{fish.name}\t{fish.count}\t{fish.weight.milligrams()}\r"
     :move(name, tank) => "{try jump_to_cohort(name, books)}m{tank}\r"
@@ -1272,7 +1300,7 @@ fn expect_board_follows_model(chores: [Chore]) {
         if books.after(step, desk.today) is some(next) { earlier.push(replace(edit books, next)) }
       }
       :undo => {
-        _ = desk.press("uy")
+        _ = desk.press("uyes\r")
         books = earlier.pop() else books
       }
       :restart => desk = Desk { ..Desk.new(), today: desk.today }
@@ -1406,7 +1434,7 @@ test "one undo of all brings a cohort back just as it was, whatever it had been 
     if books.after(step, desk.today) is none { continue }
     (saved, before) = (copy Fs.files["ledger"], copy desk.state.book.ledger)
     expect desk.press(keys_for(step, books) else panic("it's open")).contains("Shipped all")
-    _ = desk.press("uy")
+    _ = desk.press("uyes\r")
     expect Fs.files["ledger"] == saved
     expect desk.state.book.ledger.cohorts.by_id.values == before.cohorts.by_id.values
     desk.expect_to_show(books)
@@ -1427,7 +1455,8 @@ test "whatever is tried on a board that's out of date, it's reloaded and the fil
 
   // A move's dialog can only choose among the tanks that its board has.
   if tried is some(:move(_, tank)) and not seen.tanks.has(tank) { return }
-  keys = if tried is some(step) { keys_for(step, seen) else return } else { "uy" }
+  undoing = if seen.tanks.is_empty() { "u" } else { "uyes\r" }  // An empty ledger asks nothing.
+  keys = if tried is some(step) { keys_for(step, seen) else return } else { undoing }
   expect second.enter(keys).contains("the file had changed") and Fs.files["ledger"] == saved
   second.expect_to_show(books)
 }

@@ -49,7 +49,7 @@ try:
     press("c9000\rf372\r", "Found 372 in C777")
     press("mt499\r", "Moved C777 to T499")
     press("sBig\t100\t3\tT1\r", "Split from C777")
-    press("uy", "Undone: Split")
+    press("uyes\r", "Undone: Split")
     press("xElk River\t\t1.001\r", "Shipped 501 fish")
     press("o", "To Elk River: 501 fish, 1.1 kg")
     press("\x1b[H", "To Pond 100: 1 fish")
@@ -69,7 +69,7 @@ try:
     press("\x1b", "Biomass", redraw=b"")
     press("r", "can't be retired")
     press(f"nEggs\t{MOST}\t0.001\rxSea\tall\t999999.999\r", "loaded as 999999.999 kg at 1 g")
-    press("uy", "Undone: Shipped all")
+    press("uyes\r", "Undone: Shipped all")
     press("/eggs\rxSea\tall\t\t999999.999\r", "all 999,999,999 fish (999,999,998,000.1 kg)")
     press("/c99\rxThe last pond\tall\t16.3\r", "Shipped all 8,135 fish (16.3 kg) from C99 ")
     os.write(keyboard, b"q")
