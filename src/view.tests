@@ -533,6 +533,53 @@ test "a cohort is graded into size classes" {
   ]
 }
 
+// T1 may hold 10 kg, and is filled by Coho, with 1,000 fish of 10 g. That's selected. T2 is empty.
+fn Desk.ready_to_grade() -> Desk {
+  var desk = Desk.new()
+  _ = desk.press("tT2\t1000\t40\rtT1\t250\t40\rnCoho\t1000\t10\r")
+  desk
+}
+
+test "grading out the small fish needs the weight of the rest, so their tank isn't overfilled" {
+  var desk = Desk.ready_to_grade()
+  saved = copy Fs.files["ledger"]
+  expect desk.press("sSmall\t500\t5\tT2\r").contains("Grams each of the rest: enter a weight")
+  expect Fs.files["ledger"] == saved
+  _ = desk.press("15\r")
+  expect desk.board()[0].starts_with("T1 500 7.5 / 10.0 ")
+  expect desk.board()[2].starts_with("T2 500 2.5 / 40.0 ")
+  desk.expect_refusal("nChum\t500\t10\r", "above its limit")
+  expect desk.press("nChum\t250\t10\r").contains("Stocked Chum")
+}
+
+test "a child's blank weight is refused once another weight is new" {
+  keys = each("Small\t500\t5\tT2\tLarge\t500", "Small\t400\t\tT2\t\t\t\t\t15")
+  var desk = Desk.ready_to_grade()
+  desk.expect_refusal("s{keys}\r", "Grams each: enter a weight")
+}
+
+test "a split's weights are taken as typed, and a blank is the parent's if none is new" {
+  (keys, tank, first_cohort) = each(
+    ("Small\t400", "T1 1,000 10.0 /", "Coho 600 6.0 10 g"),
+    ("Small\t400\t10.0", "T1 1,000 10.0 /", "Coho 600 6.0 10 g"),
+    ("Small\t500\t5\t\t\t\t\t\t10", "T1 1,000 7.5 /", "Coho 500 5.0 10 g"),
+    ("Small\t500\t5\t\tLarge\t500\t15", "T1 1,000 10.0 /", "Large 500 7.5 15 g"),
+  )
+  var desk = Desk.ready_to_grade()
+  _ = desk.press("s{keys}\r")
+  expect desk.board()[0].starts_with(tank) and desk.board()[1].starts_with(first_cohort)
+}
+
+test "an older file's split keeps the weight that was guessed for the rest" {
+  _ = Desk.ready_to_grade()
+  Fs.files["ledger"].extend(
+    `{"date":"2027-01-07","action":{"split":{"cohort":"Coho","children":[{"label":"Small",`
+      + `"count":500,"grams":5.000,"tank":"T2"}],"rest_grams":10.000}}}`
+  )
+  board = Desk.new().board()
+  expect board[0].starts_with("T1 500 5.0 / 10.0 ") and board[1].starts_with("Coho 500 5.0 10 g")
+}
+
 test "a split's form leaves out missing fish, and a child names its parent" {
   var desk = Desk.stocked()
   expect desk.press("c980\rsB\t900").contains("900 leave, and 80 stay in A.")
