@@ -157,6 +157,15 @@ pub fn Form.action(self) -> Action {
 
 // A blank weight is the parent's, and so is a blank tank.
 fn Form.split(self, parent: Cohort, home: Label) -> Split {
+  // A split that gives any fish a new weight never guesses the weight of the others.
+  claim if succeeds
+      and (result.rest_grams != parent.weight
+        or result.children.any(child => child.grams != parent.weight)) {
+    leaving = result.children.sum(child => child.count)
+    (every start in @child_starts() { @is_blank_child(start) or not @typed(start + 2).is_empty() })
+      and ((parent.live <= leaving and parent.counted <= leaving) or not @typed(0).is_empty())
+  }
+
   children = @child_starts().filter(start => not @is_blank_child(start)).map(start => Batch {
     label: @new_label(start),
     count: @number(start + 1, 1),

@@ -66,3 +66,53 @@ test "no new label has a format character anywhere in it, and the refusal names 
     }
   }
 }
+
+// What's typed for a weight, where the parent's is 10 g.
+table Typed | text: Str | grams: FishWeight {
+  blank     | ""        | 10
+  spaces    | "  "      | 10
+  same      | "10"      | 10
+  respelled | "10.000"  | 10
+  lighter   | "9.999"   | 9.999
+  heavier   | "15"      | 15
+}
+
+type Few = Int where 1 <= it <= 3
+type Spare = Int where 0 <= it <= 1
+type Grades = List<(Few, Typed)> where 1 <= it.size <= 3
+
+// The spare fish are those that no child takes, by the books and by the latest count.
+test "a split that gives any fish a new weight guesses no other's, and any other is accepted" (
+  grades: Grades,
+  spare_live: Spare,
+  spare_counted: Spare,
+) {
+  rest = each(Typed.all)
+  leaving = grades.sum(((count, _)) => Int(count))
+  var parent = Cohort.new("A", leaving + spare_live, 10)
+  parent.count(leaving + spare_counted)
+  var form = split(parent, Tank { label: "T1", liters: 1, limit: 1 })
+  form.fields[0].typed = rest.text
+  var weights = List<(Size, Typed)>()
+  for at, (count, weight) in grades {
+    start = form.child_starts()[at]
+    for column, text in ["B{at}", "{count}", "{weight.text}"] {
+      form.fields[start + column].typed = text
+    }
+
+    form.keep_a_blank_child()
+    weights.push((start + 2, weight))
+  }
+
+  is_new = rest.grams != 10 or grades.any(((_, weight)) => weight.grams != 10)
+  if spare_live + spare_counted > 0 { weights.push((0, rest)) }
+  guess = weights.first_where(((_, weight)) => is_new and weight is :blank | :spaces)
+  action = form.action() catch bad {
+    expect guess?.0 == bad.field
+    return
+  }
+
+  :split(made) = action else panic("it's a split's form")
+  expect guess is none and made.rest_grams == rest.grams
+  expect made.children.map(child => child.grams) == grades.map(((_, weight)) => weight.grams)
+}
