@@ -14,6 +14,7 @@
 11. One undo of a shipment of `all` brings the cohort back just as it was.
 12. `all` is refused while a cohort's counts disagree.
 13. No key but Enter changes the file.
+14. A split that gives any fish a new weight never guesses the weight of the others.
 
 ## Other rules
 - A count never overwrites the books. It's kept beside the live count, and the cohort is highlighted until the two agree.
@@ -38,6 +39,7 @@
 - A cohort is closed once its live count and its latest count are both zero. It leaves the board, and its entries stay in the ledger.
 - Stocking is refused above a tank's limit, as a move is. A count or a weight is never refused for that, and the tank is then marked as over its limit. Fish can still leave such a tank, or be graded in it if that adds no weight.
 - A split is made whole or not at all. Fish that aren't given to a child stay in the parent, and the split can give them a new mean weight.
+- In a split with a new weight, the rest need theirs if either of the parent's counts has fish left, so even if only missing or extra fish stay. The first blank weight is refused, and the cursor goes to it. The form asks this, and a line in the file isn't held to it.
 - Tanks, and the cohorts within each, are in order of label, ignoring case, with numbers by value.
 - A move lists every tank. The cohort's own comes last unless it's the best match, and choosing it is refused.
 - The board never cuts a figure short. It shortens labels, to no fewer than 16 columns, and then wraps the row.

@@ -25,7 +25,7 @@ The arrows select a row. In a form, Tab goes to the next field, Enter records it
 | `f` | Records found fish: puts fish that a count showed to be extra on the books, by adding them to the cohort's starting count |
 | `w` | Enters a new mean weight |
 | `m` | Moves the cohort to another tank |
-| `s` | Splits or grades the cohort. Each row is a new cohort, whose weight and tank are the parent's if they're left blank |
+| `s` | Splits or grades the cohort. Each row is a new cohort, whose tank is the parent's if it's left blank. For its weight, see Grading |
 | `x` | Ships live fish to a destination, by their number or by kilograms. Their mean weight is the cohort's if it's left blank. Type `all` for the fish to empty the cohort |
 | `h` | Shows the cohort's history |
 | `n` | Stocks a new cohort in the selected tank |
@@ -35,6 +35,11 @@ The arrows select a row. In a form, Tab goes to the next field, Enter records it
 | `a` | Shows every entry |
 | `u` | Removes the last entry, once you type `yes` and press Enter |
 | `q` | Quits |
+
+## Grading
+In a split, a blank weight is the parent's, unless any weight that you type differs from the parent's. Then every child needs a weight, and so do the rest if any fish stay.
+
+Typed weights are taken as they are, whatever they add up to, since fish grow between weighings. So a split can raise or lower the total biomass.
 
 ## The last truck
 In the shipping form, `all` takes every fish, so the cohort closes and leaves the board. Give the truck's kilograms with it, and the load weighs exactly those, and its mean weight is worked out from them. Or give a mean weight, or neither.

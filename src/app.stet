@@ -141,7 +141,7 @@ pub fn App.undo(edit self, last: Entry) {
 
 // The reason may no longer hold if another terminal has changed the file. If there's no file to
 // read, the board is all that there is to go by.
-fn App.refuse(edit self, reason: Str) {
+pub fn App.refuse(edit self, reason: Str) {
   claim @notice is some(:problem(_))
 
   is_outdated = @book.is_outdated(@path) catch _ { false }

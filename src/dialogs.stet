@@ -73,6 +73,7 @@ fn split_fields(edit form: Form, parent: Cohort) -> Bool {
   })
 
   form.keep_a_blank_child()
+  form.update_weight_hints(parent)
   ui.separator()
   staying = parent.on_hand() - form.leaving()
   rest = if staying < 0 {
@@ -102,7 +103,12 @@ fn input(edit form: Form, index: Size) -> Bool {
 
 fn submit(edit state: App, form: Form, today: time.Date) {
   action = form.action() catch bad {
-    state.notice = :problem(bad.message)
+    if bad.depends_on_board {
+      state.refuse(bad.message)
+    } else {
+      state.notice = :problem(bad.message)
+    }
+
     return ui.focus("field {bad.field}")
   }
 

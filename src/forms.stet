@@ -22,8 +22,9 @@ pub type Purpose =
 
 pub data Form { purpose: Purpose, title: Text, fields: List<Field> }
 
-// `field` is the position of the field that has to be corrected.
-pub data BadField { field: Size, message: Text }
+// `field` is the position of the field that has to be corrected. If the fault depends on the
+// board's figures, it may be no fault once the board is up to date.
+pub data BadField { field: Size, message: Text, depends_on_board: Bool = false }
 
 pub fn add_tank() -> Form {
   Form {
@@ -73,6 +74,14 @@ pub fn Form.keep_a_blank_child(edit self) {
     Field { title: "Grams each", hint: grams_text(parent.weight) },
     Field { title: "Tank", hint: home },
   ])
+}
+
+// A blank weight shows the parent's only for as long as that's what it stands for.
+pub fn Form.update_weight_hints(edit self, parent: Cohort) {
+  weights = @child_starts().map(start => start + 2) + [0]
+  is_new = weights.any(field => Grams.read(@typed(field)) is some(grams) and grams != parent.weight)
+  hint = if is_new { "grams" } else { grams_text(parent.weight) }
+  for field in weights { @fields[field].hint = hint }
 }
 
 // Returns the position of each child's first field.
@@ -155,7 +164,7 @@ pub fn Form.action(self) -> Action {
   }
 }
 
-// A blank weight is the parent's, and so is a blank tank.
+// A blank tank is the parent's. So is a blank weight, unless another weight is new.
 fn Form.split(self, parent: Cohort, home: Label) -> Split {
   // A split that gives any fish a new weight never guesses the weight of the others.
   claim if succeeds
@@ -166,14 +175,30 @@ fn Form.split(self, parent: Cohort, home: Label) -> Split {
       and ((parent.live <= leaving and parent.counted <= leaving) or not @typed(0).is_empty())
   }
 
-  children = @child_starts().filter(start => not @is_blank_child(start)).map(start => Batch {
+  starts = @child_starts().filter(start => not @is_blank_child(start))
+  children = starts.map(start => Batch {
     label: @new_label(start),
     count: @number(start + 1, 1),
     grams: @weight_or(start + 2, parent.weight),
     tank: if @typed(start + 3).is_empty() { home } else { @label(start + 3, @typed(start + 3)) },
   })
 
-  Split { cohort: parent.label, children, rest_grams: @weight_or(0, parent.weight) }
+  rest_grams = @weight_or(0, parent.weight)
+  if rest_grams != parent.weight or children.any(child => child.grams != parent.weight) {
+    for start in starts { @check_weighed(start + 2) }
+
+    // Fish that only one of the counts has stay too, and add to their tank's biomass.
+    staying = max(parent.live, parent.counted) - children.sum(child => Int(child.count))
+    if staying > 0 { @check_weighed(0) }
+  }
+
+  Split { cohort: parent.label, children, rest_grams }
+}
+
+fn Form.check_weighed(self, field: Size) {
+  if not @typed(field).is_empty() { return }
+  reason = "a weight. Once any fish get a new one, the others' can't be guessed"
+  fail BadField { ..@bad_field(field, reason), depends_on_board: true }
 }
 
 fn Form.losses(self) -> Losses {

@@ -519,7 +519,7 @@ test "fish can outgrow their tank, and the board says so" {
 
 test "a cohort is graded into size classes" {
   var desk = Desk.stocked()
-  expect desk.press("sA small\t300\t6\t\tA large\t200\t\tt2")
+  expect desk.press("sA small\t300\t6\t\tA large\t200\t10\tt2")
     .contains("500 leave, and 500 stay in A.")
   screen = desk.press("\t\t\t\t\t12\r")
   expect screen.contains("Cohort A, parent of A small, A large")
@@ -568,6 +568,29 @@ test "a split's weights are taken as typed, and a blank is the parent's if none 
   var desk = Desk.ready_to_grade()
   _ = desk.press("s{keys}\r")
   expect desk.board()[0].starts_with(tank) and desk.board()[1].starts_with(first_cohort)
+}
+
+test "the cursor goes to the first blank weight, even one that's scrolled out of sight" {
+  var desk = Desk.ready_to_grade()
+  rows = List.filled_by(20, n => "class {n}\t50\t{if n == 1 { "" } else { "5" }}")
+  screen = desk.press("s{rows.join("\t\t")}\r")
+  expect screen.contains("Grams each: enter a weight") and screen.contains("class 1 ")
+  expect desk.press("7\r").contains("class 1 (50 at 7 g)")
+}
+
+test "a blank weight shows the parent's only while it stands for that" {
+  var desk = Desk.stocked()
+  lines = report_lines(desk.frame_after("sB\t5\t10.0\t\tC\t5"))
+  expect lines.has("C 5 10 T1") and lines.has("Grams each of the rest 10")
+  graded = report_lines(desk.frame_after("\t6"))
+  expect graded.has("a size class grams T1") and graded.has("Grams each of the rest grams")
+}
+
+test "a blank weight isn't refused by a weight or a count that's out of date" {
+  var first = Desk.ready_to_grade(), second = Desk.new()
+  _ = first.press(each("w5\r", "l500\r"))
+  second.expect_refusal("/coho\rsSmall\t500\t5\r", "the file had changed")
+  expect second.press("sSmall\t500\t5\r").contains("Split from Coho")
 }
 
 test "an older file's split keeps the weight that was guessed for the rest" {
@@ -746,7 +769,7 @@ test "a cohort's history has its own entries, and the whole ledger's has them al
 
 test "the history has the weight that a split gave the fish that stay" {
   var desk = Desk.stocked()
-  _ = desk.press("sB\t300\t\t\t\t\t\t\t12.5\r")
+  _ = desk.press("sB\t300\t10\t\t\t\t\t\t12.5\r")
   expect desk.press("h").contains("12.5 g")
 }
 
@@ -1189,8 +1212,10 @@ fn keys_for(step: Step, books: Model) -> Text? {
     :split(name, brood, rest) => {
       jump = try jump_to_cohort(name, books)
       parent = books.records[name]
-      rows = brood.map(fish => child_keys(fish, parent)).join("")
-      "{jump}s{rows}\t\t\t\t{unless_same(rest.milligrams(), parent.milligrams)}\r"
+      weights = brood.map(fish => fish.weight) + [rest]
+      is_graded = weights.any(weight => weight.milligrams() != parent.milligrams)
+      rows = brood.map(fish => child_keys(fish, parent, is_graded)).join("")
+      "{jump}s{rows}\t\t\t\t{if is_graded { "{rest.milligrams()}" } else { "" }}\r"
     }
     :lose(name, deaths, culls, written_off) => {
       keys = "{try jump_to_cohort(name, books)}l{unless_same(deaths, 0)}\t{unless_same(culls, 0)}"
@@ -1235,8 +1260,8 @@ fn unless_same<T: Equal + Shown>(value: T, usual: T) -> Text {
   if value == usual { "" } else { "{value}" }
 }
 
-fn child_keys(fish: Fish, parent: model.Record) -> Text {
-  weight = unless_same(fish.weight.milligrams(), parent.milligrams)
+fn child_keys(fish: Fish, parent: model.Record, is_graded: Bool) -> Text {
+  weight = if is_graded { "{fish.weight.milligrams()}" } else { "" }
   "{fish.name}\t{fish.count}\t{weight}\t{unless_same(fish.tank.name, parent.tank.name)}\t"
 }
 
