@@ -1563,3 +1563,39 @@ test "a reload keeps the selection on its tank or cohort, however the file was r
   expect second.press("tt4\t1\t1\r").contains("the file had changed")
   if is_still_there { expect second.selection() == before }
 }
+
+// Coho is selected, and is alone in T1. T2 is empty.
+fn Desk.beside_an_empty_tank() -> Desk {
+  var desk = Desk.new()
+  _ = desk.press("tT2\t1000\t40\rtT1\t1000\t40\rnCoho\t1000\t2\r")
+  desk
+}
+
+test "a cohort that leaves the board leaves its own tank selected" {
+  var desk = Desk.beside_an_empty_tank()
+  _ = desk.press(
+    each("xElk River\tall\r", "xElk River\t1000\r", "l1000\r", "sAll\t1000\t\tT2\r", "uyes\r")
+  )
+  expect desk.selection() == "Tank T1"
+}
+
+test "after the last truck, n and r act on the tank that was emptied" {
+  (keys, done) =
+    each(("nChum\t5\t1\r", "Stocked Chum (5 at 1 g) in T1"), ("ryes\r", "Retired tank T1"))
+  expect Desk.beside_an_empty_tank().press("xElk River\tall\r{keys}").contains(done)
+}
+
+test "after the last truck, the tank is selected even if it holds another cohort" {
+  var desk = Desk.beside_an_empty_tank()
+  _ = desk.press("nSteelhead\t10\t1\r/coho\rxElk River\tall\r")
+  expect desk.selection() == "Tank T1"
+}
+
+test "if a cohort's tank has gone too, the selection keeps its place" {
+  var first = Desk.beside_an_empty_tank()
+  _ = first.press("tT3\t1000\t40\rtT4\t1000\t40\r")
+  var second = Desk.new()
+  _ = first.press("/coho\rxElk River\tall\r/t1\rryes\r")
+  expect second.press("/coho\rl\r").contains("the file had changed")
+  expect second.selection() == "Tank T3"
+}
