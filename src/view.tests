@@ -1331,12 +1331,26 @@ fn Desk.expect_to_show(edit self, books: Model) {
   }
 
   // The details give the date of a cohort's losses, whatever else they have to say.
-  label = @state.selected_row().map(row => row.label(@state.book.ledger))
-  name = CohortName.all.first_where(name => label == name.name) else return
+  name = @selected_cohort() else return
   dates = books.records[name].losses_dates
   given = if dates.has(@today) { [@today] } else { dates.last_items(1) }
   expect lines.filter(line => line.starts_with("Losses were"))
     == given.map(date => "Losses were last recorded on {date}.")
+}
+
+fn Desk.selected_cohort(self) -> CohortName? {
+  CohortName.from_name((try @state.selected_row()).label(@state.book.ledger))
+}
+
+// A selected cohort stays selected. If it has left the board, then the tank that it was in is.
+fn Desk.expect_selection_to_follow(edit self, selected: CohortName?, before: Model, after: Model) {
+  name = selected else return
+  tank = before.records[name].tank
+  if after.is_open(name) {
+    expect @selection() == "Cohort {name}"
+  } else if after.tanks.has(tank) {
+    expect @selection() == "Tank {tank}"
+  }
 }
 
 fn expected_report(books: Model) -> List<Text> {
@@ -1368,12 +1382,20 @@ fn expect_board_follows_model(chores: [Chore]) {
   for chore in opening.map(step => Chore.enter(step)) + chores + [:restart] {
     match chore {
       :enter(step) => {
-        _ = desk.enter(keys_for(step, books) else continue)
+        // Any jump is typed first, to see what's selected when the entry is made.
+        keys = keys_for(step, books) else continue
+        jump_size = if keys.starts_with("/") { keys.find_or_end('\r') + 1 } else { 0 }
+        _ = desk.press(keys[..jump_size])
+        (selected, before) = (desk.selected_cohort(), copy books)
+        _ = desk.enter(keys[jump_size..])
         if books.after(step, desk.today) is some(next) { earlier.push(replace(edit books, next)) }
+        desk.expect_selection_to_follow(selected, before, books)
       }
       :undo => {
+        (selected, before) = (desk.selected_cohort(), copy books)
         _ = desk.press("uyes\r")
         books = earlier.pop() else books
+        desk.expect_selection_to_follow(selected, before, books)
       }
       :restart => desk = Desk { ..Desk.new(), today: desk.today }
       :next_day => desk.today = desk.today.plus_days(1) else panic("no test is that long")
@@ -1546,10 +1568,10 @@ test "a reload keeps the selection on its tank or cohort, however the file was r
   extra: Steps,
 ) {
   var second = Desk.new()
-  _ = second.take_steps(opening, Model {})
+  seen = second.take_steps(opening, Model {})
   label = each("t1", "t2", "a", "b")
   _ = second.press("/{label}\r")
-  before = second.selection()
+  (before, selected) = (second.selection(), second.selected_cohort())
 
   // The same tanks and cohorts are entered in another order, among other entries.
   Fs.files["ledger"] = []
@@ -1562,6 +1584,21 @@ test "a reload keeps the selection on its tank or cohort, however the file was r
 
   expect second.press("tt4\t1\t1\r").contains("the file had changed")
   if is_still_there { expect second.selection() == before }
+  second.expect_selection_to_follow(selected, seen, books)
+}
+
+// Random steps seldom remove the very cohort that another terminal has selected.
+test "a reload selects the tank of a cohort that has left the board, whatever happened since" (
+  steps: Steps,
+  truck: model.LastTruck,
+) {
+  var first = Desk.new()
+  seen = first.take_steps(opening, Model {})
+  var second = Desk.new()
+  name = each(CohortName.a, CohortName.b)
+  books = first.take_steps([:ship_all(name, truck)] + steps, seen)
+  expect second.press("/{name}\rl\r").contains("the file had changed")
+  second.expect_selection_to_follow(name, seen, books)
 }
 
 // Coho is selected, and is alone in T1. T2 is empty.
