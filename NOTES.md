@@ -37,6 +37,7 @@
 - A lot with an unbalanced cohort is highlighted, and gives both its missing fish and its extra fish. One never cancels the other.
 - Under a lot are its destinations, in order of label, with the fish and kilograms shipped to each. They ignore case, and are spelled as in the lot's first shipment there. Kilograms are added exactly, and then rounded.
 - A cohort is closed once its live count and its latest count are both zero. It leaves the board, and its entries stay in the ledger.
+- When the selected cohort leaves the board, by an entry, an undo or a reload, the tank that the board had it in is selected. If that has gone too, the selection keeps its place.
 - Stocking is refused above a tank's limit, as a move is. A count or a weight is never refused for that, and the tank is then marked as over its limit. Fish can still leave such a tank, or be graded in it if that adds no weight.
 - A split is made whole or not at all. Fish that aren't given to a child stay in the parent, and the split can give them a new mean weight.
 - In a split with a new weight, the rest need theirs if either of the parent's counts has fish left, so even if only missing or extra fish stay. The first blank weight is refused, and the cursor goes to it. The form asks this, and a line in the file isn't held to it.

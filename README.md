@@ -42,7 +42,7 @@ In a split, a blank weight is the parent's, unless any weight that you type diff
 Typed weights are taken as they are, whatever they add up to, since fish grow between weighings. So a split can raise or lower the total biomass.
 
 ## The last truck
-In the shipping form, `all` takes every fish, so the cohort closes and leaves the board. Give the truck's kilograms with it, and the load weighs exactly those, and its mean weight is worked out from them. Or give a mean weight, or neither.
+In the shipping form, `all` takes every fish, so the cohort closes and leaves the board, and its tank is selected. Give the truck's kilograms with it, and the load weighs exactly those, and its mean weight is worked out from them. Or give a mean weight, or neither.
 
 `all` is refused while the cohort's counts disagree, since closing it would hide the difference. First count again, write off its missing fish or record its found ones.
 

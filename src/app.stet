@@ -169,12 +169,15 @@ fn App.reload(edit self) {
   @notice = :problem("Not done, as the file had changed. It's now reloaded. Last entry: {last}")
 }
 
-// The selection follows its tank or cohort. If that's gone, it stays where it was on the board.
+// The selection follows its tank or cohort, and a cohort that's gone leaves it on its tank. If
+// that's gone too, it stays where it was on the board.
 fn App.show_book(edit self, take next: Book) {
   before = @selected_row().map(row => row.subject(@book.ledger))
+  home = @selected_row().map(row => Row { tank: row.tank }.subject(@book.ledger))
   @rows = board.rows(next.ledger)
   @book = Frozen.of(next)
   @dialog = none
   @selected = min(@selected, max(@rows.size - 1, 0))
+  if home is some(tank) { @select(tank) }
   if before is some(subject) { @select(subject) }
 }

@@ -1389,7 +1389,11 @@ fn expect_board_follows_model(chores: [Chore]) {
         (selected, before) = (desk.selected_cohort(), copy books)
         _ = desk.enter(keys[jump_size..])
         if books.after(step, desk.today) is some(next) { earlier.push(replace(edit books, next)) }
-        desk.expect_selection_to_follow(selected, before, books)
+        if step is :add_tank(tank, _) and not before.tanks.has(tank) {
+          expect desk.selection() == "Tank {tank}"
+        } else {
+          desk.expect_selection_to_follow(selected, before, books)
+        }
       }
       :undo => {
         (selected, before) = (desk.selected_cohort(), copy books)
