@@ -636,6 +636,43 @@ test "a long split still shows why it was refused" {
   expect screen.contains("A has only 1,000 fish.")
 }
 
+// Coho is selected. Its tank's label begins with another's.
+fn Desk.in_raceway_12() -> Desk {
+  var desk = Desk.new()
+  _ = desk.press("tIndoor raceway 1\t1000\t40\rtIndoor raceway 12\t20000\t40\r")
+  _ = desk.press("nCoho\t139965\t0.45\r")
+  desk
+}
+
+// Returns what the open dialog says, from its title on, with one space between words.
+fn Desk.dialog_text(edit self) -> Text {
+  frame = @frame_after("")
+  title = (frame.text().cut_text("╭").1 else panic("no dialog is open")).cut_text("╮").0
+  "{title.replace("─", "").trim()} {report_lines(frame).join(" ")}"
+}
+
+test "a split's blank tank doesn't read as another tank" {
+  var desk = Desk.in_raceway_12()
+  _ = desk.press("sSmall\t400")
+  expect desk.dialog_text().contains("Small 400 0.45 Indoor raceway 12 ")
+  desk.session.resize((70, 24))
+  expect desk.dialog_text().contains("Small 400 0.45 Indoor raceway … ")
+}
+
+test "a narrow form has its figures in full, and the shipping form mentions all" {
+  (key, shown) = each(
+    ("x", "up to 139,965, or all"),
+    ("x", "grams, 0.45 if blank"),
+    ("w", "grams, last 0.45"),
+    ("s", "which has 139,965 fish"),
+    ("s", "Grams each of the rest 0.45"),
+  )
+  var desk = Desk.in_raceway_12()
+  desk.session.resize((each(40, 41, 48), 24))
+  _ = desk.press(key)
+  expect desk.dialog_text().contains(shown)
+}
+
 test "part of a label jumps to its tank or cohort" {
   var desk = Desk.stocked()
   _ = desk.press("tRaceway 7\t1000\t40\rnSteelhead 2026\t50\t2\r")
