@@ -1,5 +1,6 @@
 // A Session runs the view with no terminal.
 import system { FakeDisk }
+import unicode
 import ./book
 import ./lots
 import ./model { CohortName, Fish, Model, Room, Step, TankName, Weight, opening }
@@ -671,6 +672,69 @@ test "a narrow form has its figures in full, and the shipping form mentions all"
   desk.session.resize((each(40, 41, 48), 24))
   _ = desk.press(key)
   expect desk.dialog_text().contains(shown)
+}
+
+// Returns each number in the text once, in order of their spelling.
+fn figures_in(text: Str) -> List<Text> {
+  figures = text.words().filter(word => word.chars.any(char => char.is_digit()))
+  Set.of(figures.map(word => Text(word.trim_chars(ascii_set(",."))))).keys().sorted()
+}
+
+// Returns true if the text is there in full, or with an ellipsis in place of its end.
+fn is_shown_or_marked(text: Str, screen: Str) -> Bool {
+  screen.contains(text)
+    or unicode.char_indices(text).any(((end, _)) => end > 0 and screen.contains("{text[..end]}…"))
+}
+
+type LabelSize = Int where 1 <= it <= 12
+
+test "every form has each of its figures in full, and marks whatever it shortens" (
+  columns: Columns,
+  counts: [units.SomeCount; 3],
+  weight: units.FishWeight,
+  label_size: LabelSize,
+) {
+  set_time_limit(120s)
+  [stocked, counted, leaving] = counts
+  (most, grams) = (units.max_number, units.grams_text(weight))
+  (tank, cohort) = ("Pond{" 池 east".repeat(label_size)}", "Coho{" fry".repeat(label_size)}")
+  var desk = Desk.new()
+  _ = desk.press("tJar\t1\t{most}\rt{tank}\t{most}\t{most}\r")
+  _ = desk.press("n{cohort}\t{stocked}\t{grams}\rc{counted}\r")
+  desk.session.resize((each(40, columns), 40))  // Nothing has to be scrolled to.
+
+  on_hand = min(stocked, counted)
+  missing = if counted < stocked { stocked - counted } else { 0 }
+  in_jar = (i128(max(stocked, counted)) * weight.units + 999) / 1000
+  split_sums = "{on_hand.with_commas()} {grams} {(on_hand - leaving).abs().with_commas()}"
+  for (keys, figures) in [
+    ("t", ""),
+    ("n", ""),
+    ("c", ""),
+    ("l", "0 {missing.with_commas()}"),
+    ("f", max(counted - stocked, 0).with_commas()),
+    ("w", grams),
+    ("x", "{on_hand.with_commas()} {grams}"),
+    ("s", "0 {on_hand.with_commas()} {grams}"),
+    ("m", "{in_jar} {most}"),
+    ("u", "{desk.today} {counted.with_commas()}"),
+  ] {
+    _ = desk.press(keys)
+    screen = desk.dialog_text()
+    expect figures_in(screen) == figures_in(figures)
+    if desk.state.dialog is some(:form(form)) {
+      for field in form.fields {
+        expect is_shown_or_marked(field.title, screen) and is_shown_or_marked(field.hint, screen)
+      }
+    }
+
+    _ = desk.press("\x1b")
+  }
+
+  // What's typed may be cut, so this only looks for the form's own figures.
+  _ = desk.press("sB\t{leaving}")
+  shown = figures_in(desk.dialog_text())
+  expect figures_in("{leaving.with_commas()} {split_sums}").all(figure => shown.has(figure))
 }
 
 test "part of a label jumps to its tank or cohort" {
