@@ -15,6 +15,7 @@
 12. `all` is refused while a cohort's counts disagree.
 13. No key but Enter changes the file.
 14. A split that gives any fish a new weight never guesses the weight of the others.
+15. No form shows a label or a figure of its own that reads as a different one.
 
 ## Other rules
 - A count never overwrites the books. It's kept beside the live count, and the cohort is highlighted until the two agree.
@@ -44,6 +45,7 @@
 - Tanks, and the cohorts within each, are in order of label, ignoring case, with numbers by value.
 - A move lists every tank. The cohort's own comes last unless it's the best match, and choosing it is refused.
 - The board never cuts a figure short. It shortens labels, to no fewer than 16 columns, and then wraps the row.
+- From 40 columns up, a form or the list for a move shows each figure of its own in full, and the shipping form mentions `all`. A label or other wording that's shortened ends in "…". What's being typed may scroll.
 - Labels ignore case. A cohort's label is never used again, but a retired tank's can be.
 - A label that's read from the file, or typed to name an existing tank in a split, keeps its inner spaces and any invisible characters. So an older file's tanks and cohorts stay distinct.
 - A plain label is free even if an older file has an odd one that looks like it.

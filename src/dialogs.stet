@@ -11,10 +11,15 @@ import ./entries { Move }
 import ./forms { Form, fields_per_child }
 import ./search
 
-pub fn show(edit state: App, today: time.Date) {
+const dialog_width = 72
+const border_width = 4  // This is both sides, with their padding.
+const field_title_width = 23
+
+pub fn show(edit state: App, today: time.Date, columns: Size) {
+  room = max(min(columns, dialog_width) - border_width, 0)
   match state.dialog else return {
-    :form(form) => form_dialog(edit state, form, today)
-    :move(cohort, picker) => move_dialog(edit state, cohort, picker, today)
+    :form(form) => form_dialog(edit state, form, today, room)
+    :move(cohort, picker) => move_dialog(edit state, cohort, picker, today, room)
     :jump(picker) => jump_dialog(edit state, picker)
     :question(question, answer) => question_dialog(edit state, question, answer, today)
     :history(history) => history_dialog(edit state, history)
@@ -29,10 +34,11 @@ pub fn notice_text(notice: Notice?) {
   }
 }
 
-fn form_dialog(edit state: App, form: Form, today: time.Date) {
+fn form_dialog(edit state: App, form: Form, today: time.Date, room: Size) {
   var edited = form
-  ui.dialog("form", form.title, width: :fixed(72), () => {
-    is_submitted = form_fields(edit edited)
+  title = unicode.truncate(form.title, room - form.title_end.size) + form.title_end
+  ui.dialog("form", title, width: :fixed(dialog_width), () => {
+    is_submitted = form_fields(edit edited, room)
     state.dialog = :form(edited)
     notice_text(state.notice)
     hint("Enter record   Tab next field   Esc cancel")
@@ -42,22 +48,29 @@ fn form_dialog(edit state: App, form: Form, today: time.Date) {
 }
 
 // This and the next three return true when Enter is pressed in a field.
-fn form_fields(edit form: Form) -> Bool {
-  if form.purpose is :split(parent, _) { return split_fields(edit form, parent) }
+fn form_fields(edit form: Form, room: Size) -> Bool {
+  if form.purpose is :split(parent, _) { return split_fields(edit form, parent, room) }
+
+  // If a hint wouldn't fit beside its title, each input goes below its title, at the full width.
+  beside = room - field_title_width - 1
+  is_stacked = form.fields.any(field => unicode.display_width(field.hint) > beside)
   var is_submitted = false
   for index in 0..form.fields.size {
-    if titled_input(edit form, index) { is_submitted = true }
+    if titled_input(edit form, index, is_stacked) { is_submitted = true }
   }
 
   is_submitted
 }
 
+// The largest weight fits in its column, with the cursor after it.
+const child_widths: [ui.Length; fields_per_child] = [:fill, :fill, :fixed(11), :fill]
+
 // A table with a row for each child.
-fn split_fields(edit form: Form, parent: Cohort) -> Bool {
+fn split_fields(edit form: Form, parent: Cohort, room: Size) -> Bool {
   var is_submitted = false
   ui.row(gap: 1, () => {
-    for field in form.fields[1..1 + fields_per_child] {
-      ui.label(field.title, style: Style { bold: true }, width: :fill)
+    for column, field in form.fields[1..1 + fields_per_child] {
+      ui.label(field.title, style: Style { bold: true }, width: child_widths[column])
     }
   })
 
@@ -65,8 +78,8 @@ fn split_fields(edit form: Form, parent: Cohort) -> Bool {
   ui.scroll("children", takes_focus: false, height: :at_most(10), () => {
     for start in form.child_starts() {
       ui.row(gap: 1, () => {
-        for index in start..start + fields_per_child {
-          if input(edit form, index) { is_submitted = true }
+        for column, width in child_widths {
+          if input(edit form, start + column, width) { is_submitted = true }
         }
       })
     }
@@ -79,26 +92,39 @@ fn split_fields(edit form: Form, parent: Cohort) -> Bool {
   rest = if staying < 0 {
     "which is {(-staying).with_commas()} too many"
   } else {
-    "and {staying.with_commas()} stay in {parent.label}"
+    "and {staying.with_commas()} stay in {unicode.truncate(parent.label, room - 1)}"
   }
 
-  ui.label("{form.leaving().with_commas()} leave, {rest}.")
+  ui.text("{form.leaving().with_commas()} leave, {rest}.")
   titled_input(edit form, 0) or is_submitted
 }
 
-fn titled_input(edit form: Form, index: Size) -> Bool {
+fn titled_input(edit form: Form, index: Size, is_stacked: Bool = false) -> Bool {
+  if is_stacked { ui.label(form.fields[index].title) }
   var is_submitted = false
   ui.row(gap: 1, () => {
-    ui.label(form.fields[index].title, width: :fixed(23))
+    if is_stacked {
+      ui.label("", width: :fixed(1))
+    } else {
+      ui.label(form.fields[index].title, width: :fixed(field_title_width))
+    }
+
     is_submitted = input(edit form, index)
   })
 
   is_submitted
 }
 
-fn input(edit form: Form, index: Size) -> Bool {
+// An input would cut a hint that's too long with no sign of it, so that's shortened here.
+fn input(edit form: Form, index: Size, width: ui.Length = :fill) -> Bool {
   edit field = form.fields[index]
-  ui.text_input("field {index}", edit field.typed, placeholder: field.hint)
+  var is_submitted = false
+  ui.with_size(width, :fixed(1), (columns, _) => {
+    placeholder = unicode.truncate(field.hint, columns)
+    is_submitted = ui.text_input("field {index}", edit field.typed, placeholder: placeholder)
+  })
+
+  is_submitted
 }
 
 fn submit(edit state: App, form: Form, today: time.Date) {
@@ -115,7 +141,7 @@ fn submit(edit state: App, form: Form, today: time.Date) {
   state.record(action, today)
 }
 
-fn move_dialog(edit state: App, id: Id<Cohort>, picker: Picker, today: time.Date) {
+fn move_dialog(edit state: App, id: Id<Cohort>, picker: Picker, today: time.Date, room: Size) {
   book = copy state.book
   cohort = book.ledger.cohorts.at(id)
   home = book.ledger.placements.owner_of(id)
@@ -125,13 +151,18 @@ fn move_dialog(edit state: App, id: Id<Cohort>, picker: Picker, today: time.Date
   labels = tanks.map(row => row.label(book.ledger))
 
   var edited = picker
-  ui.dialog("move", "Move {cohort.label} to", width: :fixed(72), () => {
+  ui.dialog("move", "Move {cohort.label} to", width: :fixed(dialog_width), () => {
     chosen = pick(edit edited, labels, index => {
-      if tanks[index].tank == home { return "already here" }
+      if tanks[index].tank == home { return ui.label("already here") }
       tank = book.ledger.tanks.at(tanks[index].tank)
       after = book.ledger.biomass(tanks[index].tank) + cohort.biomass()
       verdict = if tank.is_over_limit(after) { "no room: " } else { "" }
-      "{verdict}would be {tank.density(after)} / {tank.limit} g/L"
+
+      // This wraps if it has to, and always leaves room for the start of the tank's label.
+      ui.text(
+        "{verdict}would be {tank.density(after)} / {tank.limit} g/L",
+        width: :at_most(max(room - 7, 0)),
+      )
     })
 
     state.dialog = :move(id, edited)
@@ -152,10 +183,11 @@ fn jump_dialog(edit state: App, picker: Picker) {
   book = copy state.book
   rows = copy state.rows
   var edited = picker
-  ui.dialog("jump", "Jump to a tank or cohort", width: :fixed(72), () => {
+  ui.dialog("jump", "Jump to a tank or cohort", width: :fixed(dialog_width), () => {
     chosen = pick(edit edited, rows.map(row => row.label(book.ledger)), index => {
       row = rows[index]
-      if row.cohort is none { "tank" } else { "cohort in {book.ledger.tanks.at(row.tank).label}" }
+      tank = book.ledger.tanks.at(row.tank)
+      ui.label(if row.cohort is none { "tank" } else { "cohort in {tank.label}" })
     })
 
     state.dialog = :jump(edited)
@@ -166,7 +198,7 @@ fn jump_dialog(edit state: App, picker: Picker) {
 }
 
 // Draws an input above the labels that match it, and returns a label's position at Enter.
-fn pick(edit picker: Picker, labels: [Text], detail: fn(Size) -> Text) -> Size? {
+fn pick(edit picker: Picker, labels: [Text], draw_detail: fn(Size)) -> Size? {
   is_submitted = ui.text_input("search", edit picker.typed, placeholder: "type part of a label")
   if ui.has_changed("search", picker.typed) { picker.selected = 0 }
   found = search.matches(labels, picker.typed)
@@ -186,7 +218,7 @@ fn pick(edit picker: Picker, labels: [Text], detail: fn(Size) -> Text) -> Size? 
       index = found[row]
       ui.row(gap: 1, () => {
         ui.label(labels[index], width: :fill)
-        ui.label(detail(index))
+        draw_detail(index)
       })
     },
   )
@@ -201,7 +233,7 @@ fn question_dialog(edit state: App, question: Question, answer: Str, today: time
   }
 
   var edited = Text(answer)
-  ui.dialog("question", title, width: :fixed(72), () => {
+  ui.dialog("question", title, width: :fixed(dialog_width), () => {
     // A long entry scrolls, so that its start and the answer are both in view.
     ui.scroll("subject", takes_focus: false, height: :at_most(10), () => ui.text(subject))
     is_submitted = ui.text_input("answer", edit edited, placeholder: "type yes to {verb} it")

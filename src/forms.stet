@@ -20,7 +20,8 @@ pub type Purpose =
   | add_found(cohort: Label)
   | ship(Cohort)
 
-pub data Form { purpose: Purpose, title: Text, fields: List<Field> }
+// `title_end` has a figure, so in a narrow window it's `title` that's shortened.
+pub data Form { purpose: Purpose, title: Text, title_end: Text = "", fields: List<Field> }
 
 // `field` is the position of the field that has to be corrected. If the fault depends on the
 // board's figures, it may be no fault once the board is up to date.
@@ -56,7 +57,8 @@ pub const fields_per_child = 4
 pub fn split(parent: Cohort, home: Tank) -> Form {
   var form = Form {
     purpose: :split(parent, home.label),
-    title: "Split {parent.label}, which has {parent.on_hand().with_commas()} fish",
+    title: "Split {parent.label}",
+    title_end: ", which has {parent.on_hand().with_commas()} fish",
     fields: [Field { title: "Grams each of the rest", hint: grams_text(parent.weight) }],
   }
 

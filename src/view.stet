@@ -18,8 +18,14 @@ pub fn show(edit state: App, today: time.Date) {
 
   // Losses fall due at midnight, when nobody is there to press a key.
   _ = ui.every("date", 10s)
-  ui.with_size((columns, _) => board(edit state, today, columns))
+  ui.with_size((columns, _) => {
+    board(edit state, today, columns)
+    keys(edit state)
+    dialogs.show(edit state, today, columns)
+  })
+}
 
+fn keys(edit state: App) {
   cohort_keys(edit state)
   tank_keys(edit state)
   if ui.is_pressed(:char('t')) { state.open(:form(forms.add_tank())) }
@@ -28,7 +34,6 @@ pub fn show(edit state: App, today: time.Date) {
   if ui.is_pressed(:char('o')) { state.open_report() }
   if ui.is_pressed(:char('u')) { state.ask_to_undo() }
   if ui.is_pressed(:char('q')) { ui.quit() }
-  dialogs.show(edit state, today)
 }
 
 fn board(edit state: App, today: time.Date, columns: Size) {

@@ -656,8 +656,25 @@ test "a split's blank tank doesn't read as another tank" {
   var desk = Desk.in_raceway_12()
   _ = desk.press("sSmall\t400")
   expect desk.dialog_text().contains("Small 400 0.45 Indoor raceway 12 ")
-  desk.session.resize((70, 24))
-  expect desk.dialog_text().contains("Small 400 0.45 Indoor raceway … ")
+  for columns in 40..80 {
+    desk.session.resize((columns, 24))
+    row = desk.dialog_text().cut_text("Small 400 0.45 ").1 else panic("the row isn't shown")
+    tank = row.cut_text(" a size").0
+    expect tank == "Indoor raceway 12" or tank.ends_with("…")
+  }
+}
+
+test "a form keeps its cursor as the window narrows, and its figures when it has to scroll" {
+  var desk = Desk.in_raceway_12()
+  _ = desk.press("xElk River\t")
+  for columns in reverse 40..80 {
+    desk.session.resize((columns, 6))
+    expect desk.dialog_text().contains("up to 139,965, or all")
+  }
+
+  desk.session.resize((40, 24))
+  expect desk.press("0\r").contains("Fish: enter a whole")
+  expect desk.press("\x15all\r").contains("Shipped all 139,965")
 }
 
 test "a narrow form has its figures in full, and the shipping form mentions all" {
