@@ -863,6 +863,17 @@ test "a board that's out of date doesn't refuse what the file allows" {
   expect second.press("ryes\r").contains("Retired tank T1")
 }
 
+test "a move to a tank that another terminal has added reloads the board" {
+  var first = Desk.with_coho(2), second = Desk.new()
+  _ = first.press("tPond 2\t1000\t40\r")
+  saved = copy Fs.files["ledger"]
+  expect second.press("/coho\rmPond 2").contains("Nothing matches.")
+  expect second.press("\r").contains("the file had changed") and Fs.files["ledger"] == saved
+  expect second.board() == first.board() and second.selection() == "Cohort Coho"
+  expect second.press("mPond 2\r").contains("Moved Coho to Pond 2")
+  second.expect_refusal("mLake\r\r", "Nothing matches.")
+}
+
 test "a board doesn't follow another terminal until a change is tried" {
   var first = Desk.stocked(), second = Desk.new()
   before = second.board()
