@@ -1680,12 +1680,25 @@ test "whatever is tried on a board that's out of date, it's reloaded and the fil
   books = first.take_steps(elsewhere, added else panic("t3 is free"))
   saved = copy Fs.files["ledger"]
 
-  // A move's dialog can only choose among the tanks that its board has.
-  if tried is some(:move(_, tank)) and not seen.tanks.has(tank) { return }
   undoing = if seen.tanks.is_empty() { "u" } else { "uyes\r" }  // An empty ledger asks nothing.
   keys = if tried is some(step) { keys_for(step, seen) else return } else { undoing }
   expect second.enter(keys).contains("the file had changed") and Fs.files["ledger"] == saved
   second.expect_to_show(books)
+}
+
+test "whatever is typed for a move's tank, Enter reloads a board exactly when it's out of date" (
+  typed: units.Label,
+) {
+  var first = Desk.stocked(), second = Desk.new()
+  is_outdated = each(true, false)
+  if is_outdated { _ = first.press("l5\r") }
+  _ = second.press("/a\rm")
+  second.session.send_event(:paste(typed))
+  (before, saved) = (second.press(""), copy Fs.files["ledger"])
+  after = second.press("\r")
+  expect after.contains("the file had changed") == is_outdated
+  if is_outdated or before.contains("Nothing matches.") { expect Fs.files["ledger"] == saved }
+  if not is_outdated and before.contains("Nothing matches.") { expect after == before }
 }
 
 // Returns the heading of the selected row's details, without a cohort's family.
