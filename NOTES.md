@@ -55,5 +55,5 @@
 - The question for `u` or `r` names the entry or the tank. It takes `yes` in any case and with any spaces around it. Any other answer is cleared, and the question stays open. A tank that holds a cohort is refused with no question.
 - Undo can be repeated, also after a restart, and leaves no trace in the file.
 - The file has a line of JSON for each entry. If a line is damaged or breaks a rule, the program names it and exits with 1, and leaves the file alone.
-- A board follows another terminal only when a change is tried, so until then it may show old figures.
+- A board follows another terminal only when a change is tried, so until then it may show old figures. Enter in a move is such a try, even if no tank matches. A jump isn't.
 - If the file has changed since the board read it, as from another terminal, the next change is neither made nor refused. The board is reloaded, and says so. The selection stays on its label, if that's still there.

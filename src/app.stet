@@ -139,13 +139,20 @@ pub fn App.undo(edit self, last: Entry) {
   @notice = :done("Undone: {last.action.describe()}")
 }
 
-// The reason may no longer hold if another terminal has changed the file. If there's no file to
-// read, the board is all that there is to go by.
+// The reason may no longer hold if another terminal has changed the file.
 pub fn App.refuse(edit self, reason: Str) {
   claim @notice is some(:problem(_))
 
-  is_outdated = @book.is_outdated(@path) catch _ { false }
-  if is_outdated { @reload() } else { @notice = :problem(reason) }
+  if @is_outdated() { @reload() } else { @notice = :problem(reason) }
+}
+
+pub fn App.reload_if_outdated(edit self) {
+  if @is_outdated() { @reload() }
+}
+
+// If there's no file to read, the board is all that there is to go by.
+fn App.is_outdated(self) -> Bool {
+  @book.is_outdated(@path) catch _ { false }
 }
 
 fn App.report_unsaved(edit self, error: io.Error) {

@@ -168,7 +168,8 @@ fn move_dialog(edit state: App, id: Id<Cohort>, picker: Picker, today: time.Date
     state.dialog = :move(id, edited)
     notice_text(state.notice)
     hint("Enter move   ↑↓ choose   Esc cancel")
-    if chosen is some(index) {
+    if chosen is :no_match { state.reload_if_outdated() }  // Another terminal may have added it.
+    if chosen is :label(index) {
       state.record(
         :move(Move { cohort: cohort.label, to: book.ledger.tanks.at(tanks[index].tank).label }),
         today,
@@ -192,20 +193,23 @@ fn jump_dialog(edit state: App, picker: Picker) {
 
     state.dialog = :jump(edited)
     hint("Enter jump   ↑↓ choose   Esc cancel")
-    if chosen is some(index) { state.selected = index }
-    if chosen is not none or ui.is_pressed(:escape) { state.close() }
+    if chosen is :label(index) { state.selected = index }
+    if chosen is :label(_) or ui.is_pressed(:escape) { state.close() }
   })
 }
 
-// Draws an input above the labels that match it, and returns a label's position at Enter.
-fn pick(edit picker: Picker, labels: [Text], draw_detail: fn(Size)) -> Size? {
+// Enter chooses a label, by its position, or finds that none matches.
+type Choice = not_yet | label(Size) | no_match
+
+// Draws an input above the labels that match it.
+fn pick(edit picker: Picker, labels: [Text], draw_detail: fn(Size)) -> Choice {
   is_submitted = ui.text_input("search", edit picker.typed, placeholder: "type part of a label")
   if ui.has_changed("search", picker.typed) { picker.selected = 0 }
   found = search.matches(labels, picker.typed)
   ui.separator()
   if found.is_empty() {
     hint("Nothing matches.")
-    return none
+    return if is_submitted { :no_match } else { :not_yet }
   }
 
   picker.selected = ui.list(
@@ -222,7 +226,7 @@ fn pick(edit picker: Picker, labels: [Text], draw_detail: fn(Size)) -> Size? {
       })
     },
   )
-  if is_submitted { found[picker.selected] } else { none }
+  if is_submitted { :label(found[picker.selected]) } else { :not_yet }
 }
 
 // The answer is a whole word, since any one key might be part of something that was typed blind.

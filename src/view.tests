@@ -878,7 +878,7 @@ test "a board doesn't follow another terminal until a change is tried" {
   var first = Desk.stocked(), second = Desk.new()
   before = second.board()
   _ = first.press("l5\r")
-  _ = second.press("/a\r" + each("", "h\x1b", "a\x1b", "l5\x1b"))
+  _ = second.press("/a\r" + each("", "h\x1b", "a\x1b", "l5\x1b", "mzz\x1b", "/zz\r\x1b"))
   expect second.board() == before
   expect second.press("l\r").contains("Not done") and second.board() == first.board()
 }
