@@ -48,7 +48,8 @@ try:
     press("l5\t2\r", "Losses in C777: 5 dead, 2 culled")
     press("c9000\rf372\r", "Found 372 in C777")
     press("mt499\r", "Moved C777 to T499")
-    press("sBig\t100\t3\tT1\r", "Split from C777")
+    press("sBig\t100\t3\tT1\r", "Grams each of the rest: enter a weight")
+    press("2\r", "Split from C777")
     press("uyes\r", "Undone: Split")
     press("xElk River\t\t1.001\r", "Shipped 501 fish")
     press("o", "To Elk River: 501 fish, 1.1 kg")
@@ -72,6 +73,14 @@ try:
     press("uyes\r", "Undone: Shipped all")
     press("/eggs\rxSea\tall\t\t999999.999\r", "all 999,999,999 fish (999,999,998,000.1 kg)")
     press("/c99\rxThe last pond\tall\t16.3\r", "Shipped all 8,135 fish (16.3 kg) from C99 ")
+    press("/c599\rxThe last pond\tall\r", "from C599 ")
+    press("r", "Retire this tank?")
+    press("yes\r", "Retired tank T99")
+    with open("ledger.jsonl", "a") as file:
+        pond = {"add_tank": {"label": "Pond 2", "liters": 10_000, "limit": 50}}
+        file.write(json.dumps({"date": date.isoformat(), "action": pond}) + "\n")
+    press("/c777\rmPond 2\r", "the file had changed")
+    press("mPond 2\r", "Moved C777 to Pond 2")
     os.write(keyboard, b"q")
     try:
         while os.read(keyboard, 65536):
@@ -86,4 +95,5 @@ with open("ledger.jsonl") as file:
     added = [next(iter(json.loads(line)["action"])) for line in file.readlines()[len(actions):]]
 expected = ["lose", "count", "add_found", "move", "ship", "add_tank", "stock", "split", "count"]
 expected += ["weigh", "stock", "count", "add_found", "ship", "stock", "ship_all", "ship_all"]
+expected += ["ship_all", "retire", "add_tank", "move"]
 assert added == expected, added
