@@ -56,4 +56,4 @@
 - Undo can be repeated, also after a restart, and leaves no trace in the file.
 - The file has a line of JSON for each entry. If a line is damaged or breaks a rule, the program names it and exits with 1, and leaves the file alone.
 - A board follows another terminal only when a change is tried, so until then it may show old figures. Enter in a move is such a try, even if no tank matches. A jump isn't.
-- If the file has changed since the board read it, as from another terminal, the next change is neither made nor refused. The board is reloaded, and says so. The selection stays on its label, if that's still there.
+- If the file has changed since the board read it, as from another terminal, the next change is neither made nor refused. The board is reloaded, and says so. The selection stays on its label, if that's still there. A slip that doesn't depend on the board, such as a word for a number or an answer other than `yes`, is pointed out first.

@@ -96,7 +96,11 @@ The board:
 - It has a row for every tank and every live cohort, and for nothing else. Each cohort's row is tied to its own tank. That each row comes once, with a cohort under its tank, is only tested.
 - A cohort is highlighted exactly when its counts disagree, and a tank exactly when it's over its limit.
 
+The forms:
+- A split's form that gives any fish a new weight is accepted only with a weight typed for every child, and for the rest if any fish stay. That each weight goes to its own fish, and that no other split is refused for a blank, is only tested.
+
 The file:
+- No key but Enter changes it. That `u` and `r` also need `yes` is only tested.
 - An entry or an undo is reported as done only once it has been saved. If the board says that saving failed, the change may or may not be in the file. That a save outlasts a crash is only tested.
 - An entry adds one line, which reads back as the same entry. An undo removes the last line that isn't blank. Both keep every earlier line, and nothing else writes to the file.
 - A save is made only if the file still holds what the board last saw. Other copies of this program wait their turn, but an editor doesn't, so a change that it saves in that same instant can be lost.
@@ -113,8 +117,9 @@ Which labels count as the same is only tested. The proofs take Stet's libraries 
 - The keys, the forms, the figures and colors on the screen, the ledger after an undo, including one of `all`, and loading the file. Random entries are typed in, with undos, restarts and new days between them, and the board is compared with a plain model after each, and the report at the end. The ledger alone is compared with it too, on splits of up to six children.
 - The date: in several time zones, with a clock that was wrong, and on a board that's left open past midnight.
 - Saving an entry or an undo, with a kill, a failing disk or a power cut partway through, and two terminals at once.
-- Reloading a board that's out of date, whatever is tried on it.
-- That figures are shown in full, in windows of 40 to 160 columns.
+- Reloading a board that's out of date, whatever change is tried on it.
+- The selection, including that a cohort that leaves the board leaves its tank selected.
+- That figures are shown in full, in windows of 40 to 160 columns, and that a form marks what it shortens.
 - The white space and invisible characters in a new label or a destination, and that an older file's odd labels still work.
 - The report's wording, order, highlight and scrolling, the spelling of its destinations, and the lot that it opens at.
 - The search, the choice of a move's tank, and the history.
