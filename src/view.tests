@@ -1696,7 +1696,8 @@ test "whatever is typed for a move's tank, Enter reloads a board exactly when it
   second.session.send_event(:paste(typed))
   (before, saved) = (second.press(""), copy Fs.files["ledger"])
   after = second.press("\r")
-  expect after.contains("the file had changed") == is_outdated
+  is_told = second.state.notice is some(:problem(text)) and text.contains("the file had changed")
+  expect is_told == is_outdated
   if is_outdated or before.contains("Nothing matches.") { expect Fs.files["ledger"] == saved }
   if not is_outdated and before.contains("Nothing matches.") { expect after == before }
 }
