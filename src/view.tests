@@ -1,30 +1,11 @@
-// A Session runs the view with no terminal.
 import system { FakeDisk }
 import unicode
-import ./book
 import ./lots
 import ./model { CohortName, Fish, Model, Room, Step, TankName, Weight, opening }
+import ./screen_tests/helpers { Columns, Desk, dialog_lines }
 import ./units
 
 with Fs, Disk, FileInfo, FileControl = FakeDisk.new()
-
-type Desk { state: App, session: ui.Session, today: time.Date }
-
-fn Desk.new() -> Desk {
-  Desk {
-    state: App.new("ledger", book.load("ledger")),
-    session: ui.Session.new((80, 24)),
-    today: time.Date { year: 2027, month: 1, day: 7 },
-  }
-}
-
-// Types the keys, and returns the text on the screen.
-fn Desk.press(edit self, keys: Str) -> Text { @frame_after(keys).text() }
-
-fn Desk.frame_after(edit self, keys: Str) -> tui.Frame {
-  @session.send_keys(keys, uses_alt: false)
-  @session.render((edit provider) => with ui.View = edit provider { show(edit @state, @today) })
-}
 
 test "an empty board says how to begin" { expect Desk.new().press("").contains("Press t") }
 
@@ -134,18 +115,6 @@ test "a board that's out of date is reloaded, and records nothing" {
   expect second.press("tT2\t1000\t40\r").contains("Added tank T2")
 }
 
-// T1 and T2 may each hold 40 kg. T1 has A, with 1,000 fish of 10 g, which is selected.
-fn Desk.stocked() -> Desk {
-  var desk = Desk.new()
-  _ = desk.press("tT2\t1000\t40\rtT1\t1000\t40\rnA\t1000\t10\r")
-  desk
-}
-
-// Returns the board's lines, with one space between words.
-fn Desk.board(edit self) -> List<Text> {
-  @press("").lines()[2..2 + @state.rows.size].map(line => line.words().list().join(" "))
-}
-
 test "the board shows each tank's biomass against its limit" {
   expect Desk.stocked().board() == [
     "T1 1,000 10.0 / 40.0 10 / 40 g/L ██░░░░░░░░",
@@ -173,8 +142,6 @@ test "a large tank's limit isn't cut off" {
   _ = desk.press("tPen 1\t30000000\t25\rnSmolts\t1800000\t250.125\r")
   expect desk.board()[0] == "Pen 1 1,800,000 450,225.0 / 750,000.0 16 / 25 g/L ██████░░░░"
 }
-
-type Columns = Int where 40 <= it <= 160
 
 test "every figure is shown in full, however large it is and however narrow the window" (
   columns: Columns,
@@ -327,10 +294,6 @@ test "a cohort with no fish left leaves its tank" {
   expect desk.state.rows.size == 2 and desk.press("\x1b[Hryes\r").contains("Retired tank T1")
 }
 
-fn Desk.is_highlighted(edit self, row: Size) -> Bool {
-  @frame_after("").runs()[2 + row].any(run => run.style.color is :yellow)
-}
-
 test "a count that disagrees is highlighted until another agrees" {
   (counted, status) = each((980, "! 20 missing"), (1001, "! 1 extra"), (0, "! 1,000 missing"))
   var desk = Desk.stocked()
@@ -372,13 +335,6 @@ test "extra fish keep a cohort in its tank" {
   expect desk.state.rows.size == 2
 }
 
-// T1 may hold 40 kg. It has Coho, with 1,000 fish, which is selected.
-fn Desk.with_coho(grams: Int) -> Desk {
-  var desk = Desk.new()
-  _ = desk.press("tT1\t1000\t40\rnCoho\t1000\t{grams}\r")
-  desk
-}
-
 test "extra fish in a full tank are put on the books, and it stays over its limit" {
   var desk = Desk.with_coho(40)
   _ = desk.press("c1010\rf10\r")
@@ -390,12 +346,6 @@ test "extra fish in a full tank are put on the books, and it stays over its limi
 
   expect desk.press("uyes\r").contains("Start 1,000 = 1,000 live")
   expect desk.board()[1].contains("! 10 extra") and desk.is_highlighted(1)
-}
-
-// Types the keys, and expects them to be refused for this reason, with the file left as it was.
-fn Desk.expect_refusal(edit self, keys: Str, reason: Str) {
-  saved = copy Fs.files["ledger"]
-  expect @enter(keys).contains(reason) and Fs.files["ledger"] == saved
 }
 
 test "no more fish are found than a count showed to be extra, and the rest stay highlighted" {
@@ -534,13 +484,6 @@ test "a cohort is graded into size classes" {
   ]
 }
 
-// T1 may hold 10 kg, and is filled by Coho, with 1,000 fish of 10 g. That's selected. T2 is empty.
-fn Desk.ready_to_grade() -> Desk {
-  var desk = Desk.new()
-  _ = desk.press("tT2\t1000\t40\rtT1\t250\t40\rnCoho\t1000\t10\r")
-  desk
-}
-
 test "grading out the small fish needs the weight of the rest, so their tank isn't overfilled" {
   var desk = Desk.ready_to_grade()
   saved = copy Fs.files["ledger"]
@@ -581,9 +524,9 @@ test "the cursor goes to the first blank weight, even one that's scrolled out of
 
 test "a blank weight shows the parent's only while it stands for that" {
   var desk = Desk.stocked()
-  lines = report_lines(desk.frame_after("sB\t5\t10.0\t\tC\t5"))
+  lines = dialog_lines(desk.frame_after("sB\t5\t10.0\t\tC\t5"))
   expect lines.has("C 5 10 T1") and lines.has("Grams each of the rest 10")
-  graded = report_lines(desk.frame_after("\t6"))
+  graded = dialog_lines(desk.frame_after("\t6"))
   expect graded.has("a size class grams T1") and graded.has("Grams each of the rest grams")
 }
 
@@ -643,13 +586,6 @@ fn Desk.in_raceway_12() -> Desk {
   _ = desk.press("tIndoor raceway 1\t1000\t40\rtIndoor raceway 12\t20000\t40\r")
   _ = desk.press("nCoho\t139965\t0.45\r")
   desk
-}
-
-// Returns what the open dialog says, from its title on, with one space between words.
-fn Desk.dialog_text(edit self) -> Text {
-  frame = @frame_after("")
-  title = (frame.text().cut_text("╭").1 else panic("no dialog is open")).cut_text("╮").0
-  "{title.replace("─", "").trim()} {report_lines(frame).join(" ")}"
 }
 
 test "a split's blank tank doesn't read as another tank" {
@@ -911,28 +847,6 @@ test "a cohort's history has every kind of entry about it, however its label was
   expect history.contains("Losses in a: 1 dead, 2 culled, 3 missing written off")
 }
 
-// Returns the lines that the open report shows, with a star before any that's highlighted.
-fn report_lines(frame: tui.Frame) -> List<Text> {
-  var shown = List<Text>()
-  runs = frame.runs()
-  for at, line in frame.text().lines() {
-    inside = line.split_text("│").get(1) else continue
-    text = inside.replace("┃", "").replace("█", "").words().list().join(" ")
-    if text.is_empty() or text.contains("Esc close") { continue }
-    is_highlighted = runs[at].any(run => run.style.color is :yellow and run.text.contains(text))
-    shown.push(if is_highlighted { "* {text}" } else { text })
-  }
-
-  shown
-}
-
-// Opens the report, reads it and closes it.
-fn Desk.report(edit self) -> List<Text> {
-  lines = report_lines(@frame_after("o"))
-  _ = @press("\x1b")
-  lines
-}
-
 test "a lot that's shipped to the last fish leaves the board, and stays in the report" {
   var desk = Desk.with_coho(20)
   _ = desk.press("xElk River\t400\rw30\r")
@@ -1024,7 +938,7 @@ test "all of a cohort is shipped, and its tank can be retired straight away" {
 // Returns the last line of the whole ledger's history, without its date.
 fn Desk.last_entry(edit self) -> Text {
   @session.resize((140, 24))
-  lines = report_lines(@frame_after("a"))
+  lines = dialog_lines(@frame_after("a"))
   _ = @press("\x1b")
   lines[lines.size - 1].trim_prefix("{@today} ")
 }
@@ -1215,8 +1129,8 @@ test "the report opens with the selected cohort's lot in view, and its total in 
 test "the report scrolls away from the lot that it opened at" {
   var desk = Desk.with_fry()
   _ = desk.press("/a 30\r")
-  expect report_lines(desk.frame_after("o\x1b[A\x1b[A"))[0].starts_with("A 29: ")
-  expect report_lines(desk.frame_after("\x1b[H"))[0].starts_with("A 1: ")
+  expect dialog_lines(desk.frame_after("o\x1b[A\x1b[A"))[0].starts_with("A 29: ")
+  expect dialog_lines(desk.frame_after("\x1b[H"))[0].starts_with("A 1: ")
   expect desk.press("\x1b[F").contains("1,000,000,004 live")
 }
 
@@ -1499,13 +1413,6 @@ fn expected_report(books: Model) -> List<Text> {
   if lines.is_empty() { ["There are no lots yet."] } else { lines }
 }
 
-// Types the keys, and then leaves any dialog that a refusal has kept open.
-fn Desk.enter(edit self, keys: Str) -> Text {
-  screen = @press(keys)
-  if @state.dialog is not none { _ = @press("\x1b") }
-  screen
-}
-
 fn expect_board_follows_model(chores: [Chore]) {
   var desk = Desk.new(), books = Model {}, earlier = List<Model>()
   for chore in opening.map(step => Chore.enter(step)) + chores + [:restart] {
@@ -1702,14 +1609,6 @@ test "whatever is typed for a move's tank, Enter reloads a board exactly when it
   if not is_outdated and before.contains("Nothing matches.") { expect after == before }
 }
 
-// Returns the heading of the selected row's details, without a cohort's family.
-fn Desk.selection(edit self) -> Text {
-  below = @press("")
-    .lines()[2..]
-    .first_where(line => line.starts_with("Tank ") or line.starts_with("Cohort "))
-  (below else panic("nothing is selected")).cut(',').0.trim()
-}
-
 test "a reload keeps the selection on its tank or cohort, however the file was rewritten" (
   order: [u8; 4],
   extra: Steps,
@@ -1746,13 +1645,6 @@ test "a reload selects the tank of a cohort that has left the board, whatever ha
   books = first.take_steps([:ship_all(name, truck)] + steps, seen)
   expect second.press("/{name}\rl\r").contains("the file had changed")
   second.expect_selection_to_follow(name, seen, books)
-}
-
-// Coho is selected, and is alone in T1. T2 is empty.
-fn Desk.beside_an_empty_tank() -> Desk {
-  var desk = Desk.new()
-  _ = desk.press("tT2\t1000\t40\rtT1\t1000\t40\rnCoho\t1000\t2\r")
-  desk
 }
 
 test "a cohort that leaves the board leaves its own tank selected" {
