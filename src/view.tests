@@ -485,7 +485,7 @@ test "a cohort is graded into size classes" {
 }
 
 test "grading out the small fish needs the weight of the rest, so their tank isn't overfilled" {
-  var desk = Desk.ready_to_grade()
+  var desk = Desk.stocked("Coho", t1_liters: 250)
   saved = copy Fs.files["ledger"]
   expect desk.press("sSmall\t500\t5\tT2\r").contains("Grams each of the rest: enter a weight")
   expect Fs.files["ledger"] == saved
@@ -498,7 +498,7 @@ test "grading out the small fish needs the weight of the rest, so their tank isn
 
 test "a child's blank weight is refused once another weight is new" {
   keys = each("Small\t500\t5\tT2\tLarge\t500", "Small\t400\t\tT2\t\t\t\t\t15")
-  var desk = Desk.ready_to_grade()
+  var desk = Desk.stocked("Coho", t1_liters: 250)
   desk.expect_refusal("s{keys}\r", "Grams each: enter a weight")
 }
 
@@ -509,13 +509,13 @@ test "a split's weights are taken as typed, and a blank is the parent's if none 
     ("Small\t500\t5\t\t\t\t\t\t10", "T1 1,000 7.5 /", "Coho 500 5.0 10 g"),
     ("Small\t500\t5\t\tLarge\t500\t15", "T1 1,000 10.0 /", "Large 500 7.5 15 g"),
   )
-  var desk = Desk.ready_to_grade()
+  var desk = Desk.stocked("Coho", t1_liters: 250)
   _ = desk.press("s{keys}\r")
   expect desk.board()[0].starts_with(tank) and desk.board()[1].starts_with(first_cohort)
 }
 
 test "the cursor goes to the first blank weight, even one that's scrolled out of sight" {
-  var desk = Desk.ready_to_grade()
+  var desk = Desk.stocked("Coho", t1_liters: 250)
   rows = List.filled_by(20, n => "class {n}\t50\t{if n == 1 { "" } else { "5" }}")
   screen = desk.press("s{rows.join("\t\t")}\r")
   expect screen.contains("Grams each: enter a weight") and screen.contains("class 1 ")
@@ -531,14 +531,14 @@ test "a blank weight shows the parent's only while it stands for that" {
 }
 
 test "a blank weight isn't refused by a weight or a count that's out of date" {
-  var first = Desk.ready_to_grade(), second = Desk.new()
+  var first = Desk.stocked("Coho", t1_liters: 250), second = Desk.new()
   _ = first.press(each("w5\r", "l500\r"))
   second.expect_refusal("/coho\rsSmall\t500\t5\r", "the file had changed")
   expect second.press("sSmall\t500\t5\r").contains("Split from Coho")
 }
 
 test "an older file's split keeps the weight that was guessed for the rest" {
-  _ = Desk.ready_to_grade()
+  _ = Desk.stocked("Coho", t1_liters: 250)
   Fs.files["ledger"].extend(
     `{"date":"2027-01-07","action":{"split":{"cohort":"Coho","children":[{"label":"Small",`
       + `"count":500,"grams":5.000,"tank":"T2"}],"rest_grams":10.000}}}`
@@ -1648,7 +1648,7 @@ test "a reload selects the tank of a cohort that has left the board, whatever ha
 }
 
 test "a cohort that leaves the board leaves its own tank selected" {
-  var desk = Desk.beside_an_empty_tank()
+  var desk = Desk.stocked("Coho", grams: 2)
   _ = desk.press(
     each("xElk River\tall\r", "xElk River\t1000\r", "l1000\r", "sAll\t1000\t\tT2\r", "uyes\r")
   )
@@ -1658,17 +1658,17 @@ test "a cohort that leaves the board leaves its own tank selected" {
 test "after the last truck, n and r act on the tank that was emptied" {
   (keys, done) =
     each(("nChum\t5\t1\r", "Stocked Chum (5 at 1 g) in T1"), ("ryes\r", "Retired tank T1"))
-  expect Desk.beside_an_empty_tank().press("xElk River\tall\r{keys}").contains(done)
+  expect Desk.stocked("Coho", grams: 2).press("xElk River\tall\r{keys}").contains(done)
 }
 
 test "after the last truck, the tank is selected even if it holds another cohort" {
-  var desk = Desk.beside_an_empty_tank()
+  var desk = Desk.stocked("Coho", grams: 2)
   _ = desk.press("nSteelhead\t10\t1\r/coho\rxElk River\tall\r")
   expect desk.selection() == "Tank T1"
 }
 
 test "if a cohort's tank has gone too, the selection keeps its place" {
-  var first = Desk.beside_an_empty_tank()
+  var first = Desk.stocked("Coho", grams: 2)
   _ = first.press("tT3\t1000\t40\rtT4\t1000\t40\r")
   var second = Desk.new()
   _ = first.press("/coho\rxElk River\tall\r/t1\rryes\r")

@@ -22,33 +22,21 @@ pub fn Desk.new() -> Desk {
   }
 }
 
-// T1 and T2 may each hold 40 kg. T1 has A, with 1,000 fish of 10 g, which is selected.
-pub fn Desk.stocked() -> Desk {
+// T1 has the cohort, with 1,000 fish, which is selected. T2 is empty, and has 1,000 L. Both have a
+// limit of 40 g/L, so 1,000 L may hold 40 kg.
+pub fn Desk.stocked(
+  cohort: Str = "A",
+  grams: Int = 10,
+  t1_liters: Int = 1000,
+  has_t2: Bool = true,
+) -> Desk {
   var desk = Desk.new()
-  _ = desk.press("tT2\t1000\t40\rtT1\t1000\t40\rnA\t1000\t10\r")
+  if has_t2 { _ = desk.press("tT2\t1000\t40\r") }
+  _ = desk.press("tT1\t{t1_liters}\t40\rn{cohort}\t1000\t{grams}\r")
   desk
 }
 
-// T1 may hold 40 kg. It has Coho, with 1,000 fish, which is selected.
-pub fn Desk.with_coho(grams: Int) -> Desk {
-  var desk = Desk.new()
-  _ = desk.press("tT1\t1000\t40\rnCoho\t1000\t{grams}\r")
-  desk
-}
-
-// T1 may hold 10 kg, and is filled by Coho, with 1,000 fish of 10 g. That's selected. T2 is empty.
-pub fn Desk.ready_to_grade() -> Desk {
-  var desk = Desk.new()
-  _ = desk.press("tT2\t1000\t40\rtT1\t250\t40\rnCoho\t1000\t10\r")
-  desk
-}
-
-// Coho is selected, and is alone in T1. T2 is empty.
-pub fn Desk.beside_an_empty_tank() -> Desk {
-  var desk = Desk.new()
-  _ = desk.press("tT2\t1000\t40\rtT1\t1000\t40\rnCoho\t1000\t2\r")
-  desk
-}
+pub fn Desk.with_coho(grams: Int) -> Desk { Desk.stocked("Coho", grams, has_t2: false) }
 
 // Types the keys, and returns the text on the screen.
 pub fn Desk.press(edit self, keys: Str) -> Text { @frame_after(keys).text() }
