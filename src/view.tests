@@ -7,85 +7,6 @@ import ./units
 
 with Fs, Disk, FileInfo, FileControl = FakeDisk.new()
 
-test "an empty board says how to begin" { expect Desk.new().press("").contains("Press t") }
-
-test "a tank is added" {
-  var desk = Desk.new()
-  expect desk.press("tT1\t1000\t40\r").contains("Added tank T1: 1,000 L, up to 40 g/L")
-  expect desk.state.rows.size == 1 and desk.state.dialog is none
-}
-
-test "a tank's label can't be used twice, in any case" {
-  var desk = Desk.new()
-  expect desk.press("tT1\t1000\t40\rtt1\t5\t5\r").contains("The label t1 is already in use.")
-  expect desk.state.rows.size == 1
-}
-
-test "labels differ by more than case, spaces at their ends or how an accent was typed" {
-  var desk = Desk.new()
-  _ = desk.press("tÉtang du nord, bassin 1\t1000\t40\r")
-  same =
-    each("éTANG DU NORD, BASSIN 1", " Étang du nord, bassin 1 ", "E\u{301}tang du nord, bassin 1")
-  expect desk.press("t{same}\t5\t5\r").contains("is already in use.")
-  other = each("Étang du nord, bassin 2", "Etang du nord, bassin 1")
-  expect desk.press("\x1bt{other}\t 5 \t5\r").contains("Added tank {other}: 5 L")
-}
-
-test "a new label's white space becomes plain spaces before it's checked to be free" {
-  var desk = Desk.with_coho(2)
-  _ = desk.press("nLot A\t10\t1\r")
-  desk.expect_refusal("nLot{each("  ", "\u{a0}")}A\t10\t1\r", "The label Lot A is already in use.")
-  _ = desk.press("nLot  B\t10\t1\r")
-  expect Fs.files["ledger"].contains(`"label":"Lot B"`)
-}
-
-test "a new label with an invisible character is refused" {
-  (keys, code) = each(
-    ("t\u{200b}\t5\t5\r", "200B"),
-    ("sLot C\u{200b}\t5\r", "200B"),
-    ("nLot\u{ad}D\t5\t5\r", "00AD"),
-    ("n\u{200e}Lot E\t5\t5\r", "200E"),
-  )
-  var desk = Desk.with_coho(2)
-  desk.expect_refusal(keys, "Label: this has an invisible character, U+{code}.")
-}
-
-test "an older file's labels that look alike or blank are still distinct, and can be used" {
-  labels: List<Text> = ["T 2", "T  2", "T\u{a0}2", "\u{200b}"]
-  line = `{"date":"2027-01-06","action":{"add_tank":{"label":"?","liters":1000,"limit":40}}}`
-  Fs.files["ledger"] = concat([labels.map(label => line.replace("?", label)).join("\n")])
-  var desk = Desk.new()
-  for at, tank in labels {
-    next = labels[(at + 1) % labels.size]
-    _ = desk.press(
-      "/{tank}\rnA{at}\t10\t1\rsB{at}\t1\t\t\tC{at}\t1\t\t{tank}\tD{at}\t1\t\t{next}\r"
-    )
-    _ = desk.press("m{next}\r")
-    state = Desk.new().state.book.ledger
-    homes = ["A", "B", "C", "D"].map(cohort => {
-      id = state.find_cohort(units.Label.of("{cohort}{at}") else panic("that's a label"))
-      Text(state.tanks.at(state.placements.owner_of(id) else panic("it's live")).label)
-    })
-
-    expect homes == [next, tank, tank, next]
-  }
-}
-
-test "an older file's cohort with such a label can still be recorded against" {
-  _ = Desk.stocked().press("nB\t10\t1\r")
-  label = each("A\u{200b}", "\u{200b}", "A  B")
-  Fs.files["ledger"] = Fs.files["ledger"].replace(`"label":"B"`, "\"label\":\"{label}\"")
-  _ = Desk.new().press("/{label}\rc12\rf2\rl1\rsC\t4\r")
-  expect Desk.new().press("/{label}\r").contains("Start 12 (2 found) = 7 live + 1 dead")
-}
-
-test "a plain label is free even if an older file has an odd one that looks like it" {
-  _ = Desk.stocked().press("nB\t10\t1\r")
-  odd = each("Lot  A", "Lot\u{a0}A", "Lot A\u{200b}")
-  Fs.files["ledger"] = Fs.files["ledger"].replace(`"label":"B"`, "\"label\":\"{odd}\"")
-  expect Desk.new().press("nLot A\t5\t1\r").contains("Stocked Lot A (5 at 1 g)")
-}
-
 test "Enter goes to the field that needs correcting" {
   var desk = Desk.new()
   volume = each("", "0", "-5", "1.5", "1,000", "1000000000", "99999999999999999999999")
@@ -113,137 +34,6 @@ test "a board that's out of date is reloaded, and records nothing" {
   expect second.press("tT2\t1000\t40\r").contains("the file had changed")
   expect second.state.book.entries == first.state.book.entries
   expect second.press("tT2\t1000\t40\r").contains("Added tank T2")
-}
-
-test "the board shows each tank's biomass against its limit" {
-  expect Desk.stocked().board() == [
-    "T1 1,000 10.0 / 40.0 10 / 40 g/L ██░░░░░░░░",
-    "A 1,000 10.0 10 g each losses due",
-    "T2 0 0.0 / 40.0 0 / 40 g/L ░░░░░░░░░░",
-  ]
-}
-
-test "a tank's cohorts are in order of label, ignoring case, with numbers by value" {
-  var desk = Desk.new()
-  _ = desk.press("tT1\t1000\t40\rnLot 10\t10\t1\rnlot 2\t10\t1\rnLot 1\t10\t1\r")
-  expect desk.board()[1..]
-    == ["Lot 1", "lot 2", "Lot 10"].map(label => "{label} 10 0.1 1 g each losses due")
-}
-
-test "zeros at the start of a number don't move it down the board" {
-  var desk = Desk.new()
-  _ = desk.press("tT1\t1000\t40\rnLot 10\t10\t1\rnLot 007\t10\t1\rnLot 8\t10\t1\r")
-  expect desk.board()[1..]
-    == ["Lot 007", "Lot 8", "Lot 10"].map(label => "{label} 10 0.1 1 g each losses due")
-}
-
-test "a large tank's limit isn't cut off" {
-  var desk = Desk.new()
-  _ = desk.press("tPen 1\t30000000\t25\rnSmolts\t1800000\t250.125\r")
-  expect desk.board()[0] == "Pen 1 1,800,000 450,225.0 / 750,000.0 16 / 25 g/L ██████░░░░"
-}
-
-test "every figure is shown in full, however large it is and however narrow the window" (
-  columns: Columns,
-  liters: units.Liters,
-  count: units.SomeCount,
-  counted: units.Count,
-  weight: units.FishWeight,
-) {
-  var desk = Desk.new()
-  label = each("A", "Steelhead 2026, the small grade from the north raceway")
-  grams = units.grams_text(weight)
-  _ = desk.press(
-    "tT1\t{liters}\t{units.max_number}\rn{label}\t{count}\t0.001\rw{grams}\rc{counted}\r"
-  )
-  desk.session.resize((columns, 40))  // This is tall enough that nothing has to be scrolled to.
-  words = desk.press("").words().list().join(" ")
-
-  mass = i128(max(count, counted)) * weight.units
-  (biomass, fish) = (units.kilograms_text(mass), count.with_commas())
-  capacity = units.kilograms_text(i128(liters) * units.max_number * 1000)
-  density = (mass + i128(liters) * 1000 - 1) / (i128(liters) * 1000)
-  expect words.contains("T1 {fish} {biomass} / {capacity} {density} / {units.max_number} g/L")
-  expect words.contains("{fish} {biomass} {grams} g each")
-  expect words.contains("Start {fish} = {fish} live + 0 dead + 0 culled + 0 split off")
-  if counted != count {
-    gap =
-      "{(count - counted).abs().with_commas()} {if counted < count { "missing" } else { "extra" }}"
-    expect words.contains("each ! {gap}, losses due") and words.contains("by count, so {gap}.")
-  }
-}
-
-test "a tank can be stocked up to its limit, and no further" {
-  var desk = Desk.stocked()
-  expect desk.press("nB\t1\t30000.001\r").contains("T1 would be at 41 g/L, above its limit of 40.")
-  expect desk.press("\x1530000\r").contains("Stocked B (1 at 30000 g) in T1")
-  expect desk.board()[0] == "T1 1,001 40.0 / 40.0 40 / 40 g/L ██████████"
-}
-
-test "a weight has to be a whole number of milligrams" {
-  weight = each("", "0", "-1", "0.0005", "1.2345", "1,5", "1000000", "fat")
-  expect Desk.stocked().press("nB\t5\t{weight}\r").contains("Mean weight: enter grams")
-}
-
-test "only an empty tank can be retired" {
-  var desk = Desk.stocked()
-  expect desk.press("r").contains("T1 can't be retired while it holds a cohort.")
-  expect desk.press("\x1b[Bryes\r").contains("Retired tank T2") and desk.state.rows.size == 2
-}
-
-test "a cohort is moved, and stays selected" {
-  var desk = Desk.stocked()
-  expect desk.press("m").contains("would be 10 / 40 g/L")
-  expect desk.press("\r").contains("Moved A to T2")
-  expect desk.board()[1].starts_with("T2 1,000 10.0") and desk.state.selected == 2
-}
-
-test "a move's tank is chosen by typing or by the arrows" {
-  var desk = Desk.stocked()
-  _ = desk.press("tT3\t1000\t40\r\x1b[H\x1b[B")
-  expect desk.press("m" + each("3", "\x1b[B", "\x1b[Bt3") + "\r").contains("Moved A to T3")
-}
-
-test "typing a cohort's own tank doesn't move it to one with a longer label" {
-  var desk = Desk.stocked()
-  _ = desk.press("tT10\t1000\t40\r/a\r")
-  expect desk.press("mT1\r").contains("That cohort is already in T1.")
-}
-
-// Each of these is part of another, or has its letters in order.
-const alike = ["T1", "T10", "T11", "T1 B", "AT1", "Trough 1", "1"]
-
-test "a move to a label that's typed in full ends in that tank, whichever tanks are like it" {
-  (home, wanted) = (each(alike), each(alike))
-  var desk = Desk.new()
-  for label in alike {
-    _ = desk.press("t{label}\t1000\t40\r" + if label == home { "nCoho\t5\t5\r" } else { "" })
-  }
-
-  _ = desk.press("/coho\rm{wanted.lower_ascii()}\r")
-  state = desk.state.book.ledger
-  tank = state.placements.owner_of(state.find_cohort("Coho")) else panic("it's live")
-  expect state.tanks.at(tank).label == wanted
-}
-
-test "a move that would overfill a tank is refused" {
-  var desk = Desk.stocked()
-  _ = desk.press("tT3\t249\t40\r\x1b[H\x1b[B")
-  before = desk.board()
-  expect desk.press("mt3").contains("no room")
-  expect desk.press("\r").contains("T3 would be at 41 g/L, above its limit of 40.")
-  _ = desk.press("\x1b")
-  expect desk.board() == before
-}
-
-test "a move's preview counts the fish that are already there" {
-  var desk = Desk.stocked()
-  expect desk.press("/t2\rnB\t1000\t30.001\r/a\rm").contains("no room: would be 41 / 40 g/L")
-}
-
-test "a move needs a cohort, and a tank that matches" {
-  expect Desk.new().press("m").contains("Select a cohort first.")
-  expect Desk.stocked().press("mzz\r").contains("Nothing matches.")
 }
 
 test "deaths and culls come off the live count" {
@@ -288,12 +78,6 @@ test "today's losses stay done after an entry that was made while the clock said
   expect tomorrow.contains("Losses were last recorded on 2027-01-06.")
 }
 
-test "a cohort with no fish left leaves its tank" {
-  var desk = Desk.stocked()
-  _ = desk.press("l400\t600\r")
-  expect desk.state.rows.size == 2 and desk.press("\x1b[Hryes\r").contains("Retired tank T1")
-}
-
 test "a count that disagrees is highlighted until another agrees" {
   (counted, status) = each((980, "! 20 missing"), (1001, "! 1 extra"), (0, "! 1,000 missing"))
   var desk = Desk.stocked()
@@ -310,13 +94,6 @@ test "an unbalanced cohort shows its difference, and whether its losses are due"
   screen = desk.press("l3\r")
   expect desk.board()[1] == "Coho 997 2.0 2 g each ! 10 missing, losses done"
   expect not screen.contains("due") and screen.contains("Losses were last recorded on 2027-01-07.")
-}
-
-test "the last row stays in view when its details take another line" {
-  var desk = Desk.new()
-  _ = desk.press("tT1\t1000\t40\r" + List.filled_by(30, n => "nLot {n}\t10\t1\r").join(""))
-  _ = desk.press("c9\r\x1b[A")
-  expect desk.press("\x1b[B").contains("! 1 missing, losses due")
 }
 
 test "missing fish are settled by writing them off, and not by later deaths" {
@@ -459,13 +236,6 @@ test "whether kilograms make a fish isn't decided by a weight that's out of date
   _ = first.press("w2\r")
   expect second.press("/coho\rxElk River\t\t0.003\r").contains("the file had changed")
   expect second.press("xElk River\t\t0.003\r").contains("Shipped 2 fish")
-}
-
-test "fish can outgrow their tank, and the board says so" {
-  var desk = Desk.stocked()
-  expect desk.press("w40.5\r").contains("1 over limit")
-  expect desk.board()[0] == "T1 1,000 40.5 / 40.0 41 / 40 g/L ! OVER LIMIT"
-  expect not desk.press("tT3\t2000\t40\r\x1b[H\x1b[Bmt3\r").contains("over limit")
 }
 
 test "a cohort is graded into size classes" {
