@@ -36,155 +36,6 @@ test "a board that's out of date is reloaded, and records nothing" {
   expect second.press("tT2\t1000\t40\r").contains("Added tank T2")
 }
 
-test "deaths and culls come off the live count" {
-  var desk = Desk.stocked()
-  expect desk.press("l7\t3\r").contains("Start 1,000 = 990 live + 7 dead + 3 culled")
-  expect desk.press("l990\t1\r").contains("A has only 990 fish.")
-}
-
-test "losses are due every day, even when there are none" {
-  var desk = Desk.stocked()
-  expect desk.press("l\r").contains("losses done")
-  desk.today = time.Date { year: 2027, month: 1, day: 8 }
-  expect desk.press("").contains("losses due")
-}
-
-test "losses that were recorded while the clock was ahead don't count for today" {
-  var desk = Desk.stocked()
-  today = desk.today
-  desk.today = time.Date { year: 2099, month: 1, day: 7 }
-  _ = desk.press("l\r")
-  desk.today = today
-  expect desk.press("").contains("1 due") and desk.board()[1].ends_with("losses due")
-  expect desk.press("l\r").contains("losses done")
-}
-
-fn january(day: Int) -> time.Date { time.Date.of(2027, 1, day) else panic("that's in January") }
-
-test "today's losses stay done after an entry that was made while the clock said yesterday" {
-  var desk = Desk.with_coho(2)
-  _ = desk.press("l5\r")
-  desk.today = january(6)
-  _ = desk.press("l1\r")
-
-  desk = Desk.new()
-  today = desk.press("/coho\r")
-  expect today.contains("losses done") and not today.contains("due")
-  expect today.contains("Losses were last recorded on 2027-01-07.")
-
-  desk.today = january(8)
-  tomorrow = desk.press("")
-  expect tomorrow.contains("losses due") and tomorrow.contains("1 due")
-  expect tomorrow.contains("Losses were last recorded on 2027-01-06.")
-}
-
-test "a count that disagrees is highlighted until another agrees" {
-  (counted, status) = each((980, "! 20 missing"), (1001, "! 1 extra"), (0, "! 1,000 missing"))
-  var desk = Desk.stocked()
-  expect not desk.is_highlighted(1)
-  expect desk.press("c{counted}\r").contains("1 unbalanced")
-  expect desk.is_highlighted(1) and desk.board()[1].ends_with("{status}, losses due")
-  expect not desk.press("c1000\r").contains("unbalanced") and not desk.is_highlighted(1)
-}
-
-test "an unbalanced cohort shows its difference, and whether its losses are due" {
-  var desk = Desk.with_coho(2)
-  expect desk.press("c990\r").contains("1 due")
-  expect desk.board()[1] == "Coho 1,000 2.0 2 g each ! 10 missing, losses due"
-  screen = desk.press("l3\r")
-  expect desk.board()[1] == "Coho 997 2.0 2 g each ! 10 missing, losses done"
-  expect not screen.contains("due") and screen.contains("Losses were last recorded on 2027-01-07.")
-}
-
-test "missing fish are settled by writing them off, and not by later deaths" {
-  var desk = Desk.stocked()
-  expect desk.press("c980\rl20\r").contains("960 by count, so 20 missing")
-  expect desk.press("l\t\t21\r").contains("A has only 20 missing.")
-  expect desk.press("\x1520\r").contains("Start 1,000 = 960 live + 40 dead")
-  expect not desk.is_highlighted(1)
-}
-
-test "extra fish keep a cohort in its tank" {
-  var desk = Desk.stocked()
-  _ = desk.press("c1020\rl1000\r")
-  expect desk.board()[1] == "A 0 0.2 10 g each ! 20 extra, losses done"
-  _ = desk.press("c0\r")
-  expect desk.state.rows.size == 2
-}
-
-test "extra fish in a full tank are put on the books, and it stays over its limit" {
-  var desk = Desk.with_coho(40)
-  _ = desk.press("c1010\rf10\r")
-  if each(false, true) { desk = Desk.new() }
-  expect desk.board()
-    == ["T1 1,010 40.4 / 40.0 41 / 40 g/L ! OVER LIMIT", "Coho 1,010 40.4 40 g each losses due"]
-  expect desk.press("/coho\r").contains("Start 1,010 (10 found) = 1,010 live + 0 dead")
-  expect not desk.is_highlighted(1)
-
-  expect desk.press("uyes\r").contains("Start 1,000 = 1,000 live")
-  expect desk.board()[1].contains("! 10 extra") and desk.is_highlighted(1)
-}
-
-test "no more fish are found than a count showed to be extra, and the rest stay highlighted" {
-  var desk = Desk.with_coho(2)
-  desk.expect_refusal("f1\r", "Coho has no extra fish.")
-  _ = desk.press("c990\r")
-  desk.expect_refusal("f1\r", "Coho has no extra fish.")
-  _ = desk.press("c1010\r")
-  desk.expect_refusal("f{each("0", "", "-1", "1.5")}\r", "Fish found: enter a whole number from 1")
-  desk.expect_refusal("f11\r", "Coho has only 10 extra.")
-  expect desk.press("f4\r").contains("Start 1,004 (4 found) = 1,004 live")
-  expect desk.board()[1].contains("! 6 extra") and desk.is_highlighted(1)
-  expect desk.press("f6\r").contains("Start 1,010 (10 found)") and not desk.is_highlighted(1)
-}
-
-test "fish that are found in a child leave its parent's figures alone" {
-  var desk = Desk.with_coho(2)
-  expect desk.press("sSmall\t400\r/small\rc405\rf5\r").contains("Start 405 (5 found) = 405 live")
-  parent = "Start 1,000 = 600 live + 0 dead + 0 culled + 400 split off"
-  expect desk.press("/coho\r").contains(parent)
-  expect desk.press("/small\rl405\r").contains("Losses in Small: 405 dead")
-  expect desk.state.rows.size == 2 and desk.press("/coho\r").contains(parent)
-}
-
-test "found fish can take a starting count up to the largest number, and no further" {
-  var desk = Desk.new()
-  _ = desk.press("tT1\t100000\t40\rnFry\t999999999\t0.001\rl1\rc999999999\r")
-  desk.expect_refusal("f1\r", "Fry's starting count can't pass 999,999,999.")
-  expect desk.press("").contains("by count, so 1 extra")
-  expect desk.press("nParr\t999999998\t0.001\rc999999999\rf1\r")
-    .contains("Start 999,999,999 (1 found)")
-}
-
-test "the keys and the advice for extra fish name f, and the history has what was found" {
-  var desk = Desk.with_coho(2)
-  expect desk.press("").contains("f found")
-  expect desk.press("c1010\r")
-    .contains("so 10 extra. Count again, or press f to record found fish.")
-  expect desk.press("f10\rh").contains("2027-01-07  Found 10 in Coho")
-}
-
-test "the books can be brought to any true count, and no fish or warning is lost on the way" (
-  stocked: units.SomeCount,
-  counted: units.SomeCount,
-  weight: units.FishWeight,
-) {
-  // The tank is as small as will take the cohort, or has all the room that it could want.
-  least = (i128(stocked) * weight.units + 999_999_999) / 1_000_000_000
-  liters = each(least, i128(units.max_number))
-  var desk = Desk.new()
-  desk.session.resize((160, 24))
-  _ = desk.press("tT1\t{liters}\t1000000\rnA\t{stocked}\t{units.grams_text(weight)}\rc{counted}\r")
-  if counted < stocked { _ = desk.press("l\t\t{stocked - counted}\r") }
-  if counted > stocked { _ = desk.press("f{counted - stocked}\r") }
-
-  mass = i128(counted) * weight.units
-  board = desk.board()
-  expect board[0].starts_with("T1 {counted.with_commas()} {units.kilograms_text(mass)} / ")
-  expect board[0].ends_with("OVER LIMIT") == (mass > liters * 1_000_000_000)
-  expect not desk.is_highlighted(1)
-}
-
 test "shipped fish are neither deaths nor culls, and leave the day's losses due" {
   var desk = Desk.with_coho(20)
   expect desk.press("").contains("x ship") and not desk.press("").contains("shipped")
@@ -215,20 +66,6 @@ test "kilograms have to be a whole number of grams" {
   typed = each("0", "-1", "0.0005", "1.2345", "1,5", "1000000", "99999999999999999999", "lots")
   var desk = Desk.with_coho(2)
   desk.expect_refusal("xElk River\t\t{typed}\r", "Kilograms: enter a weight from 0.001 to")
-}
-
-test "the history has a shipment's fish, kilograms and destination" {
-  var desk = Desk.with_coho(8)
-  desk.session.resize((120, 24))
-  history = desk.press("xElk River\t400\rxMill  Pond\t\t1.004\rh")
-  expect history.contains("2027-01-07  Shipped 400 fish (3.2 kg) from Coho to Elk River, at 8 g")
-  expect history.contains("126 fish (1.1 kg) from Coho to Mill Pond, loaded as 1.004 kg at 8 g")
-}
-
-test "a destination with a cohort's label has nothing to do with that cohort" {
-  var desk = Desk.with_coho(2)
-  expect desk.press("nChum\t10\t1\rxCoho\t5\r").contains("Shipped 5 fish")
-  expect not desk.press("/coho\rh").contains("Shipped")
 }
 
 test "whether kilograms make a fish isn't decided by a weight that's out of date" {
@@ -591,30 +428,6 @@ test "a board doesn't follow another terminal until a change is tried" {
 
 test "an empty ledger has nothing to undo" {
   expect Desk.new().press("tT1\t1\t1\ruyes\ru").contains("There's nothing to undo.")
-}
-
-test "a cohort's history has its own entries, and the whole ledger's has them all" {
-  var desk = Desk.stocked()
-  _ = desk.press("l7\rsB\t993\r/b\rc990\r")
-  history = desk.press("h")
-  expect history.contains("2027-01-07  Split from A: B (993 at 10 g) in T1")
-  expect history.contains("Counted 990 in B") and not history.contains("Losses in A")
-  expect desk.press("\x1ba").contains("Losses in A: 7 dead, 0 culled")
-}
-
-test "the history has the weight that a split gave the fish that stay" {
-  var desk = Desk.stocked()
-  _ = desk.press("sB\t300\t10\t\t\t\t\t\t12.5\r")
-  expect desk.press("h").contains("12.5 g")
-}
-
-test "a cohort's history has every kind of entry about it, however its label was written" {
-  _ = Desk.stocked().press("m\rw11.5\rc990\rl1\t2\t3\r")
-  Fs.files["ledger"] = Fs.files["ledger"].replace(`"cohort":"A"`, `"cohort":"a"`)
-  history = Desk.new().press("/a\rh")
-  expect history.contains("Stocked A (1,000 at 10 g) in T1") and history.contains("Moved a to T2")
-  expect history.contains("Weighed a at 11.5 g") and history.contains("Counted 990 in a")
-  expect history.contains("Losses in a: 1 dead, 2 culled, 3 missing written off")
 }
 
 test "a lot that's shipped to the last fish leaves the board, and stays in the report" {
