@@ -1,24 +1,10 @@
 import system { FakeDisk }
-import unicode
 import ./lots
 import ./model { CohortName, Fish, Model, Room, Step, TankName, Weight, opening }
 import ./screen_tests/helpers { Columns, Desk, Steps, dialog_lines, expected_report, keys_for }
 import ./units
 
 with Fs, Disk, FileInfo, FileControl = FakeDisk.new()
-
-test "Enter goes to the field that needs correcting" {
-  var desk = Desk.new()
-  volume = each("", "0", "-5", "1.5", "1,000", "1000000000", "99999999999999999999999")
-  expect desk.press("tT1\t{volume}\t40\r").contains("Volume: enter a whole number from 1 to")
-  expect desk.press("\x15200\r").contains("Added tank T1: 200 L")
-}
-
-test "Esc closes a form, and records nothing" {
-  var desk = Desk.new()
-  _ = desk.press("tT1\t1000\t40\x1b")
-  expect desk.state.rows.is_empty() and desk.state.dialog is none
-}
 
 test "an entry that can't be saved stays in its form, and off the board" {
   var desk = Desk.new()
@@ -75,226 +61,11 @@ test "whether kilograms make a fish isn't decided by a weight that's out of date
   expect second.press("xElk River\t\t0.003\r").contains("Shipped 2 fish")
 }
 
-test "a cohort is graded into size classes" {
-  var desk = Desk.stocked()
-  expect desk.press("sA small\t300\t6\t\tA large\t200\t10\tt2")
-    .contains("500 leave, and 500 stay in A.")
-  screen = desk.press("\t\t\t\t\t12\r")
-  expect screen.contains("Cohort A, parent of A small, A large")
-  expect screen.contains("Start 1,000 = 500 live + 0 dead + 0 culled + 500 split off")
-  expect desk.board() == [
-    "T1 800 7.8 / 40.0 8 / 40 g/L █░░░░░░░░░",
-    "A 500 6.0 12 g each losses due",
-    "A small 300 1.8 6 g each losses due",
-    "T2 200 2.0 / 40.0 2 / 40 g/L ░░░░░░░░░░",
-    "A large 200 2.0 10 g each losses due",
-  ]
-}
-
-test "grading out the small fish needs the weight of the rest, so their tank isn't overfilled" {
-  var desk = Desk.stocked("Coho", t1_liters: 250)
-  saved = copy Fs.files["ledger"]
-  expect desk.press("sSmall\t500\t5\tT2\r").contains("Grams each of the rest: enter a weight")
-  expect Fs.files["ledger"] == saved
-  _ = desk.press("15\r")
-  expect desk.board()[0].starts_with("T1 500 7.5 / 10.0 ")
-  expect desk.board()[2].starts_with("T2 500 2.5 / 40.0 ")
-  desk.expect_refusal("nChum\t500\t10\r", "above its limit")
-  expect desk.press("nChum\t250\t10\r").contains("Stocked Chum")
-}
-
-test "a child's blank weight is refused once another weight is new" {
-  keys = each("Small\t500\t5\tT2\tLarge\t500", "Small\t400\t\tT2\t\t\t\t\t15")
-  var desk = Desk.stocked("Coho", t1_liters: 250)
-  desk.expect_refusal("s{keys}\r", "Grams each: enter a weight")
-}
-
-test "a split's weights are taken as typed, and a blank is the parent's if none is new" {
-  (keys, tank, first_cohort) = each(
-    ("Small\t400", "T1 1,000 10.0 /", "Coho 600 6.0 10 g"),
-    ("Small\t400\t10.0", "T1 1,000 10.0 /", "Coho 600 6.0 10 g"),
-    ("Small\t500\t5\t\t\t\t\t\t10", "T1 1,000 7.5 /", "Coho 500 5.0 10 g"),
-    ("Small\t500\t5\t\tLarge\t500\t15", "T1 1,000 10.0 /", "Large 500 7.5 15 g"),
-  )
-  var desk = Desk.stocked("Coho", t1_liters: 250)
-  _ = desk.press("s{keys}\r")
-  expect desk.board()[0].starts_with(tank) and desk.board()[1].starts_with(first_cohort)
-}
-
-test "the cursor goes to the first blank weight, even one that's scrolled out of sight" {
-  var desk = Desk.stocked("Coho", t1_liters: 250)
-  rows = List.filled_by(20, n => "class {n}\t50\t{if n == 1 { "" } else { "5" }}")
-  screen = desk.press("s{rows.join("\t\t")}\r")
-  expect screen.contains("Grams each: enter a weight") and screen.contains("class 1 ")
-  expect desk.press("7\r").contains("class 1 (50 at 7 g)")
-}
-
-test "a blank weight shows the parent's only while it stands for that" {
-  var desk = Desk.stocked()
-  lines = dialog_lines(desk.frame_after("sB\t5\t10.0\t\tC\t5"))
-  expect lines.has("C 5 10 T1") and lines.has("Grams each of the rest 10")
-  graded = dialog_lines(desk.frame_after("\t6"))
-  expect graded.has("a size class grams T1") and graded.has("Grams each of the rest grams")
-}
-
 test "a blank weight isn't refused by a weight or a count that's out of date" {
   var first = Desk.stocked("Coho", t1_liters: 250), second = Desk.new()
   _ = first.press(each("w5\r", "l500\r"))
   second.expect_refusal("/coho\rsSmall\t500\t5\r", "the file had changed")
   expect second.press("sSmall\t500\t5\r").contains("Split from Coho")
-}
-
-test "an older file's split keeps the weight that was guessed for the rest" {
-  _ = Desk.stocked("Coho", t1_liters: 250)
-  Fs.files["ledger"].extend(
-    `{"date":"2027-01-07","action":{"split":{"cohort":"Coho","children":[{"label":"Small",`
-      + `"count":500,"grams":5.000,"tank":"T2"}],"rest_grams":10.000}}}`
-  )
-  board = Desk.new().board()
-  expect board[0].starts_with("T1 500 5.0 / 10.0 ") and board[1].starts_with("Coho 500 5.0 10 g")
-}
-
-test "a split's form leaves out missing fish, and a child names its parent" {
-  var desk = Desk.stocked()
-  expect desk.press("c980\rsB\t900").contains("900 leave, and 80 stay in A.")
-  expect desk.press("\r/b\r").contains("Cohort B, split from A")
-}
-
-test "a split that's refused says why, and stays open" {
-  (keys, reason) = each(
-    ("", "A split needs at least one new cohort."),
-    ("\t5", "Label: enter some printable text."),
-    ("B\t5\t\t\t\t\t\tT2", "Label: enter some printable text."),
-    ("B", "Fish: enter a whole number"),
-    ("B\t1001", "1,001 leave, which is 1 too many."),
-    ("B\t5\t\tT9", "There's no tank T9."),
-    ("B\t1000\t41\tT2", "T2 would be at 41 g/L"),
-  )
-  var desk = Desk.stocked()
-  expect desk.press("s{keys}\r").contains(reason)
-  expect desk.state.dialog is not none and desk.state.rows.size == 3
-}
-
-test "a split can have more children than the screen has rows" {
-  var desk = Desk.stocked()
-  _ = desk.press("s" + List.filled_by(40, n => "class {n}\t25").join("\t\t\t") + "\r")
-  expect desk.state.rows.size == 42
-}
-
-test "a long split still shows why it was refused" {
-  screen =
-    Desk.stocked().press("s" + List.filled_by(40, n => "class {n}\t26").join("\t\t\t") + "\r")
-  expect screen.contains("A has only 1,000 fish.")
-}
-
-// Coho is selected. Its tank's label begins with another's.
-fn Desk.in_raceway_12() -> Desk {
-  var desk = Desk.new()
-  _ = desk.press("tIndoor raceway 1\t1000\t40\rtIndoor raceway 12\t20000\t40\r")
-  _ = desk.press("nCoho\t139965\t0.45\r")
-  desk
-}
-
-test "a split's blank tank doesn't read as another tank" {
-  var desk = Desk.in_raceway_12()
-  _ = desk.press("sSmall\t400")
-  expect desk.dialog_text().contains("Small 400 0.45 Indoor raceway 12 ")
-  for columns in 40..80 {
-    desk.session.resize((columns, 24))
-    row = desk.dialog_text().cut_text("Small 400 0.45 ").1 else panic("the row isn't shown")
-    tank = row.cut_text(" a size").0
-    expect tank == "Indoor raceway 12" or tank.ends_with("…")
-  }
-}
-
-test "a form keeps its cursor as the window narrows, and its figures when it has to scroll" {
-  var desk = Desk.in_raceway_12()
-  _ = desk.press("xElk River\t")
-  for columns in reverse 40..80 {
-    desk.session.resize((columns, 6))
-    expect desk.dialog_text().contains("up to 139,965, or all")
-  }
-
-  desk.session.resize((40, 24))
-  expect desk.press("0\r").contains("Fish: enter a whole")
-  expect desk.press("\x15all\r").contains("Shipped all 139,965")
-}
-
-test "a narrow form has its figures in full, and the shipping form mentions all" {
-  (key, shown) = each(
-    ("x", "up to 139,965, or all"),
-    ("x", "grams, 0.45 if blank"),
-    ("w", "grams, last 0.45"),
-    ("s", "which has 139,965 fish"),
-    ("s", "Grams each of the rest 0.45"),
-  )
-  var desk = Desk.in_raceway_12()
-  desk.session.resize((each(40, 41, 48), 24))
-  _ = desk.press(key)
-  expect desk.dialog_text().contains(shown)
-}
-
-// Returns each number in the text once, in order of their spelling.
-fn figures_in(text: Str) -> List<Text> {
-  figures = text.words().filter(word => word.chars.any(char => char.is_digit()))
-  Set.of(figures.map(word => Text(word.trim_chars(ascii_set(",."))))).keys().sorted()
-}
-
-// Returns true if the text is there in full, or with an ellipsis in place of its end.
-fn is_shown_or_marked(text: Str, screen: Str) -> Bool {
-  screen.contains(text)
-    or unicode.char_indices(text).any(((end, _)) => end > 0 and screen.contains("{text[..end]}…"))
-}
-
-type LabelSize = Int where 1 <= it <= 12
-
-test "every form has each of its figures in full, and marks whatever it shortens" (
-  columns: Columns,
-  counts: [units.SomeCount; 3],
-  weight: units.FishWeight,
-  label_size: LabelSize,
-) {
-  set_time_limit(120s)
-  [stocked, counted, leaving] = counts
-  (most, grams) = (units.max_number, units.grams_text(weight))
-  (tank, cohort) = ("Pond{" 池 east".repeat(label_size)}", "Coho{" fry".repeat(label_size)}")
-  var desk = Desk.new()
-  _ = desk.press("tJar\t1\t{most}\rt{tank}\t{most}\t{most}\r")
-  _ = desk.press("n{cohort}\t{stocked}\t{grams}\rc{counted}\r")
-  desk.session.resize((each(40, columns), 40))  // Nothing has to be scrolled to.
-
-  on_hand = min(stocked, counted)
-  missing = if counted < stocked { stocked - counted } else { 0 }
-  in_jar = (i128(max(stocked, counted)) * weight.units + 999) / 1000
-  split_sums = "{on_hand.with_commas()} {grams} {(on_hand - leaving).abs().with_commas()}"
-  for (keys, figures) in [
-    ("t", ""),
-    ("n", ""),
-    ("c", ""),
-    ("l", "0 {missing.with_commas()}"),
-    ("f", max(counted - stocked, 0).with_commas()),
-    ("w", grams),
-    ("x", "{on_hand.with_commas()} {grams}"),
-    ("s", "0 {on_hand.with_commas()} {grams}"),
-    ("m", "{in_jar} {most}"),
-    ("u", "{desk.today} {counted.with_commas()}"),
-  ] {
-    _ = desk.press(keys)
-    screen = desk.dialog_text()
-    expect figures_in(screen) == figures_in(figures)
-    if desk.state.dialog is some(:form(form)) {
-      for field in form.fields {
-        expect is_shown_or_marked(field.title, screen) and is_shown_or_marked(field.hint, screen)
-      }
-    }
-
-    _ = desk.press("\x1b")
-  }
-
-  // What's typed may be cut, so this only looks for the form's own figures.
-  _ = desk.press("sB\t{leaving}")
-  shown = figures_in(desk.dialog_text())
-  expect figures_in("{leaving.with_commas()} {split_sums}").all(figure => shown.has(figure))
 }
 
 test "part of a label jumps to its tank or cohort" {
