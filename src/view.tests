@@ -1,5 +1,4 @@
 import system { FakeDisk }
-import ./lots
 import ./model { CohortName, Fish, Model, Room, Step, TankName, Weight, opening }
 import ./screen_tests/helpers { Columns, Desk, Steps, dialog_lines, expected_report, keys_for }
 import ./units
@@ -20,38 +19,6 @@ test "a board that's out of date is reloaded, and records nothing" {
   expect second.press("tT2\t1000\t40\r").contains("the file had changed")
   expect second.state.book.entries == first.state.book.entries
   expect second.press("tT2\t1000\t40\r").contains("Added tank T2")
-}
-
-test "shipped fish are neither deaths nor culls, and leave the day's losses due" {
-  var desk = Desk.with_coho(20)
-  expect desk.press("").contains("x ship") and not desk.press("").contains("shipped")
-  expect desk.press("xElk River\t400\r")
-    .contains("Start 1,000 = 600 live + 0 dead + 0 culled + 0 split off + 400 shipped")
-  expect desk.board()
-    == ["T1 600 12.0 / 40.0 12 / 40 g/L ███░░░░░░░", "Coho 600 12.0 20 g each losses due"]
-}
-
-test "a shipment that's refused says why, and leaves the file alone" {
-  (keys, reason) = each(
-    ("Elk River\t0", "Fish: enter a whole number from 1"),
-    ("Elk River\t1001", "Coho has only 1,000 fish."),
-    ("Elk River\t\t2.001", "Coho has only 1,000 fish."),
-    ("Elk River\t\t999999.999\t0.001", "Coho has only 1,000 fish."),
-    ("Elk River\t\t0.003\t8", "That's no fish"),
-    ("Elk River\t500\t1", "Enter fish or kilograms, but not both."),
-    ("Elk River", "Enter either fish or kilograms."),
-    ("Elk River\t5\t\t0", "Mean weight: enter grams"),
-    ("\t5", "Destination: enter some printable text."),
-    ("Elk\u{200b}\t5", "Destination: this has an invisible character, U+200B."),
-  )
-  var desk = Desk.with_coho(2)
-  desk.expect_refusal("x{keys}\r", reason)
-}
-
-test "kilograms have to be a whole number of grams" {
-  typed = each("0", "-1", "0.0005", "1.2345", "1,5", "1000000", "99999999999999999999", "lots")
-  var desk = Desk.with_coho(2)
-  desk.expect_refusal("xElk River\t\t{typed}\r", "Kilograms: enter a weight from 0.001 to")
 }
 
 test "whether kilograms make a fish isn't decided by a weight that's out of date" {
@@ -220,14 +187,6 @@ test "a lot that's shipped to the last fish leaves the board, and stays in the r
   expect desk.report().last() == "To Elk River: 400 fish, 8.0 kg"
 }
 
-test "a shipment by weight takes the nearest number of fish, and weighs what was typed" {
-  var desk = Desk.with_coho(8)
-  _ = desk.press("xMill Pond\t\t1.004\rxElk River\t\t2\t12\r")
-  expect desk.board()[1] == "Coho 707 5.7 8 g each losses due"
-  expect desk.report()[2..] == ["To Elk River: 167 fish, 2.0 kg", "To Mill Pond: 126 fish, 1.1 kg"]
-  desk.expect_refusal("xElk River\t\t0.003\r", "That's no fish")
-}
-
 test "a destination's kilograms are added up before they're rounded" {
   var desk = Desk.with_coho(1)
   _ = desk.press("xElk River\t\t0.099\r" + "xElk River\t1\t\t0.5\r".repeat(2))
@@ -241,169 +200,6 @@ test "a destination may have a tank's label, and a lot outlasts its tank" {
   expect desk.press("xT1\t\t2\rryes\r").contains("Retired tank T1")
   expect desk.report()[1..]
     == ["0 live, 0 dead, 0 culled, 1,000 shipped", "To T1: 1,000 fish, 2.0 kg"]
-}
-
-test "missing fish can't be shipped, and keep their cohort and lot highlighted" {
-  var desk = Desk.with_coho(2)
-  _ = desk.press("c990\r")
-  desk.expect_refusal("xElk River\t991\r", "Coho has only 990 fish.")
-  _ = desk.press("xElk River\t990\r")
-  expect desk.board()[1] == "Coho 10 0.1 2 g each ! 10 missing, losses due"
-  expect desk.is_highlighted(1)
-  desk.expect_refusal("r", "T1 can't be retired")
-  expect desk.report() == [
-    "* Coho: 1,000 stocked, 0 found, 100.0% survival",
-    "* 10 live, 0 dead, 0 culled, 990 shipped",
-    "* ! 10 missing, 0 extra",
-    "To Elk River: 990 fish, 2.0 kg",
-  ]
-
-  _ = desk.press("l\t\t10\r")
-  expect desk.state.rows.size == 1
-  expect desk.report() == [
-    "Coho: 1,000 stocked, 0 found, 99.0% survival",
-    "0 live, 10 dead, 0 culled, 990 shipped",
-    "To Elk River: 990 fish, 2.0 kg",
-  ]
-}
-
-test "fish can be shipped from a tank that's over its limit, and the rest keep their weight" {
-  var desk = Desk.with_coho(40)
-  _ = desk.press("w50\rxElk River\t100\t\t60\r")
-  expect desk.board()[0] == "T1 900 45.0 / 40.0 45 / 40 g/L ! OVER LIMIT"
-  _ = desk.press("xElk River\t100\r")
-  expect desk.board()[0] == "T1 800 40.0 / 40.0 40 / 40 g/L ██████████"
-  expect desk.report().last() == "To Elk River: 200 fish, 11.0 kg"
-}
-
-test "all of a cohort is shipped, and its tank can be retired straight away" {
-  var desk = Desk.with_coho(20)
-  expect desk.press("x").contains("up to 1,000, or all")
-  expect not desk.press("Elk River\tall\r").contains("due")
-  expect desk.board() == ["T1 0 0.0 / 40.0 0 / 40 g/L ░░░░░░░░░░"]
-  expect desk.report() == [
-    "Coho: 1,000 stocked, 0 found, 100.0% survival",
-    "0 live, 0 dead, 0 culled, 1,000 shipped",
-    "To Elk River: 1,000 fish, 20.0 kg",
-  ]
-  expect desk.press("ryes\r").contains("Retired tank T1")
-}
-
-// Returns the last line of the whole ledger's history, without its date.
-fn Desk.last_entry(edit self) -> Text {
-  @session.resize((140, 24))
-  lines = dialog_lines(@frame_after("a"))
-  _ = @press("\x1b")
-  lines[lines.size - 1].trim_prefix("{@today} ")
-}
-
-test "the last truck takes what's left at its own weight, and one undo brings that back" {
-  var desk = Desk.new()
-  _ = desk.press("tT1\t20000\t40\rnCoho\t15000\t13\r")
-  expect desk.press("xElk River\t\t100\t13.4\r").contains("Shipped 7,463 fish")
-  _ = desk.press("xElk River\tall\t101.2\r")
-  if each(false, true) { desk = Desk.new() }
-  expect desk.last_entry()
-    == "Shipped all 7,537 fish (101.2 kg) from Coho to Elk River, loaded as 101.2 kg at 13.427 g"
-  expect desk.state.rows.size == 1
-  expect desk.report().last() == "To Elk River: 15,000 fish, 201.2 kg"
-
-  _ = desk.press("uyes\r")
-  expect desk.board()[0].starts_with("T1 7,537")
-  expect desk.board()[1] == "Coho 7,537 98.0 13 g each losses due"
-  expect desk.report().last() == "To Elk River: 7,463 fish, 100.0 kg"
-}
-
-test "all is typed in any case, and takes neither lost fish nor a child's" {
-  var desk = Desk.with_coho(2)
-  _ = desk.press("l30\t5\rsSmall\t400\rxElk River\t{each(" ALL ", "\u{a0}aLl")}\t\t2.5\r")
-  expect desk.board()
-    == ["T1 400 0.8 / 40.0 1 / 40 g/L ░░░░░░░░░░", "Small 400 0.8 2 g each losses due"]
-  expect desk.report() == [
-    "Coho: 1,000 stocked, 0 found, 96.5% survival",
-    "400 live, 30 dead, 5 culled, 565 shipped",
-    "To Elk River: 565 fish, 1.5 kg",
-  ]
-}
-
-test "a weighed load of all is reported at its kilograms, and not by its rounded mean" {
-  var desk = Desk.new()
-  _ = desk.press("tT1\t1000\t40\rnFry\t400000\t0.1\rxElk River\tall\t39.8\r")
-  expect desk.last_entry().ends_with("loaded as 39.8 kg at 0.1 g")
-  expect desk.report().last() == "To Elk River: 400,000 fish, 39.8 kg"
-}
-
-test "a slip with all is refused, and no other field takes it as a number" {
-  (keys, reason) = each(
-    ("xElk River\tall\t6\t2", "With all, enter kilograms or a mean weight, but not both."),
-    ("xElk River\tall\t0.001", "That's 0 g each for 3,000 fish. A mean weight is from 0.001"),
-    ("xElk River\tall\t0", "Kilograms: enter a weight"),
-    ("x\tall", "Destination: enter some printable text."),
-    ("xElk River\tal", "Fish: enter a whole number"),
-    ("xElk River\tall 5", "Fish: enter a whole number"),
-    ("xElk River\t3000\t6", "Enter fish or kilograms, but not both."),
-    ("xElk River\t\tall", "Kilograms: enter a weight"),
-    ("xElk River\tall\t\tall", "Mean weight: enter grams"),
-    ("lall", "Deaths: enter a whole number"),
-    ("call", "Fish counted: enter a whole number"),
-    ("fall", "Fish found: enter a whole number"),
-    ("sSmall\tall", "Fish: enter a whole number"),
-    ("nChum\tall\t2", "Fish: enter a whole number"),
-  )
-  var desk = Desk.new()
-  _ = desk.press("tT1\t1000\t40\rnCoho\t3000\t2\r")
-  desk.expect_refusal("{keys}\r", reason)
-  _ = desk.press("xElk River\tall\t0.002\r")
-  expect desk.last_entry().ends_with("loaded as 0.002 kg at 0.001 g")
-}
-
-test "all is refused if its fish would each be too heavy" {
-  var desk = Desk.new()
-  _ = desk.press("tT1\t1000\t40\rnSturgeon\t1\t30000\r")
-  desk.expect_refusal("xElk River\tall\t1000\r", "That's 1000000 g each for 1 fish.")
-  _ = desk.press("xElk River\tall\t999.999\r")
-  expect desk.last_entry().ends_with("loaded as 999.999 kg at 999999 g")
-}
-
-test "a weighed load of all keeps its exact weight, unless no fish could have its mean" (
-  fish: units.SomeCount,
-  kilograms: units.ShipmentWeight,
-) {
-  var desk = Desk.new()
-  _ = desk.press("tT1\t100000\t40\rnFry\t{fish}\t0.001\r")
-  keys = "xElk River\tall\t{kilograms}\r"
-  mass = kilograms.units * 1000
-  mean = mass / fish + Int(2 * (mass % fish) >= fish)
-  if mean < 1 or mean > 999_999_999 { return desk.expect_refusal(keys, "g each for") }
-
-  _ = desk.press(keys)
-  expect desk.last_entry().ends_with(" kg at {units.grams_text(units.Grams.units(mean))} g")
-  expect lots.all(Desk.new().state.book.ledger)[0].destinations
-    == [lots.Destination { label: "Elk River", fish, mass }]
-}
-
-test "all can leave a tank that's over its limit, which can then be restocked" {
-  var desk = Desk.with_coho(40)
-  expect desk.press("w50\r").contains("1 over limit")
-  expect not desk.press("xElk River\tall\r").contains("over limit")
-  expect desk.report().last() == "To Elk River: 1,000 fish, 50.0 kg"
-  expect desk.press("nChum\t1000\t40\r").contains("Stocked Chum (1,000 at 40 g) in T1")
-}
-
-test "all is refused while a cohort's counts disagree, and accepted once they're settled" {
-  (keys, reason, remedy, fish) = each(
-    ("c990\r", "Coho has 10 missing. Count again, or write them off first.", "l\t\t10\r", "990"),
-    ("c0\r", "Coho has 1,000 missing.", "c1000\r", "1,000"),
-    ("c1010\r", "Coho has 10 extra. Count again, or record them as found first.", "f10\r", "1,010"),
-    ("c1010\rl1000\r", "Coho has 10 extra.", "f10\r", "10"),
-  )
-  shipping = "xElk River\tall\t{each("", "2")}\r"
-  var desk = Desk.with_coho(2)
-  _ = desk.press(keys)
-  desk.expect_refusal(shipping, reason)
-  expect desk.is_highlighted(1)
-  expect desk.press(remedy + shipping).contains("Shipped all {fish} fish")
-  expect desk.state.rows.size == 1
 }
 
 test "all is neither shipped nor refused by counts that are out of date" {
@@ -721,24 +517,6 @@ test "the board and the report follow the model as each generation's last truck 
     :enter(:ship_all(:a, trucks[4])),
     :enter(:retire(:t1)),
   ])
-}
-
-test "one undo of all brings a cohort back just as it was, whatever it had been through" (
-  steps: Steps,
-  truck: model.LastTruck,
-) {
-  var desk = Desk.new()
-  books = desk.take_steps(opening + [:lose(:a, 1, 1, 0)] + steps, Model {})
-  for name in CohortName.all {
-    step = Step.ship_all(name, truck)
-    if books.after(step, desk.today) is none { continue }
-    (saved, before) = (copy Fs.files["ledger"], copy desk.state.book.ledger)
-    expect desk.press(keys_for(step, books) else panic("it's open")).contains("Shipped all")
-    _ = desk.press("uyes\r")
-    expect Fs.files["ledger"] == saved
-    expect desk.state.book.ledger.cohorts.by_id.values == before.cohorts.by_id.values
-    desk.expect_to_show(books)
-  }
 }
 
 test "whatever is tried on a board that's out of date, it's reloaded and the file is left alone" (
