@@ -39,6 +39,27 @@ test "q quits, and Ctrl-C isn't a success" with scenarios {
   })
 }
 
+test "with no tanks, n and r do nothing, and looking around makes no file" with scenarios {
+  scenarios.run(main, autostart: false, () => {
+    program = start()
+    empty = screen(program)
+    for key in ["n", "r"] {
+      program.type_text(key)
+      wait(1s)
+      expect screen(program) == empty
+    }
+
+    press(program, "a", "Every entry")
+    inside = screen(program).lines().filter_map(line => line.split_text("│").get(1))
+    expect inside.filter(line => not line.is_blank()).map(line => line.trim())
+      == ["↑↓ scroll   Esc close"]
+    program.type_text("\x1b")
+    expect becomes_true(5s, () => screen(program) == empty)
+    program.type_text("q")
+    expect program.wait_for_exit(1s) == 0 and read_file("ledger") is none
+  })
+}
+
 test "the terminal is put back after q or SIGTERM"
     with Env = FakeEnv { vars: Map(), arguments: ["ledger"] },
       Fs, Disk, FileInfo, FileControl = FakeDisk.new(),

@@ -111,3 +111,14 @@ test "the books can be brought to any true count, and no fish or warning is lost
   expect board[0].ends_with("OVER LIMIT") == (mass > liters * 1_000_000_000)
   expect not desk.is_highlighted(1)
 }
+
+test "the form for losses offers a write-off only once fish are missing" {
+  var desk = Desk.with_coho(2)
+  _ = desk.press("l")
+  expect desk.dialog_text().contains("Deaths 0 Culls 0 Enter record")
+  expect desk.press("\x1bc990\r")
+    .contains("990 by count, so 10 missing. Count again, or write off under losses.")
+  _ = desk.press("l")
+  expect desk.dialog_text()
+    .contains("Deaths 0 Culls 0 Write off as dead 0 of the 10 missing Enter record")
+}

@@ -1,6 +1,6 @@
 // A cohort's history, and the list of every entry.
 import system { FakeDisk }
-import ./helpers { Desk }
+import ./helpers { Desk, dialog_lines }
 
 with Fs, Disk, FileInfo, FileControl = FakeDisk.new()
 
@@ -40,4 +40,14 @@ test "a destination with a cohort's label has nothing to do with that cohort" {
   var desk = Desk.with_coho(2)
   expect desk.press("nChum\t10\t1\rxCoho\t5\r").contains("Shipped 5 fish")
   expect not desk.press("/coho\rh").contains("Shipped")
+}
+
+test "a long history opens at its end, and Home goes to its start" {
+  var desk = Desk.with_coho(2)
+  _ = desk.press(List.filled_by(30, n => "l{n + 1}\r").join("") + "h")
+  opened = desk.dialog_text()
+  expect opened.starts_with("History of Coho") and opened.contains("Losses in Coho: 30 dead")
+  expect not opened.contains("Stocked")
+  expect dialog_lines(desk.frame_after("\x1b[H"))[0]
+    == "2027-01-07 Stocked Coho (1,000 at 2 g) in T1"
 }

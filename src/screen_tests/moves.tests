@@ -58,3 +58,10 @@ test "a move needs a cohort, and a tank that matches" {
   expect Desk.new().press("m").contains("Select a cohort first.")
   expect Desk.stocked().press("mzz\r").contains("Nothing matches.")
 }
+
+test "a move lists the tanks in the board's order, with the cohort's own last" {
+  var desk = Desk.stocked("Coho", grams: 2)
+  _ = desk.press("tT10\t40\t40\r/coho\rm")
+  expect desk.dialog_text()
+    .contains("T2 would be 2 / 40 g/L T10 no room: would be 50 / 40 g/L T1 already here")
+}

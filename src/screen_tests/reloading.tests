@@ -118,3 +118,13 @@ test "whatever is tried on a board that's out of date, it's reloaded and the fil
   expect second.enter(keys).contains("the file had changed") and Fs.files["ledger"] == saved
   second.expect_to_show(books)
 }
+
+test "a slip that doesn't depend on the board is pointed out before the board is reloaded" {
+  var first = Desk.with_coho(2), second = Desk.new()
+  _ = first.press("l5\r")
+  screen = second.press("/coho\rlfive\r")
+  expect screen.contains("Deaths: enter a whole number from 0 to 999,999,999.")
+  expect second.board()[1].starts_with("Coho 1,000 ")
+  expect second.press("\x153\r").contains("Not done, as the file had changed. It's now reloaded.")
+  expect second.board()[1].starts_with("Coho 995 ")
+}

@@ -1,4 +1,5 @@
 // A file that can't be written or read while the board is open.
+import io
 import system { FakeDisk }
 import ./helpers { Desk }
 
@@ -25,4 +26,14 @@ test "a file that's damaged while it's open is reported, and left alone" {
   Fs.files["ledger"] = copy "shopping list".bytes
   expect desk.press(each("l5\r", "uyes\r")).contains("The file has changed, and can't be read")
   expect Fs.files["ledger"] == "shopping list"
+}
+
+test "a file that was moved away isn't started afresh, and the entry is saved once it's back" {
+  var desk = Desk.with_coho(2)
+  io.rename("ledger", "elsewhere")
+  expect desk.press("l5\r").contains("Saving failed") and not Fs.files.has("ledger")
+  expect desk.state.dialog is some(:form(_)) and desk.board()[1].starts_with("Coho 1,000 ")
+  io.rename("elsewhere", "ledger")
+  _ = desk.press("\r")
+  expect desk.board()[1].starts_with("Coho 995 ")
 }

@@ -108,3 +108,20 @@ test "an older file's split keeps the weight that was guessed for the rest" {
   board = Desk.new().board()
   expect board[0].starts_with("T1 500 5.0 / 10.0 ") and board[1].starts_with("Coho 500 5.0 10 g")
 }
+
+test "a row that has been cleared makes no child" {
+  var desk = Desk.stocked("Coho")
+  expect desk.press("sSmall\t100\t\t\tMid\t200\t\t\tLarge\t300\t\tt2")
+    .contains("600 leave, and 400 stay in Coho.")
+  (back, clear) = ("\x1b[Z", "\x15")
+  expect desk.press(back.repeat(6) + clear + back + clear)
+    .contains("400 leave, and 600 stay in Coho.")
+  _ = desk.press("\r")
+  expect desk.board() == [
+    "T1 700 7.0 / 40.0 7 / 40 g/L █░░░░░░░░░",
+    "Coho 600 6.0 10 g each losses due",
+    "Small 100 1.0 10 g each losses due",
+    "T2 300 3.0 / 40.0 3 / 40 g/L ░░░░░░░░░░",
+    "Large 300 3.0 10 g each losses due",
+  ]
+}

@@ -33,3 +33,13 @@ test "a cohort with no fish left leaves its tank" {
   _ = desk.press("l400\t600\r")
   expect desk.state.rows.size == 2 and desk.press("\x1b[Hryes\r").contains("Retired tank T1")
 }
+
+test "a retired tank's label can be used again, but not a closed cohort's" {
+  var desk = Desk.new()
+  expect desk.press("tT1\t1000\t40\rryes\rtt1\t500\t30\r")
+    .contains("500 L, up to 30 g/L, holding 0 cohorts")
+  expect desk.press("nCoho\t1000\t2\rxElk River\tall\r").contains("Shipped all 1,000 fish")
+  desk.expect_refusal("ncoho\t10\t1\r", "The label coho is already in use.")
+  expect desk.press("nChum\t10\t1\r/t1\r").lines().any(line => line.ends_with("holding 1 cohort"))
+  expect desk.press("nPink\t10\t1\r/t1\r").contains("holding 2 cohorts")
+}
