@@ -121,7 +121,7 @@ fn input(edit form: Form, index: Size, width: ui.Length = :fill) -> Bool {
   var is_submitted = false
   ui.with_size(width, :fixed(1), (columns, _) => {
     placeholder = unicode.truncate(field.hint, columns)
-    is_submitted = ui.text_input("field {index}", edit field.typed, placeholder: placeholder)
+    is_submitted = ui.text_input(field.name(), edit field.typed, placeholder: placeholder)
   })
 
   is_submitted
@@ -135,7 +135,7 @@ fn submit(edit state: App, form: Form, today: time.Date) {
       state.notice = :problem(bad.message)
     }
 
-    return ui.focus("field {bad.field}")
+    return ui.focus(bad.field)
   }
 
   state.record(action, today)

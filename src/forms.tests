@@ -1,3 +1,6 @@
+import unicode
+import ./units { FishWeight }
+
 type Naming = tank | cohort | first_child | second_child | destination
 
 // Fills in a form with this text for its new label, and returns the label that would be recorded.
@@ -108,7 +111,7 @@ test "a split that gives any fish a new weight guesses no other's, and any other
   if spare_live + spare_counted > 0 { weights.push((0, rest)) }
   guess = weights.first_where(((_, weight)) => is_new and weight is :blank | :spaces)
   action = form.action() catch bad {
-    expect guess?.0 == bad.field
+    expect guess.map(((at, _)) => form.fields[at].name()) == bad.field
     return
   }
 
