@@ -10,6 +10,7 @@ import ./forms { Form }
 import ./lots
 import ./refusal { Refusal }
 import ./report
+import ./split_form { SplitForm }
 import ./tank { Tank }
 import ./units { Label }
 
@@ -27,6 +28,7 @@ pub type Question = undo(Entry) | retire(Label)
 
 pub type Dialog =
   | form(Form)
+  | split(SplitForm)
   | move(Id<Cohort>, Picker)
   | jump(Picker)
   | question(Question, answer: Text)

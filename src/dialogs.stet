@@ -8,8 +8,10 @@ import ./app { App, History, Notice, Picker, Question, Report }
 import ./board_view { unbalanced_style }
 import ./cohort { Cohort }
 import ./entries { Move }
-import ./forms { Form, fields_per_child }
+import ./field { BadField, Field }
+import ./forms { Form }
 import ./search
+import ./split_form { ChildRow, SplitForm }
 
 const dialog_width = 72
 const border_width = 4  // This is both sides, with their padding.
@@ -19,6 +21,7 @@ pub fn show(edit state: App, today: time.Date, columns: Size) {
   room = max(min(columns, dialog_width) - border_width, 0)
   match state.dialog else return {
     :form(form) => form_dialog(edit state, form, today, room)
+    :split(form) => split_dialog(edit state, form, today, room)
     :move(cohort, picker) => move_dialog(edit state, cohort, picker, today, room)
     :jump(picker) => jump_dialog(edit state, picker)
     :question(question, answer) => question_dialog(edit state, question, answer, today)
@@ -36,109 +39,138 @@ pub fn notice_text(notice: Notice?) {
 
 fn form_dialog(edit state: App, form: Form, today: time.Date, room: Size) {
   var edited = form
-  title = unicode.truncate(form.title, room - form.title_end.size) + form.title_end
-  ui.dialog("form", title, width: :fixed(dialog_width), () => {
+  ui.dialog("form", unicode.truncate(form.title, room), width: :fixed(dialog_width), () => {
     is_submitted = form_fields(edit edited, room)
     state.dialog = :form(edited)
     notice_text(state.notice)
-    hint("Enter record   Tab next field   Esc cancel")
-    if is_submitted { submit(edit state, edited, today) }
+    dim_text("Enter record   Tab next field   Esc cancel")
+    if is_submitted {
+      state.record(edited.action(), today) catch bad { point_out(edit state, bad) }
+    }
+
     if ui.is_pressed(:escape) { state.close() }
   })
 }
 
-// This and the next three return true when Enter is pressed in a field.
-fn form_fields(edit form: Form, room: Size) -> Bool {
-  if form.purpose is :split(parent, _) { return split_fields(edit form, parent, room) }
+fn split_dialog(edit state: App, form: SplitForm, today: time.Date, room: Size) {
+  // In a narrow window it's the label that's shortened, and not the figure.
+  title_end = ", which has {form.parent.on_hand().with_commas()} fish"
+  title = unicode.truncate("Split {form.parent.label}", room - title_end.size) + title_end
+  var edited = form
+  ui.dialog("form", title, width: :fixed(dialog_width), () => {
+    is_submitted = split_fields(edit edited, room)
+    edited.keep_a_blank_row()
+    state.dialog = :split(edited)
+    notice_text(state.notice)
+    dim_text("Enter record   Tab next field   Esc cancel")
+    if is_submitted {
+      state.record(edited.action(), today) catch bad { point_out(edit state, bad) }
+    }
 
+    if ui.is_pressed(:escape) { state.close() }
+  })
+}
+
+// This and the next four return true when Enter is pressed in a field.
+fn form_fields(edit form: Form, room: Size) -> Bool {
   // If a hint wouldn't fit beside its title, each input goes below its title, at the full width.
   beside = room - field_title_width - 1
   is_stacked = form.fields.any(field => unicode.display_width(field.hint) > beside)
   var is_submitted = false
-  for index in 0..form.fields.size {
-    if titled_input(edit form, index, is_stacked) { is_submitted = true }
+  for edit field in form.fields {
+    if titled_input(edit field, is_stacked) { is_submitted = true }
   }
 
   is_submitted
 }
 
 // The largest weight fits in its column, with the cursor after it.
-const child_widths: [ui.Length; fields_per_child] = [:fill, :fill, :fixed(11), :fill]
+const grams_width: ui.Length = :fixed(11)
 
 // A table with a row for each child.
-fn split_fields(edit form: Form, parent: Cohort, room: Size) -> Bool {
+fn split_fields(edit form: SplitForm, room: Size) -> Bool {
   var is_submitted = false
+  weight_hint = form.weight_hint()
   ui.row(gap: 1, () => {
-    for column, field in form.fields[1..1 + fields_per_child] {
-      ui.label(field.title, style: Style { bold: true }, width: child_widths[column])
-    }
+    first = form.rows[0]
+    column_title(first.label)
+    column_title(first.fish)
+    column_title(first.grams, grams_width)
+    column_title(first.tank)
   })
 
   // The children scroll, so that the total and any refusal stay in view.
   ui.scroll("children", takes_focus: false, height: :at_most(10), () => {
-    for start in form.child_starts() {
-      ui.row(gap: 1, () => {
-        for column, width in child_widths {
-          if input(edit form, start + column, width) { is_submitted = true }
-        }
-      })
+    for edit row in form.rows {
+      if child_inputs(edit row, weight_hint) { is_submitted = true }
     }
   })
 
-  form.keep_a_blank_child()
-  form.update_weight_hints(parent)
   ui.separator()
-  staying = parent.on_hand() - form.leaving()
+  leaving = form.leaving()
+  staying = form.parent.on_hand() - leaving
   rest = if staying < 0 {
     "which is {(-staying).with_commas()} too many"
   } else {
-    "and {staying.with_commas()} stay in {unicode.truncate(parent.label, room - 1)}"
+    "and {staying.with_commas()} stay in {unicode.truncate(form.parent.label, room - 1)}"
   }
 
-  ui.text("{form.leaving().with_commas()} leave, {rest}.")
-  titled_input(edit form, 0) or is_submitted
+  ui.text("{leaving.with_commas()} leave, {rest}.")
+  titled_input(edit form.rest_grams, hint: weight_hint) or is_submitted
 }
 
-fn titled_input(edit form: Form, index: Size, is_stacked: Bool = false) -> Bool {
-  if is_stacked { ui.label(form.fields[index].title) }
+fn child_inputs(edit row: ChildRow, weight_hint: Str) -> Bool {
   var is_submitted = false
   ui.row(gap: 1, () => {
-    if is_stacked {
-      ui.label("", width: :fixed(1))
-    } else {
-      ui.label(form.fields[index].title, width: :fixed(field_title_width))
-    }
-
-    is_submitted = input(edit form, index)
+    if input(edit row.label) { is_submitted = true }
+    if input(edit row.fish) { is_submitted = true }
+    if input(edit row.grams, grams_width, hint: weight_hint) { is_submitted = true }
+    if input(edit row.tank) { is_submitted = true }
   })
 
   is_submitted
 }
 
-// An input would cut a hint that's too long with no sign of it, so that's shortened here.
-fn input(edit form: Form, index: Size, width: ui.Length = :fill) -> Bool {
-  edit field = form.fields[index]
+fn titled_input(edit field: Field, is_stacked: Bool = false, hint: Str? = none) -> Bool {
+  if is_stacked { ui.label(field.title) }
+  var is_submitted = false
+  ui.row(gap: 1, () => {
+    if is_stacked {
+      ui.label("", width: :fixed(1))
+    } else {
+      ui.label(field.title, width: :fixed(field_title_width))
+    }
+
+    is_submitted = input(edit field, hint: hint)
+  })
+
+  is_submitted
+}
+
+// `hint` takes the place of the field's own. An input would cut one that's too long with no sign of
+// it, so that's shortened here.
+fn input(edit field: Field, width: ui.Length = :fill, hint: Str? = none) -> Bool {
   var is_submitted = false
   ui.with_size(width, :fixed(1), (columns, _) => {
-    placeholder = unicode.truncate(field.hint, columns)
+    placeholder = unicode.truncate(hint else field.hint, columns)
     is_submitted = ui.text_input(field.name(), edit field.typed, placeholder: placeholder)
   })
 
   is_submitted
 }
 
-fn submit(edit state: App, form: Form, today: time.Date) {
-  action = form.action() catch bad {
-    if bad.depends_on_board {
-      state.refuse(bad.message)
-    } else {
-      state.notice = :problem(bad.message)
-    }
+fn column_title(field: Field, width: ui.Length = :fill) {
+  ui.label(field.title, style: Style { bold: true }, width: width)
+}
 
-    return ui.focus(bad.field)
+fn point_out(edit state: App, bad: BadField) {
+  if bad.depends_on_board {
+    state.refuse(bad.message)
+  } else {
+    state.notice = :problem(bad.message)
   }
 
-  state.record(action, today)
+  ui.focus(bad.field)
 }
 
 fn move_dialog(edit state: App, id: Id<Cohort>, picker: Picker, today: time.Date, room: Size) {
@@ -167,7 +199,7 @@ fn move_dialog(edit state: App, id: Id<Cohort>, picker: Picker, today: time.Date
 
     state.dialog = :move(id, edited)
     notice_text(state.notice)
-    hint("Enter move   ↑↓ choose   Esc cancel")
+    dim_text("Enter move   ↑↓ choose   Esc cancel")
     if chosen is :no_match { state.reload_if_outdated() }  // Another terminal may have added it.
     if chosen is :label(index) {
       state.record(
@@ -192,7 +224,7 @@ fn jump_dialog(edit state: App, picker: Picker) {
     })
 
     state.dialog = :jump(edited)
-    hint("Enter jump   ↑↓ choose   Esc cancel")
+    dim_text("Enter jump   ↑↓ choose   Esc cancel")
     if chosen is :label(index) { state.selected = index }
     if chosen is :label(_) or ui.is_pressed(:escape) { state.close() }
   })
@@ -208,7 +240,7 @@ fn pick(edit picker: Picker, labels: [Text], draw_detail: fn(Size)) -> Choice {
   found = search.matches(labels, picker.typed)
   ui.separator()
   if found.is_empty() {
-    hint("Nothing matches.")
+    dim_text("Nothing matches.")
     return if is_submitted { :no_match } else { :not_yet }
   }
 
@@ -243,7 +275,7 @@ fn question_dialog(edit state: App, question: Question, answer: Str, today: time
     is_submitted = ui.text_input("answer", edit edited, placeholder: "type yes to {verb} it")
     state.dialog = :question(question, edited)
     notice_text(state.notice)
-    hint("Enter answer   Esc keep it")
+    dim_text("Enter answer   Esc keep it")
     if is_submitted { submit_answer(edit state, question, edited, today) }
     if ui.is_pressed(:escape) { state.close() }
   })
@@ -272,7 +304,7 @@ fn history_dialog(edit state: App, history: History) {
       })
     })
 
-    hint("↑↓ scroll   Esc close")
+    dim_text("↑↓ scroll   Esc close")
     if ui.is_pressed(:escape) { state.close() }
   })
 }
@@ -295,9 +327,9 @@ fn report_dialog(edit state: App, report: Report) {
       state.dialog = :report(Report { ..report, opens_at: none })
     }
 
-    hint("↑↓ scroll   Esc close")
+    dim_text("↑↓ scroll   Esc close")
     if ui.is_pressed(:escape) { state.close() }
   })
 }
 
-fn hint(text: Str) { ui.text(text, style: Style { dim: true }) }
+fn dim_text(text: Str) { ui.text(text, style: Style { dim: true }) }

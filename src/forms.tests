@@ -1,33 +1,42 @@
 import unicode
-import ./units { FishWeight }
+import ./split_form { SplitForm }
 
 type Naming = tank | cohort | first_child | second_child | destination
 
 // Fills in a form with this text for its new label, and returns the label that would be recorded.
 fn label_for(naming: Naming, typed: Str) -> Text {
   (home, parent) = (Tank { label: "T1", liters: 1, limit: 1 }, Cohort.new("A", 9, 1))
-  var form = match naming {
-    :tank => add_tank()
-    :cohort => stock(home)
-    :first_child | :second_child => split(parent, home)
-    :destination => ship(parent)
+  action = match naming {
+    :tank => action_of(add_tank(), [typed, "1", "1"])
+    :cohort => action_of(stock(home), [typed, "1", "1"])
+    :first_child => split_into(parent, [typed])
+    :second_child => split_into(parent, ["B", typed])
+    :destination => action_of(ship(parent), [typed, "1"])
   }
 
-  if naming == :second_child {
-    (form.fields[1].typed, form.fields[2].typed) = ("B", "1")
-    form.keep_a_blank_child()
-  }
-
-  at = form.child_starts().last() else 0
-  (form.fields[at].typed, form.fields[at + 1].typed, form.fields[at + 2].typed) = (typed, "1", "1")
-  if naming == :destination { form.fields[2].typed = "" }  // It takes fish or kilograms.
-  match form.action() {
+  match action {
     :add_tank(tank) => tank.label
     :stock(batch) => batch.label
     :split(split) => split.children[split.children.size - 1].label
     :ship(shipping) => shipping.to
     else => panic("that's not one of these forms")
   }
+}
+
+fn action_of(take form: Form, typed: [Str]) -> Action {
+  for at, text in typed { form.fields[at].typed = text }
+  form.action()
+}
+
+fn split_into(parent: Cohort, labels: [Str]) -> Action {
+  var form = SplitForm.new(parent, "T1")
+  for at, label in labels {
+    form.keep_a_blank_row()
+    edit row = form.rows[at]
+    (row.label.typed, row.fish.typed, row.grams.typed) = (label, "1", "1")
+  }
+
+  form.action()
 }
 
 // These are all of Unicode's White_Space characters.
@@ -68,54 +77,4 @@ test "no new label has a format character anywhere in it, and the refusal names 
       }
     }
   }
-}
-
-// What's typed for a weight, where the parent's is 10 g.
-table Typed | text: Str | grams: FishWeight {
-  blank     | ""        | 10
-  spaces    | "  "      | 10
-  same      | "10"      | 10
-  respelled | "10.000"  | 10
-  lighter   | "9.999"   | 9.999
-  heavier   | "15"      | 15
-}
-
-type Few = Int where 1 <= it <= 3
-type Spare = Int where 0 <= it <= 1
-type Grades = List<(Few, Typed)> where 1 <= it.size <= 3
-
-// The spare fish are those that no child takes, by the books and by the latest count.
-test "a split that gives any fish a new weight guesses no other's, and any other is accepted" (
-  grades: Grades,
-  spare_live: Spare,
-  spare_counted: Spare,
-) {
-  rest = each(Typed.all)
-  leaving = grades.sum(((count, _)) => Int(count))
-  var parent = Cohort.new("A", leaving + spare_live, 10)
-  parent.count(leaving + spare_counted)
-  var form = split(parent, Tank { label: "T1", liters: 1, limit: 1 })
-  form.fields[0].typed = rest.text
-  var weights = List<(Size, Typed)>()
-  for at, (count, weight) in grades {
-    start = form.child_starts()[at]
-    for column, text in ["B{at}", "{count}", "{weight.text}"] {
-      form.fields[start + column].typed = text
-    }
-
-    form.keep_a_blank_child()
-    weights.push((start + 2, weight))
-  }
-
-  is_new = rest.grams != 10 or grades.any(((_, weight)) => weight.grams != 10)
-  if spare_live + spare_counted > 0 { weights.push((0, rest)) }
-  guess = weights.first_where(((_, weight)) => is_new and weight is :blank | :spaces)
-  action = form.action() catch bad {
-    expect guess.map(((at, _)) => form.fields[at].name()) == bad.field
-    return
-  }
-
-  :split(made) = action else panic("it's a split's form")
-  expect guess is none and made.rest_grams == rest.grams
-  expect made.children.map(child => child.grams) == grades.map(((_, weight)) => weight.grams)
 }

@@ -9,6 +9,7 @@ import ./book
 import ./cohort { Cohort }
 import ./dialogs
 import ./forms
+import ./split_form { SplitForm }
 
 // This runs again after every key, so it changes the state only inside a handler.
 pub fn show(edit state: App, today: time.Date) {
@@ -80,7 +81,7 @@ fn cohort_keys(edit state: App) {
   if cohort_for_key(edit state, 'm') is some(id) { state.open(:move(id, Picker {})) }
   if cohort_for_key(edit state, 's') is some(id) {
     home = book.ledger.placements.owner_of(id) else panic("a cohort on the board is in a tank")
-    state.open(:form(forms.split(cohorts.at(id), book.ledger.tanks.at(home))))
+    state.open(:split(SplitForm.new(cohorts.at(id), book.ledger.tanks.at(home).label)))
   }
 
   if cohort_for_key(edit state, 'h') is some(id) { state.open_history(id) }

@@ -1,6 +1,7 @@
 // What all of the forms do, and how they fit a narrow window.
 import system { FakeDisk }
 import unicode
+import ../field { Field }
 import ../units
 import ./helpers { Columns, Desk }
 
@@ -78,6 +79,15 @@ fn is_shown_or_marked(text: Str, screen: Str) -> Bool {
     or unicode.char_indices(text).any(((end, _)) => end > 0 and screen.contains("{text[..end]}…"))
 }
 
+// Returns the fields of the open form, with the hints that they should have.
+fn open_fields(desk: Desk) -> List<Field> {
+  if desk.state.dialog is some(:form(form)) { return form.fields }
+  some(:split(split)) = desk.state.dialog else return []
+  weights = split.rows.map(row => row.grams) + [split.rest_grams]
+  split.rows.flat_map(row => [row.label, row.fish, row.tank])
+    + weights.map(weight => Field { ..weight, hint: split.weight_hint() })
+}
+
 type LabelSize = Int where 1 <= it <= 12
 
 test "every form has each of its figures in full, and marks whatever it shortens" (
@@ -114,10 +124,8 @@ test "every form has each of its figures in full, and marks whatever it shortens
     _ = desk.press(keys)
     screen = desk.dialog_text()
     expect figures_in(screen) == figures_in(figures)
-    if desk.state.dialog is some(:form(form)) {
-      for field in form.fields {
-        expect is_shown_or_marked(field.title, screen) and is_shown_or_marked(field.hint, screen)
-      }
+    for field in open_fields(desk) {
+      expect is_shown_or_marked(field.title, screen) and is_shown_or_marked(field.hint, screen)
     }
 
     _ = desk.press("\x1b")
