@@ -99,6 +99,12 @@ test "a blank weight shows the parent's only while it stands for that" {
   expect graded.has("a size class grams T1") and graded.has("Grams each of the rest grams")
 }
 
+test "every blank weight stops showing the parent's as soon as the rest get a new one" {
+  var desk = Desk.stocked()
+  _ = desk.press("sB\t5" + "\t".repeat(7))
+  expect dialog_lines(desk.frame_after("6")).has("B 5 grams T1")
+}
+
 test "an older file's split keeps the weight that was guessed for the rest" {
   _ = Desk.stocked("Coho", t1_liters: 250)
   Fs.files["ledger"].extend(
