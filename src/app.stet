@@ -10,6 +10,7 @@ import ./forms { Form }
 import ./lots
 import ./refusal { Refusal }
 import ./report
+import ./setback { Setback }
 import ./split_form { SplitForm }
 import ./tank { Tank }
 import ./units { Label }
@@ -74,9 +75,9 @@ pub fn App.record(edit self, action: Action, today: time.Date) {
 
   next = @book.record(@path, Entry { date: today, action }) catch e {
     return match e {
-      Refusal(reason) => @refuse(reason.message())
-      io.Error(error) => @report_unsaved(error)
-      book.Outdated(_) => @reload()
+      Refusal(reason) => @turn_down(:ruled_out(reason.message()))
+      io.Error(error) => @turn_down(:unsaved("{error}"))
+      book.Outdated(_) => @turn_down(:outdated)
     }
   }
 
@@ -115,7 +116,7 @@ pub fn App.ask_to_retire(edit self, tank: Id<Tank>) {
   if @book.ledger.placements.members_of(tank).is_empty() {
     @open(:question(:retire(label), ""))
   } else {
-    @refuse(Refusal.not_empty(label).message())
+    @turn_down(:ruled_out(Refusal.not_empty(label).message()))
   }
 }
 
@@ -123,7 +124,7 @@ pub fn App.ask_to_undo(edit self) {
   if @book.entries.last() is some(last) {
     @open(:question(:undo(last), ""))
   } else {
-    @refuse("There's nothing to undo.")
+    @turn_down(:ruled_out("There's nothing to undo."))
   }
 }
 
@@ -132,8 +133,8 @@ pub fn App.undo(edit self, last: Entry) {
 
   next = @book.undo(@path) catch e {
     return match e {
-      io.Error(error) => @report_unsaved(error)
-      book.Outdated(_) => @reload()
+      io.Error(error) => @turn_down(:unsaved("{error}"))
+      book.Outdated(_) => @turn_down(:outdated)
     }
   }
 
@@ -141,24 +142,24 @@ pub fn App.undo(edit self, last: Entry) {
   @notice = :done("Undone: {last.action.describe()}")
 }
 
-// The reason may no longer hold if another terminal has changed the file.
-pub fn App.refuse(edit self, reason: Str) {
-  claim @notice is some(:problem(_))
+// Every change that isn't made ends here, and nothing else reloads the board.
+pub fn App.turn_down(edit self, setback: Setback) {
+  claim setback is :no_match or @notice is some(:problem(_))
 
-  if @is_outdated() { @reload() } else { @notice = :problem(reason) }
-}
+  needs_reload = match setback {
+    :slip(_) | :unsaved(_) => false
+    // These may no longer hold, if another terminal has changed the file.
+    :ruled_out(_) | :no_match => @is_outdated()
+    :outdated => true
+  }
 
-pub fn App.reload_if_outdated(edit self) {
-  if @is_outdated() { @reload() }
+  if needs_reload { return @reload() }
+  if setback.message() is some(message) { @notice = :problem(message) }
 }
 
 // If there's no file to read, the board is all that there is to go by.
 fn App.is_outdated(self) -> Bool {
   @book.is_outdated(@path) catch _ { false }
-}
-
-fn App.report_unsaved(edit self, error: io.Error) {
-  @notice = :problem("Saving failed, so this may not be on file: {error}")
 }
 
 // The change isn't tried again, since it may be the very one that the file has gained.

@@ -164,12 +164,7 @@ fn column_title(field: Field, width: ui.Length = :fill) {
 }
 
 fn point_out(edit state: App, bad: BadField) {
-  if bad.depends_on_board {
-    state.refuse(bad.message)
-  } else {
-    state.notice = :problem(bad.message)
-  }
-
+  state.turn_down(bad.setback)
   ui.focus(bad.field)
 }
 
@@ -200,7 +195,7 @@ fn move_dialog(edit state: App, id: Id<Cohort>, picker: Picker, today: time.Date
     state.dialog = :move(id, edited)
     notice_text(state.notice)
     dim_text("Enter move   ↑↓ choose   Esc cancel")
-    if chosen is :no_match { state.reload_if_outdated() }  // Another terminal may have added it.
+    if chosen is :no_match { state.turn_down(:no_match) }
     if chosen is :label(index) {
       state.record(
         :move(Move { cohort: cohort.label, to: book.ledger.tanks.at(tanks[index].tank).label }),
@@ -284,8 +279,7 @@ fn question_dialog(edit state: App, question: Question, answer: Str, today: time
 fn submit_answer(edit state: App, question: Question, answer: Str, today: time.Date) {
   if not unicode.trim(answer).equals_no_case_ascii("yes") {
     state.dialog = :question(question, "")
-    state.notice = :problem("Nothing has changed. Type yes to go ahead.")
-    return
+    return state.turn_down(:slip("Nothing has changed. Type yes to go ahead."))
   }
 
   match question {

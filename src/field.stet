@@ -1,13 +1,13 @@
 // One input of a form, and the ways to read what's typed in it.
 import unicode
+import ./setback { Setback }
 import ./units { Count, FishWeight, Grams, Kilograms, Label, ShipmentWeight, max_number }
 
 // `row` tells apart the fields of a table, whose titles repeat.
 pub data Field { title: Text, typed: Text = "", hint: Text = "", row: Size = 0 }
 
-// `field` is the name of the field that has to be corrected. If the fault depends on the board's
-// figures, it may be no fault once the board is up to date.
-pub data BadField { field: Text, message: Text, depends_on_board: Bool = false }
+// `field` is the name of the field that has to be corrected.
+pub data BadField { field: Text, setback: Setback }
 
 // No two fields of a form have the same name.
 pub fn Field.name(self) -> Text { "{@title} {@row}" }
@@ -16,7 +16,9 @@ pub fn Field.trimmed(self) -> Str { unicode.trim(@typed) }
 
 pub fn Field.is_blank(self) -> Bool { @trimmed().is_empty() }
 
-pub fn Field.slip(self, message: Str) -> BadField { BadField { field: @name(), message } }
+pub fn Field.slip(self, message: Str) -> BadField {
+  BadField { field: @name(), setback: :slip(message) }
+}
 
 fn Field.wants(self, wanted: Str) -> BadField { @slip("{@title}: enter {wanted}.") }
 

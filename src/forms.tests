@@ -72,7 +72,7 @@ test "no new label has a format character anywhere in it, and the refusal names 
     for code in range[0]..=range[1] {
       char = Char.of(u32(code)) else panic("that's a character")
       for typed in ["{char}", "{char}Lot", "L{char}ot", "Lot {char} A", "Lot{char}"] {
-        outcome = label_for(naming, typed) catch bad { bad.message }
+        outcome = label_for(naming, typed) catch bad { bad.setback.message() else "" }
         expect outcome.contains("invisible character, U+{code.hex(4).upper_ascii()}.")
       }
     }

@@ -85,9 +85,10 @@ fn SplitForm.read(self) -> Split {
   Split { cohort: @parent.label, children, rest_grams }
 }
 
+// This is no mere slip, since it's the parent's weight and counts that make the weight necessary.
 fn check_weighed(weight: Field) {
   if not weight.is_blank() { return }
   reason = "Once any fish get a new one, the others' can't be guessed."
   message = "{weight.title}: enter a weight. {reason}"
-  fail BadField { field: weight.name(), message, depends_on_board: true }
+  fail BadField { field: weight.name(), setback: :ruled_out(message) }
 }
