@@ -2,39 +2,17 @@
 import idmap { Id }
 import io
 import time
+import unicode
 import ./board { Row, Subject }
 import ./book { Book }
 import ./cohort { Cohort }
+import ./dialogs { Dialog, History, Question, Report }
 import ./entries { Action, Entry }
-import ./forms { Form }
 import ./lots
 import ./refusal { Refusal }
 import ./report
 import ./setback { Setback }
-import ./split_form { SplitForm }
 import ./tank { Tank }
-import ./units { Label }
-
-// A list that's narrowed by typing. `selected` is a position among the matches.
-pub data Picker { typed: Text = "", selected: Size = 0 }
-
-// `shown` has positions in the book's entries.
-pub data History { title: Text, shown: Frozen<List<Size>> }
-
-// `opens_at` is a line to scroll to, and is none once that has been done.
-pub data Report { lines: Frozen<List<report.Line>>, opens_at: Size? }
-
-// A change that's only made once the technician has typed yes.
-pub type Question = undo(Entry) | retire(Label)
-
-pub type Dialog =
-  | form(Form)
-  | split(SplitForm)
-  | move(Id<Cohort>, Picker)
-  | jump(Picker)
-  | question(Question, answer: Text)
-  | history(History)
-  | report(Report)
 
 // What came of the last thing that the technician did.
 pub type Notice = done(Text) | problem(Text)
@@ -66,26 +44,6 @@ fn App.select(edit self, wanted: Subject) {
 pub fn App.open(edit self, take dialog: Dialog) { (@dialog, @notice) = (dialog, none) }
 
 pub fn App.close(edit self) { (@dialog, @notice) = (none, none) }
-
-// If the action is refused or can't be saved, its dialog stays open for another try.
-pub fn App.record(edit self, action: Action, today: time.Date) {
-  // The technician is told that it's done exactly when this entry has been saved.
-  claim (@notice is some(:done(_)))
-    == any book.Book.record(_, _, entry) returned _ { entry == Entry { date: today, action } }
-
-  next = @book.record(@path, Entry { date: today, action }) catch e {
-    return match e {
-      Refusal(reason) => @turn_down(:ruled_out(reason.message()))
-      io.Error(error) => @turn_down(:unsaved("{error}"))
-      book.Outdated(_) => @turn_down(:outdated)
-    }
-  }
-
-  @show_book(next)
-  if action is :add_tank(tank) { @select(:tank(tank.label)) }
-  if action is :stock(batch) { @select(:cohort(batch.label)) }
-  @notice = :done(action.describe())
-}
 
 // With no cohort, this shows every entry, including those about closed cohorts and retired tanks.
 pub fn App.open_history(edit self, cohort: Id<Cohort>?) {
@@ -128,7 +86,68 @@ pub fn App.ask_to_undo(edit self) {
   }
 }
 
-pub fn App.undo(edit self, last: Entry) {
+// Does what Enter does in the open dialog. Returns the name of a field that needs correcting.
+pub fn App.submit(edit self, today: time.Date) -> Text? {
+  @carry_out(try @dialog, today) catch bad {
+    @turn_down(bad.setback)
+    return bad.field
+  }
+
+  none
+}
+
+fn App.carry_out(edit self, dialog: Dialog, today: time.Date) {
+  match dialog {
+    :form(form) => @record(form.action(), today)
+    :split(form) => @record(form.action(), today)
+    :move(list) => if list.action() is some(move) {
+      @record(move, today)
+    } else {
+      @turn_down(:no_match)
+    }
+    :jump(picker) => if picker.chosen() is some(row) {
+      @selected = row
+      @close()
+    }
+    :question(question, answer) => @answer(question, answer, today)
+    :history(_) | :report(_) => {}
+  }
+}
+
+// The answer is a whole word, since any one key might be part of something that was typed blind.
+fn App.answer(edit self, question: Question, answer: Str, today: time.Date) {
+  if not unicode.trim(answer).equals_no_case_ascii("yes") {
+    @dialog = :question(question, "")
+    return @turn_down(:slip("Nothing has changed. Type yes to go ahead."))
+  }
+
+  match question {
+    :undo(last) => @undo(last)
+    :retire(tank) => @record(:retire(tank), today)
+  }
+}
+
+// If the action is refused or can't be saved, its dialog stays open for another try.
+fn App.record(edit self, action: Action, today: time.Date) {
+  // The technician is told that it's done exactly when this entry has been saved.
+  claim (@notice is some(:done(_)))
+    == any book.Book.record(_, _, entry) returned _ { entry == Entry { date: today, action } }
+
+  next = @book.record(@path, Entry { date: today, action }) catch e {
+    return match e {
+      Refusal(reason) => @turn_down(:ruled_out(reason.message()))
+      io.Error(error) => @turn_down(:unsaved("{error}"))
+      book.Outdated(_) => @turn_down(:outdated)
+    }
+  }
+
+  @show_book(next)
+  if action is :add_tank(tank) { @select(:tank(tank.label)) }
+  if action is :stock(batch) { @select(:cohort(batch.label)) }
+  @notice = :done(action.describe())
+}
+
+fn App.undo(edit self, last: Entry) {
   claim (@notice is some(:done(_))) == (book.Book.undo returned _)
 
   next = @book.undo(@path) catch e {
@@ -143,7 +162,7 @@ pub fn App.undo(edit self, last: Entry) {
 }
 
 // Every change that isn't made ends here, and nothing else reloads the board.
-pub fn App.turn_down(edit self, setback: Setback) {
+fn App.turn_down(edit self, setback: Setback) {
   claim setback is :no_match or @notice is some(:problem(_))
 
   needs_reload = match setback {

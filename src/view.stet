@@ -3,11 +3,12 @@ import idmap { Id }
 import time
 import extra/term_ui as ui
 import extra/tui { Style }
-import ./app { App, Dialog, Picker }
+import ./app { App }
 import ./board_view
 import ./book
 import ./cohort { Cohort }
-import ./dialogs
+import ./dialog_view
+import ./dialogs { MoveList, Picker }
 import ./forms
 import ./split_form { SplitForm }
 
@@ -22,7 +23,7 @@ pub fn show(edit state: App, today: time.Date) {
   ui.with_size((columns, _) => {
     board(edit state, today, columns)
     keys(edit state)
-    dialogs.show(edit state, today, columns)
+    dialog_view.show(edit state, today, columns)
   })
 }
 
@@ -30,7 +31,7 @@ fn keys(edit state: App) {
   cohort_keys(edit state)
   tank_keys(edit state)
   if ui.is_pressed(:char('t')) { state.open(:form(forms.add_tank())) }
-  if ui.is_pressed(:char('/')) { state.open(:jump(Picker {})) }
+  if ui.is_pressed(:char('/')) { state.open(:jump(Picker.new(state.book.ledger, state.rows))) }
   if ui.is_pressed(:char('a')) { state.open_history(none) }
   if ui.is_pressed(:char('o')) { state.open_report() }
   if ui.is_pressed(:char('u')) { state.ask_to_undo() }
@@ -58,7 +59,7 @@ fn board(edit state: App, today: time.Date, columns: Size) {
     ui.separator()
   }
 
-  if state.dialog is none { dialogs.notice_text(state.notice) }
+  if state.dialog is none { dialog_view.notice_text(state.notice) }
   ui.text(key_help, style: Style { dim: true })
 }
 
@@ -78,7 +79,10 @@ fn tank_keys(edit state: App) {
 fn cohort_keys(edit state: App) {
   book = copy state.book
   cohorts = book.ledger.cohorts
-  if cohort_for_key(edit state, 'm') is some(id) { state.open(:move(id, Picker {})) }
+  if cohort_for_key(edit state, 'm') is some(id) {
+    state.open(:move(MoveList.new(book.ledger, state.rows, id)))
+  }
+
   if cohort_for_key(edit state, 's') is some(id) {
     home = book.ledger.placements.owner_of(id) else panic("a cohort on the board is in a tank")
     state.open(:split(SplitForm.new(cohorts.at(id), book.ledger.tanks.at(home).label)))
