@@ -45,6 +45,12 @@ pub fn App.open(edit self, take dialog: Dialog) { (@dialog, @notice) = (dialog, 
 
 pub fn App.close(edit self) { (@dialog, @notice) = (none, none) }
 
+// Stores the open dialog with what has been typed in it.
+pub fn App.keep_edits(edit self, take dialog: Dialog) {
+  if edit dialog is :split(form) { form.keep_a_blank_row() }
+  @dialog = dialog
+}
+
 // With no cohort, this shows every entry, including those about closed cohorts and retired tanks.
 pub fn App.open_history(edit self, cohort: Id<Cohort>?) {
   var title = "Every entry"

@@ -1,4 +1,4 @@
-// The dialogs that open over the board.
+// How the dialogs that open over the board are drawn. What Enter does in them is up to the App.
 import time
 import unicode
 import extra/term_ui as ui
@@ -6,7 +6,8 @@ import extra/tui { Style }
 import ./app { App, Notice }
 import ./board { Row }
 import ./board_view { unbalanced_style }
-import ./dialogs { History, MoveList, Picker, Question, Report }
+import ./dialogs { Dialog, History, MoveList, Picker, Question, Report }
+import ./entries { Entry }
 import ./field { Field }
 import ./forms { Form }
 import ./ledger { Ledger }
@@ -17,16 +18,17 @@ const border_width = 4  // This is both sides, with their padding.
 const field_title_width = 23
 
 pub fn show(edit state: App, today: time.Date, columns: Size) {
+  var dialog = state.dialog else return
   room = max(min(columns, dialog_width) - border_width, 0)
-  match state.dialog else return {
-    :form(form) => form_dialog(edit state, form, today, room)
-    :split(form) => split_dialog(edit state, form, today, room)
-    :move(list) => move_dialog(edit state, list, today, room)
-    :jump(picker) => jump_dialog(edit state, picker, today)
-    :question(question, answer) => question_dialog(edit state, question, answer, today)
-    :history(history) => history_dialog(edit state, history)
-    :report(report) => report_dialog(edit state, report)
-  }
+  frame = frame_of(dialog, room)
+  ui.dialog(frame.name, frame.title, width: frame.width, height: frame.height, () => {
+    is_submitted = contents(edit dialog, state, room)
+    state.keep_edits(dialog)
+    notice_text(state.notice)
+    dim_text(frame.keys)
+    if is_submitted and state.submit(today) is some(field) { ui.focus(field) }
+    if ui.is_pressed(:escape) { state.close() }
+  })
 }
 
 pub fn notice_text(notice: Notice?) {
@@ -36,34 +38,63 @@ pub fn notice_text(notice: Notice?) {
   }
 }
 
-fn form_dialog(edit state: App, form: Form, today: time.Date, room: Size) {
-  var edited = form
-  ui.dialog("form", unicode.truncate(form.title, room), width: :fixed(dialog_width), () => {
-    is_submitted = form_fields(edit edited, room)
-    state.dialog = :form(edited)
-    notice_text(state.notice)
-    dim_text("Enter record   Tab next field   Esc cancel")
-    if is_submitted { submit(edit state, today) }
-
-    if ui.is_pressed(:escape) { state.close() }
-  })
+// What's around a dialog's contents. `keys` goes at its foot.
+data Frame {
+  name: Text,
+  title: Text,
+  keys: Text,
+  width: ui.Length = :fixed(dialog_width),
+  height: ui.Length = :fit,
 }
 
-fn split_dialog(edit state: App, form: SplitForm, today: time.Date, room: Size) {
-  // In a narrow window it's the label that's shortened, and not the figure.
-  title_end = ", which has {form.parent.on_hand().with_commas()} fish"
-  title = unicode.truncate("Split {form.parent.label}", room - title_end.size) + title_end
-  var edited = form
-  ui.dialog("form", title, width: :fixed(dialog_width), () => {
-    is_submitted = split_fields(edit edited, room)
-    edited.keep_a_blank_row()
-    state.dialog = :split(edited)
-    notice_text(state.notice)
-    dim_text("Enter record   Tab next field   Esc cancel")
-    if is_submitted { submit(edit state, today) }
+fn frame_of(dialog: Dialog, room: Size) -> Frame {
+  match dialog {
+    :form(form) => form_frame(unicode.truncate(form.title, room))
+    :split(form) => form_frame(split_title(form, room))
+    :move(list) => picker_frame("move", "Move {list.cohort} to")
+    :jump(_) => picker_frame("jump", "Jump to a tank or cohort")
+    :question(:undo(_), _) => question_frame("Remove the last entry?")
+    :question(:retire(_), _) => question_frame("Retire this tank?")
+    :history(history) => page_frame("history", history.title)
+    :report(_) => page_frame("report", "Lots")
+  }
+}
 
-    if ui.is_pressed(:escape) { state.close() }
-  })
+fn form_frame(title: Str) -> Frame {
+  Frame { name: "form", title, keys: "Enter record   Tab next field   Esc cancel" }
+}
+
+fn picker_frame(verb: Str, title: Str) -> Frame {
+  Frame { name: verb, title, keys: "Enter {verb}   ↑↓ choose   Esc cancel" }
+}
+
+fn question_frame(title: Str) -> Frame {
+  Frame { name: "question", title, keys: "Enter answer   Esc keep it" }
+}
+
+fn page_frame(name: Str, title: Str) -> Frame {
+  Frame { name, title, keys: "↑↓ scroll   Esc close", width: :percent(95), height: :percent(90) }
+}
+
+// `room` is the width inside the frame. Returns true when Enter is pressed in an input.
+fn contents(edit dialog: Dialog, state: App, room: Size) -> Bool {
+  match edit dialog {
+    :form(form) => return form_fields(edit form, room)
+    :split(form) => return split_fields(edit form, room)
+    :move(list) => return move_choices(edit list, room)
+    :jump(picker) => return jump_choices(edit picker, state.book.ledger, state.rows)
+    :question(question, answer) => return question_input(question, edit answer)
+    :history(history) => history_lines(history, state.book.entries)
+    :report(report) => report_lines(edit report)
+  }
+
+  false
+}
+
+// In a narrow window it's the label that's shortened, and not the figure.
+fn split_title(form: SplitForm, room: Size) -> Text {
+  end = ", which has {form.parent.on_hand().with_commas()} fish"
+  unicode.truncate("Split {form.parent.label}", room - end.size) + end
 }
 
 // This and the next four return true when Enter is pressed in a field.
@@ -158,22 +189,6 @@ fn column_title(field: Field, width: ui.Length = :fill) {
   ui.label(field.title, style: Style { bold: true }, width: width)
 }
 
-fn submit(edit state: App, today: time.Date) {
-  if state.submit(today) is some(field) { ui.focus(field) }
-}
-
-fn move_dialog(edit state: App, list: MoveList, today: time.Date, room: Size) {
-  var edited = list
-  ui.dialog("move", "Move {list.cohort} to", width: :fixed(dialog_width), () => {
-    is_submitted = move_choices(edit edited, room)
-    state.dialog = :move(edited)
-    notice_text(state.notice)
-    dim_text("Enter move   ↑↓ choose   Esc cancel")
-    if is_submitted { submit(edit state, today) }
-    if ui.is_pressed(:escape) { state.close() }
-  })
-}
-
 fn move_choices(edit list: MoveList, room: Size) -> Bool {
   // A preview wraps if it has to, and always leaves room for the start of the tank's label.
   (least_label, gap, scroll_bar) = (5, 1, 1)
@@ -185,17 +200,6 @@ fn move_choices(edit list: MoveList, room: Size) -> Bool {
       :fits(density) => ui.text("would be {density} / {tank.limit} g/L", width: width)
       :no_room(density) => ui.text("no room: would be {density} / {tank.limit} g/L", width: width)
     }
-  })
-}
-
-fn jump_dialog(edit state: App, picker: Picker, today: time.Date) {
-  var edited = picker
-  ui.dialog("jump", "Jump to a tank or cohort", width: :fixed(dialog_width), () => {
-    is_submitted = jump_choices(edit edited, state.book.ledger, state.rows)
-    state.dialog = :jump(edited)
-    dim_text("Enter jump   ↑↓ choose   Esc cancel")
-    if is_submitted { submit(edit state, today) }
-    if ui.is_pressed(:escape) { state.close() }
   })
 }
 
@@ -234,61 +238,40 @@ fn pick(edit picker: Picker, draw_detail: fn(Size)) -> Bool {
   is_submitted
 }
 
-fn question_dialog(edit state: App, question: Question, answer: Str, today: time.Date) {
-  (title, subject, verb) = match question {
-    :undo(last) => ("Remove the last entry?", "{last.date}  {last.action.describe()}", "remove")
-    :retire(tank) => ("Retire this tank?", Text(tank), "retire")
+fn question_input(question: Question, edit answer: Text) -> Bool {
+  (subject, verb) = match question {
+    :undo(last) => ("{last.date}  {last.action.describe()}", "remove")
+    :retire(tank) => (Text(tank), "retire")
   }
 
-  var edited = Text(answer)
-  ui.dialog("question", title, width: :fixed(dialog_width), () => {
-    // A long entry scrolls, so that its start and the answer are both in view.
-    ui.scroll("subject", takes_focus: false, height: :at_most(10), () => ui.text(subject))
-    is_submitted = ui.text_input("answer", edit edited, placeholder: "type yes to {verb} it")
-    state.dialog = :question(question, edited)
-    notice_text(state.notice)
-    dim_text("Enter answer   Esc keep it")
-    if is_submitted { submit(edit state, today) }
-    if ui.is_pressed(:escape) { state.close() }
+  // A long entry scrolls, so that its start and the answer are both in view.
+  ui.scroll("subject", takes_focus: false, height: :at_most(10), () => ui.text(subject))
+  ui.text_input("answer", edit answer, placeholder: "type yes to {verb} it")
+}
+
+fn history_lines(history: History, entries: [Entry]) {
+  ui.scroll_list("entries", history.shown.size, follows_end: true, row => {
+    entry = entries[history.shown[row]]
+    ui.row(gap: 2, () => {
+      ui.label("{entry.date}", style: Style { dim: true }, width: :fixed(10))
+      ui.text(entry.action.describe(), width: :fill)
+    })
   })
 }
 
-fn history_dialog(edit state: App, history: History) {
-  ui.dialog("history", history.title, width: :percent(95), height: :percent(90), () => {
-    ui.scroll_list("entries", history.shown.size, follows_end: true, row => {
-      entry = state.book.entries[history.shown[row]]
-      ui.row(gap: 2, () => {
-        ui.label("{entry.date}", style: Style { dim: true }, width: :fixed(10))
-        ui.text(entry.action.describe(), width: :fill)
-      })
+fn report_lines(edit report: Report) {
+  if report.lines.is_empty() { ui.text("There are no lots yet.") }
+  ui.scroll_list("lots", report.lines.size, row => {
+    line = report.lines[row]
+    style = if line.is_highlighted { unbalanced_style } else { Style { bold: line.is_heading } }
+    ui.row(() => {
+      if not line.is_heading { ui.label("", width: :fixed(2)) }
+      ui.text(line.text, style: style, width: :fill)
     })
-
-    dim_text("↑↓ scroll   Esc close")
-    if ui.is_pressed(:escape) { state.close() }
   })
-}
 
-fn report_dialog(edit state: App, report: Report) {
-  ui.dialog("report", "Lots", width: :percent(95), height: :percent(90), () => {
-    if report.lines.is_empty() { ui.text("There are no lots yet.") }
-    ui.scroll_list("lots", report.lines.size, row => {
-      line = report.lines[row]
-      style = if line.is_highlighted { unbalanced_style } else { Style { bold: line.is_heading } }
-      ui.row(() => {
-        if not line.is_heading { ui.label("", width: :fixed(2)) }
-        ui.text(line.text, style: style, width: :fill)
-      })
-    })
-
-    // The list can only be scrolled once it has been drawn.
-    if report.opens_at is some(line) {
-      ui.scroll_to("lots", line)
-      state.dialog = :report(Report { ..report, opens_at: none })
-    }
-
-    dim_text("↑↓ scroll   Esc close")
-    if ui.is_pressed(:escape) { state.close() }
-  })
+  // The list can only be scrolled once it has been drawn.
+  if report.opens_at.take() is some(line) { ui.scroll_to("lots", line) }
 }
 
 fn dim_text(text: Str) { ui.text(text, style: Style { dim: true }) }
