@@ -13,7 +13,7 @@ pub spec fn Row.belongs_in(self, state: Ledger) -> Bool {
 }
 
 pub fn rows(state: Ledger) -> List<Row> {
-  // Every tank has a row, and so does every live cohort, with the tank that it's in. No other does.
+  // Every tank has a row, and so does every open cohort, with the tank that it's in. No other does.
   claim every row: Row { result.has(row) == row.belongs_in(state) }
 
   var found = List<Row>()

@@ -12,6 +12,7 @@ pub type Cohort {
   pub readonly start: Count,
   // The part of `start` that a count showed to be extra, and that was then put on the books.
   pub readonly found: Count = 0,
+  // The fish that are there by the books.
   pub readonly live: Count,
   pub readonly dead: Count = 0,
   pub readonly culled: Count = 0,
@@ -51,8 +52,9 @@ pub fn Cohort.on_hand(self) -> Count { min(@live, @counted) }
 // While the counts disagree, a tank has to have room for the larger one.
 pub fn Cohort.biomass(self) -> Milligrams { i128(max(@live, @counted)) * @weight.units }
 
-// A cohort that isn't live is closed. It leaves its tank, and only its record stays.
-pub fn Cohort.is_live(self) -> Bool { @live > 0 or @counted > 0 }
+// A cohort is open while either count has fish. Once it's closed, it leaves its tank, and only its
+// record stays.
+pub fn Cohort.is_open(self) -> Bool { @live > 0 or @counted > 0 }
 
 pub fn Cohort.lose(edit self, losses: Losses, date: time.Date) {
   claim if succeeds {

@@ -36,7 +36,7 @@ pub type Ledger {
   // No cohort is in a tank that has been retired, and no link dangles.
   claim @placements.joins(@tanks.by_id, @cohorts.by_id)
   claim @families.joins(@cohorts.by_id, @cohorts.by_id)
-  // Every live cohort is in a tank, and no other is. A member of Groups can't have two owners.
+  // Every open cohort is in a tank, and no other is. A member of Groups can't have two owners.
   claim every id: Id<Cohort> {
     if @cohorts.get(id) is some(cohort) {
       (cohort.live > 0 or cohort.counted > 0) == (@placements.owner_of(id) is not none)
@@ -266,7 +266,7 @@ fn Ledger.split_off(edit self, parent: Id<Cohort>, child: Child) {
   spec cohorts = @cohorts
   @families.put(parent, id)
   @cohorts.at(parent) = rest
-  if not rest.is_live() { _ = @placements.remove_member(parent) }
+  if not rest.is_open() { _ = @placements.remove_member(parent) }
   proof one_mass_changed(placements, cohorts, @placements, @cohorts, parent)
   proof one_lot_member_changed(@lots, cohorts, @lots, @cohorts, parent)
   proof one_child_changed(old @families, old @cohorts, @families, @cohorts, id)
@@ -293,7 +293,7 @@ pub fn Ledger.lose(edit self, cohort: Id<Cohort>, losses: Losses, date: time.Dat
 
   claim every tank: Id<Tank> { @load(tank) <= (old self).load(tank) }
 
-  var changed = @live_cohort(cohort)
+  var changed = @cohort_if_open(cohort)
   changed.lose(losses, date)
   @update(cohort, changed)
   @loss_days.add((cohort, date))
@@ -306,7 +306,7 @@ pub fn Ledger.add_found(edit self, cohort: Id<Cohort>, count: SomeCount) {
   claim if fails { identical(self, old self) } else { was_found(old self, self, cohort, count) }
   claim every tank: Id<Tank> { @load(tank) == (old self).load(tank) }
 
-  var changed = @live_cohort(cohort)
+  var changed = @cohort_if_open(cohort)
   changed.add_found(count)
   @update(cohort, changed)
 }
@@ -344,7 +344,7 @@ pub fn Ledger.ship_all(
 
   claim every tank: Id<Tank> { @load(tank) <= (old self).load(tank) }
 
-  @live_cohort(cohort).check_is_all(fish)
+  @cohort_if_open(cohort).check_is_all(fish)
   mean = weight.mean(fish)
   if FishWeight.of(mean) is none { fail Refusal.mean_out_of_range(fish, mean) }
   @send(cohort, to, fish, weight.mass(fish))
@@ -362,12 +362,12 @@ fn Ledger.send(edit self, cohort: Id<Cohort>, to: Label, fish: Int, mass: Millig
   claim every tank: Id<Tank> { @load(tank) <= (old self).load(tank) }
 
   lot = @lot_of(cohort)
-  var rest = @live_cohort(cohort)
+  var rest = @cohort_if_open(cohort)
   rest.ship(fish)
 
   // This can't use `update`, as the cohort and its lot's shipments have to change together.
   @shipments.get_or_insert(lot, []).push(Shipment { to, fish, mass })
-  if not rest.is_live() { _ = @placements.remove_member(cohort) }
+  if not rest.is_open() { _ = @placements.remove_member(cohort) }
   @cohorts.at(cohort) = rest
   proof one_mass_changed(old @placements, old @cohorts, @placements, @cohorts, cohort)
   proof one_lot_member_changed(@lots, old @cohorts, @lots, @cohorts, cohort)
@@ -379,7 +379,7 @@ pub fn Ledger.count(edit self, cohort: Id<Cohort>, counted: Count) {
   claim succeeds == (old self).is_open(cohort)
   claim if fails { identical(self, old self) } else { was_counted(old self, self, cohort, counted) }
 
-  var changed = @live_cohort(cohort)
+  var changed = @cohort_if_open(cohort)
   changed.count(counted)
   @update(cohort, changed)
 }
@@ -389,16 +389,17 @@ pub fn Ledger.weigh(edit self, cohort: Id<Cohort>, weight: FishWeight) {
   claim succeeds == (old self).is_open(cohort)
   claim if fails { identical(self, old self) } else { was_weighed(old self, self, cohort, weight) }
 
-  var changed = @live_cohort(cohort)
+  var changed = @cohort_if_open(cohort)
   changed.weigh(weight)
   @update(cohort, changed)
 }
 
-fn Ledger.live_cohort(self, id: Id<Cohort>) -> Cohort {
+// Returns the cohort, and refuses one that's closed.
+fn Ledger.cohort_if_open(self, id: Id<Cohort>) -> Cohort {
   require @cohorts.has(id)
 
   cohort = @cohorts.at(id)
-  if not cohort.is_live() { fail Refusal.closed(cohort.label) }
+  if not cohort.is_open() { fail Refusal.closed(cohort.label) }
   cohort
 }
 
@@ -409,9 +410,9 @@ fn Ledger.home(self, cohort: Id<Cohort>) -> Id<Tank> {
   @placements.owner_of(cohort) else fail Refusal.closed(@cohorts.at(cohort).label)
 }
 
-// Stores a live cohort's new counts, and takes it out of its tank if they close it.
+// Stores an open cohort's new counts, and takes it out of its tank if they close it.
 fn Ledger.update(edit self, id: Id<Cohort>, take changed: Cohort) {
-  proved require @cohorts.has(id) and @cohorts.at(id).is_live()
+  proved require @cohorts.has(id) and @cohorts.at(id).is_open()
   proved require keeps_record(@cohorts.at(id), changed)
   proved require changed.label == @cohorts.at(id).label and changed.passed == @cohorts.at(id).passed
   proved require changed.shipped == @cohorts.at(id).shipped
@@ -419,7 +420,7 @@ fn Ledger.update(edit self, id: Id<Cohort>, take changed: Cohort) {
   claim stays_put(old self, self, id)
   claim every tank: Id<Tank> { @load_besides(tank, id) == (old self).load_besides(tank, id) }
 
-  if not changed.is_live() { _ = @placements.remove_member(id) }
+  if not changed.is_open() { _ = @placements.remove_member(id) }
   @cohorts.at(id) = changed
   proof one_lot_member_changed(@lots, old @cohorts, @lots, @cohorts, id)
   proof one_mass_changed(old @placements, old @cohorts, @placements, @cohorts, id)

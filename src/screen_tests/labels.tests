@@ -54,7 +54,7 @@ test "an older file's labels that look alike or blank are still distinct, and ca
     state = Desk.new().state.book.ledger
     homes = ["A", "B", "C", "D"].map(cohort => {
       id = state.find_cohort(units.Label.of("{cohort}{at}") else panic("that's a label"))
-      Text(state.tanks.at(state.placements.owner_of(id) else panic("it's live")).label)
+      Text(state.tanks.at(state.placements.owner_of(id) else panic("it's open")).label)
     })
 
     expect homes == [next, tank, tank, next]

@@ -35,7 +35,7 @@ test "a move to a label that's typed in full ends in that tank, whichever tanks 
 
   _ = desk.press("/coho\rm{wanted.lower_ascii()}\r")
   state = desk.state.book.ledger
-  tank = state.placements.owner_of(state.find_cohort("Coho")) else panic("it's live")
+  tank = state.placements.owner_of(state.find_cohort("Coho")) else panic("it's open")
   expect state.tanks.at(tank).label == wanted
 }
 
