@@ -6,7 +6,7 @@ import idmap { Id }
 import json { Json }
 import time
 import ./cohort { Cohort, Losses }
-import ./ledger { Child, Ledger }
+import ./ledger { NewCohort, Ledger }
 import ./shipment { Amount, LoadWeight }
 import ./tank { Tank }
 import ./units {
@@ -111,18 +111,18 @@ pub fn Entry.apply(self, edit state: Ledger) {
   }
 }
 
-fn Split.as_children(self, state: Ledger) -> List<Child> {
+fn Split.as_children(self, state: Ledger) -> List<NewCohort> {
   claim succeeds == @children.all(batch => batch.has_tank(state))
   claim if succeeds { result == @children_in(state) }
 
-  @children.map(batch => batch.as_child(state))
+  @children.map(batch => batch.as_new_cohort(state))
 }
 
-fn Batch.as_child(self, state: Ledger) -> Child {
+fn Batch.as_new_cohort(self, state: Ledger) -> NewCohort {
   claim succeeds == @has_tank(state)
-  claim if succeeds { result == @child_in(state) }
+  claim if succeeds { result == @new_cohort_in(state) }
 
-  Child { label: @label, count: @count, weight: @grams, tank: state.find_tank(@tank) }
+  NewCohort { label: @label, count: @count, weight: @grams, tank: state.find_tank(@tank) }
 }
 
 // Returns true if the action is about the cohort with this label.

@@ -36,13 +36,13 @@ spec fn Entry.is_losses_of(self, state: Ledger, id: Id<Cohort>, date: time.Date)
 spec fn Batch.has_tank(self, state: Ledger) -> Bool { state.tank_named(@tank) is not none }
 
 // This is only used of a batch that `has_tank`.
-spec fn Batch.child_in(self, state: Ledger) -> Child {
+spec fn Batch.new_cohort_in(self, state: Ledger) -> NewCohort {
   tank = state.tank_named(@tank) else Id.from_number<Tank>(0)
-  Child { label: @label, count: @count, weight: @grams, tank }
+  NewCohort { label: @label, count: @count, weight: @grams, tank }
 }
 
-spec fn Split.children_in(self, state: Ledger) -> [Child] {
-  @children.map(batch => batch.child_in(state))
+spec fn Split.children_in(self, state: Ledger) -> [NewCohort] {
+  @children.map(batch => batch.new_cohort_in(state))
 }
 
 pub spec fn Action.is_allowed(self, state: Ledger) -> Bool {
@@ -50,7 +50,7 @@ pub spec fn Action.is_allowed(self, state: Ledger) -> Bool {
     :add_tank(tank) => state.tank_named(tank.label) is none
     :retire(label) => state.tank_named(label) is some(tank)
       and every id: Id<Cohort> { state.placements.owner_of(id) != tank }
-    :stock(batch) => batch.has_tank(state) and state.can_stock(batch.child_in(state))
+    :stock(batch) => batch.has_tank(state) and state.can_stock(batch.new_cohort_in(state))
     :move(move) => state.cohort_named(move.cohort) is some(id)
       and state.tank_named(move.to) is some(to)
       and state.can_move(id, to)
@@ -75,7 +75,7 @@ pub spec fn Entry.was_applied(self, before: Ledger, after: Ledger) -> Bool {
       after.tank_named(tank.label) is some(id) and ledger.was_added(before, after, id, tank)
     :retire(label) => before.tank_named(label) is some(id) and ledger.was_retired(before, after, id)
     :stock(batch) => after.cohort_named(batch.label) is some(id)
-      and ledger.was_stocked(before, after, id, batch.child_in(before))
+      and ledger.was_stocked(before, after, id, batch.new_cohort_in(before))
     :move(move) => before.cohort_named(move.cohort) is some(id)
       and before.tank_named(move.to) is some(to)
       and ledger.was_moved(before, after, id, to)

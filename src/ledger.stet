@@ -11,10 +11,10 @@ import ./shipment { Amount, LoadWeight, Shipment }
 import ./tank { Tank }
 import ./units { Count, FishWeight, Label, Milligrams, SomeCount, label_key }
 
-// One of the cohorts that a split makes, such as a size class.
-pub data Child { label: Label, count: SomeCount, weight: FishWeight, tank: Id<Tank> }
+// A cohort that's about to be stocked, or split from another as its child.
+pub data NewCohort { label: Label, count: SomeCount, weight: FishWeight, tank: Id<Tank> }
 
-fn Child.biomass(self) -> Milligrams { i128(@count) * @weight.units }
+fn NewCohort.biomass(self) -> Milligrams { i128(@count) * @weight.units }
 
 pub type Cohorts = NamedIdMap<Text, Cohort>
 
@@ -130,11 +130,11 @@ pub fn Ledger.stock(
 ) -> Id<Cohort> {
   require @tanks.has(tank)
   claim overfills_no_tank(old self, self)
-  claim succeeds == (old self).can_stock(Child { label, count, weight, tank })
+  claim succeeds == (old self).can_stock(NewCohort { label, count, weight, tank })
   claim if fails {
     identical(self, old self)
   } else {
-    was_stocked(old self, self, result, Child { label, count, weight, tank })
+    was_stocked(old self, self, result, NewCohort { label, count, weight, tank })
   }
 
   cohort = Cohort.new(label, count, weight)
@@ -162,7 +162,7 @@ pub fn Ledger.move(edit self, cohort: Id<Cohort>, to: Id<Tank>) {
 
 // Makes all of the children or none. Grading changes the mean weight of the fish that stay in the
 // parent too, which becomes `rest_weight`.
-pub fn Ledger.split(edit self, parent: Id<Cohort>, children: [Child], rest_weight: FishWeight) {
+pub fn Ledger.split(edit self, parent: Id<Cohort>, children: [NewCohort], rest_weight: FishWeight) {
   require @cohorts.has(parent) and children.all(child => @tanks.has(child.tank))
   claim overfills_no_tank(old self, self)
   claim succeeds == (old self).can_split(parent, children, rest_weight)
@@ -212,13 +212,13 @@ pub fn Ledger.split(edit self, parent: Id<Cohort>, children: [Child], rest_weigh
 }
 
 // The biomass that these children bring to a tank.
-fn arriving(children: [Child], tank: Id<Tank>) -> Milligrams {
+fn arriving(children: [NewCohort], tank: Id<Tank>) -> Milligrams {
   claim result == brought(children, tank)
 
   children.sum(child => if child.tank == tank { child.biomass() } else { 0 })
 }
 
-fn Ledger.check_labels(self, children: [Child]) {
+fn Ledger.check_labels(self, children: [NewCohort]) {
   claim succeeds == @has_free_labels(children)
 
   var seen = Set<Text>()
@@ -233,7 +233,7 @@ fn Ledger.check_labels(self, children: [Child]) {
   }
 }
 
-fn Ledger.split_off(edit self, parent: Id<Cohort>, child: Child) {
+fn Ledger.split_off(edit self, parent: Id<Cohort>, child: NewCohort) {
   require @cohorts.has(parent) and @tanks.has(child.tank)
   claim identical(@tanks, old @tanks)
   claim @cohorts.get(parent) is some(now)

@@ -9,8 +9,8 @@ fn Hatchery.new() -> Hatchery {
   Hatchery { state, t1, t2, a }
 }
 
-fn child(label: Label, count: SomeCount, weight: FishWeight, tank: Id<Tank>) -> Child {
-  Child { label, count, weight, tank }
+fn child(label: Label, count: SomeCount, weight: FishWeight, tank: Id<Tank>) -> NewCohort {
+  NewCohort { label, count, weight, tank }
 }
 
 test "a split's children add up to what left the parent" {

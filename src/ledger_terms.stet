@@ -59,7 +59,7 @@ pub spec fn overfills_no_tank(before: Ledger, after: Ledger) -> Bool {
   }
 }
 
-spec fn total(children: [Child]) -> Int { children.sum(child => child.count) }
+spec fn total(children: [NewCohort]) -> Int { children.sum(child => child.count) }
 
 spec fn has_passed_on(was: Cohort, now: Cohort, count: Int) -> Bool {
   now.live == was.live - count
@@ -69,7 +69,7 @@ spec fn has_passed_on(was: Cohort, now: Cohort, count: Int) -> Bool {
       == (was.label, was.start, was.found, was.dead, was.culled, was.shipped, was.losses_date)
 }
 
-spec fn brought(children: [Child], tank: Id<Tank>) -> Int {
+spec fn brought(children: [NewCohort], tank: Id<Tank>) -> Int {
   children.sum(child => if child.tank == tank { child.count * child.weight.units } else { 0 })
 }
 
@@ -125,27 +125,27 @@ pub spec fn was_retired(before: Ledger, after: Ledger, id: Id<Tank>) -> Bool {
 }
 
 // The cohort is just as it was asked for, and nothing has happened to it yet.
-spec fn Ledger.has_new(self, id: Id<Cohort>, child: Child) -> Bool {
+spec fn Ledger.has_new(self, id: Id<Cohort>, wanted: NewCohort) -> Bool {
   @cohorts.get(id) is some(cohort)
-    and (cohort.label, cohort.weight) == (child.label, child.weight)
-    and cohort.start == child.count
+    and (cohort.label, cohort.weight) == (wanted.label, wanted.weight)
+    and cohort.start == wanted.count
     and cohort.found == 0
-    and cohort.live == child.count
-    and cohort.counted == child.count
+    and cohort.live == wanted.count
+    and cohort.counted == wanted.count
     and cohort.losses_date is none
-    and @placements.owner_of(id) == child.tank
+    and @placements.owner_of(id) == wanted.tank
 }
 
-pub spec fn Ledger.can_stock(self, child: Child) -> Bool {
-  @cohort_named(child.label) is none
-    and @has_room_for(child.tank, @load(child.tank) + child.count * child.weight.units)
+pub spec fn Ledger.can_stock(self, wanted: NewCohort) -> Bool {
+  @cohort_named(wanted.label) is none
+    and @has_room_for(wanted.tank, @load(wanted.tank) + wanted.count * wanted.weight.units)
 }
 
-pub spec fn was_stocked(before: Ledger, after: Ledger, id: Id<Cohort>, child: Child) -> Bool {
+pub spec fn was_stocked(before: Ledger, after: Ledger, id: Id<Cohort>, wanted: NewCohort) -> Bool {
   changes_only(before, after, id)
     and not before.cohorts.has(id)
-    and after.has_new(id, child)
-    and after.cohort_named(child.label) == id
+    and after.has_new(id, wanted)
+    and after.cohort_named(wanted.label) == id
 }
 
 pub spec fn Ledger.can_move(self, id: Id<Cohort>, to: Id<Tank>) -> Bool {
@@ -160,7 +160,7 @@ pub spec fn was_moved(before: Ledger, after: Ledger, id: Id<Cohort>, to: Id<Tank
     and after.placements.owner_of(id) == to
 }
 
-spec fn Ledger.has_free_labels(self, children: [Child]) -> Bool {
+spec fn Ledger.has_free_labels(self, children: [NewCohort]) -> Bool {
   every j, child in children {
     @cohort_named(child.label) is none
       and every i in 0..j { label_key(children[i].label) != label_key(child.label) }
@@ -175,7 +175,7 @@ spec fn Ledger.can_gain(self, tank: Id<Tank>, milligrams: Int) -> Bool {
 pub spec fn Ledger.can_split(
   self,
   parent: Id<Cohort>,
-  children: [Child],
+  children: [NewCohort],
   rest_weight: FishWeight,
 ) -> Bool {
   cohort = @cohorts.get(parent) else return false
@@ -190,7 +190,7 @@ pub spec fn Ledger.can_split(
     }
 }
 
-spec fn was_born(before: Ledger, after: Ledger, parent: Id<Cohort>, child: Child) -> Bool {
+spec fn was_born(before: Ledger, after: Ledger, parent: Id<Cohort>, child: NewCohort) -> Bool {
   after.cohort_named(child.label) is some(id)
     and not before.cohorts.has(id)
     and after.has_new(id, child)
@@ -201,7 +201,7 @@ pub spec fn was_split(
   before: Ledger,
   after: Ledger,
   parent: Id<Cohort>,
-  children: [Child],
+  children: [NewCohort],
   rest_weight: FishWeight,
 ) -> Bool {
   identical(after.tanks, before.tanks)
