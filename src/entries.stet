@@ -6,12 +6,10 @@ import idmap { Id }
 import json { Json }
 import time
 import ./cohort { Cohort, Losses }
-import ./ledger { NewCohort, Ledger }
-import ./shipment { Amount, LoadWeight }
+import ./ledger { Ledger, NewCohort }
+import ./shipment { Amount, LoadWeight, Truckload }
 import ./tank { Tank }
-import ./units {
-  Count, FishWeight, Label, ShipmentWeight, SomeCount, grams_text, kilograms_text, label_key,
-}
+import ./units { Count, FishWeight, Label, SomeCount, grams_text, kilograms_text, label_key }
 
 // A new cohort, and the tank that it goes into.
 pub data Batch { label: Label, count: SomeCount, grams: FishWeight, tank: Label }
@@ -105,9 +103,8 @@ pub fn Entry.apply(self, edit state: Ledger) {
     :weigh(weighing) => state.weigh(state.find_cohort(weighing.cohort), weighing.grams)
     :add_found(found) => state.add_found(state.find_cohort(found.cohort), found.count)
     :ship(shipping) =>
-      state.ship(state.find_cohort(shipping.cohort), shipping.to, shipping.amount, shipping.grams)
-    :ship_all(load) =>
-      state.ship_all(state.find_cohort(load.cohort), load.to, load.fish, load.weight)
+      state.ship(state.find_cohort(shipping.cohort), shipping.to, shipping.truckload())
+    :ship_all(load) => state.ship_all(state.find_cohort(load.cohort), load.to, load.truckload())
   }
 }
 
@@ -123,6 +120,19 @@ fn Batch.as_new_cohort(self, state: Ledger) -> NewCohort {
   claim if succeeds { result == @new_cohort_in(state) }
 
   NewCohort { label: @label, count: @count, weight: @grams, tank: state.find_tank(@tank) }
+}
+
+fn Shipping.truckload(self) -> Truckload {
+  claim result.fish == fish_in(@amount, @grams) and result.mass() == milligrams_in(@amount, @grams)
+
+  @amount.truckload(@grams)
+}
+
+fn LastLoad.truckload(self) -> Truckload {
+  claim result.fish == @fish and result.mass() == milligrams_loaded(@fish, @weight)
+  claim (0.001 <= result.mean <= 999_999.999) == has_possible_mean(@fish, @weight)
+
+  @weight.truckload(@fish)
 }
 
 // Returns true if the action is about the cohort with this label.
@@ -155,8 +165,9 @@ pub fn Action.describe(self) -> Text {
     :count(fresh) => "Counted {fresh.counted.with_commas()} in {fresh.cohort}"
     :weigh(weighing) => "Weighed {weighing.cohort} at {grams_text(weighing.grams)} g"
     :add_found(found) => "Found {found.count.with_commas()} in {found.cohort}"
-    :ship(shipping) => shipping.describe()
-    :ship_all(load) => load.describe()
+    :ship(shipping) =>
+      "Shipped {describe_shipment(shipping.cohort, shipping.to, shipping.truckload())}"
+    :ship_all(load) => "Shipped all {describe_shipment(load.cohort, load.to, load.truckload())}"
   }
 }
 
@@ -165,21 +176,15 @@ fn Split.describe(self) -> Text {
   "Split from {@cohort}: {children}; any left at {grams_text(@rest_grams)} g"
 }
 
-fn Shipping.describe(self) -> Text {
-  (fish, mass) = (@amount.count(@grams).with_commas(), kilograms_text(@amount.mass(@grams)))
-  typed = if @amount is :kilograms(kilograms) { loaded_as(kilograms) } else { "" }
-  "Shipped {fish} fish ({mass} kg) from {@cohort} to {@to}, {typed}at {grams_text(@grams)} g"
-}
+fn describe_shipment(from: Label, to: Label, truckload: Truckload) -> Text {
+  (fish, mass) = (truckload.fish.with_commas(), kilograms_text(truckload.mass()))
+  typed = if truckload.kilograms is some(kilograms) {
+    "loaded as {kilograms.text().without_trailing_zeros()} kg "
+  } else {
+    ""
+  }
 
-fn LastLoad.describe(self) -> Text {
-  (fish, mass) = (@fish.with_commas(), kilograms_text(@weight.mass(@fish)))
-  typed = if @weight is :kilograms(kilograms) { loaded_as(kilograms) } else { "" }
-  mean = grams_text(@weight.mean(@fish))
-  "Shipped all {fish} fish ({mass} kg) from {@cohort} to {@to}, {typed}at {mean} g"
-}
-
-fn loaded_as(kilograms: ShipmentWeight) -> Text {
-  "loaded as {kilograms.text().without_trailing_zeros()} kg "
+  "{fish} fish ({mass} kg) from {from} to {to}, {typed}at {grams_text(truckload.mean)} g"
 }
 
 fn Batch.describe(self) -> Text {

@@ -1,5 +1,5 @@
-// The terms of the claims about an entry. They look its labels up, and leave the rest to the
-// ledger's own terms.
+// The terms of the claims about an entry. They look its labels up, work out a shipment's fish and
+// weight for themselves, and leave the rest to the ledger's own terms.
 part of entries
 
 // This is negative if the latest count found extra fish.
@@ -45,6 +45,37 @@ spec fn Split.children_in(self, state: Ledger) -> [NewCohort] {
   @children.map(batch => batch.new_cohort_in(state))
 }
 
+// Kilograms make so many whole fish, and one more if at least half of one is left over.
+spec fn fish_in(amount: Amount, weight: FishWeight) -> Int {
+  match amount {
+    :fish(count) => count
+    :kilograms(kilograms) => {
+      milligrams = kilograms.units * 1000
+      milligrams / weight.units
+        + if 2 * (milligrams % weight.units) >= weight.units { 1 } else { 0 }
+    }
+  }
+}
+
+spec fn milligrams_in(amount: Amount, weight: FishWeight) -> Int {
+  match amount {
+    :fish(count) => count * weight.units
+    :kilograms(kilograms) => kilograms.units * 1000
+  }
+}
+
+spec fn milligrams_loaded(fish: Int, weight: LoadWeight) -> Int {
+  match weight {
+    :grams_each(grams) => fish * grams.units
+    :kilograms(kilograms) => kilograms.units * 1000
+  }
+}
+
+// The mean is at least half a milligram, and isn't as much as half a milligram above the largest.
+spec fn has_possible_mean(fish: Int, weight: LoadWeight) -> Bool {
+  fish <= 2 * milligrams_loaded(fish, weight) < (2 * 999_999_999 + 1) * fish
+}
+
 pub spec fn Action.is_allowed(self, state: Ledger) -> Bool {
   match self {
     :add_tank(tank) => state.tank_named(tank.label) is none
@@ -63,9 +94,10 @@ pub spec fn Action.is_allowed(self, state: Ledger) -> Bool {
     :add_found(found) =>
       state.cohort_named(found.cohort) is some(id) and state.can_add_found(id, found.count)
     :ship(shipping) => state.cohort_named(shipping.cohort) is some(id)
-      and state.can_ship(id, shipping.amount, shipping.grams)
-    :ship_all(load) =>
-      state.cohort_named(load.cohort) is some(id) and state.can_ship_all(id, load.fish, load.weight)
+      and state.can_ship(id, fish_in(shipping.amount, shipping.grams))
+    :ship_all(load) => state.cohort_named(load.cohort) is some(id)
+      and state.has_exactly(id, load.fish)
+      and has_possible_mean(load.fish, load.weight)
   }
 }
 
@@ -89,9 +121,16 @@ pub spec fn Entry.was_applied(self, before: Ledger, after: Ledger) -> Bool {
       and ledger.was_weighed(before, after, id, weighing.grams)
     :add_found(found) => before.cohort_named(found.cohort) is some(id)
       and ledger.was_found(before, after, id, found.count)
-    :ship(shipping) => before.cohort_named(shipping.cohort) is some(id)
-      and ledger.was_shipped(before, after, id, shipping.to, shipping.amount, shipping.grams)
-    :ship_all(load) => before.cohort_named(load.cohort) is some(id)
-      and ledger.was_all_shipped(before, after, id, load.to, load.fish, load.weight)
+    :ship(shipping) => {
+      fish = fish_in(shipping.amount, shipping.grams)
+      milligrams = milligrams_in(shipping.amount, shipping.grams)
+      before.cohort_named(shipping.cohort) is some(id)
+        and ledger.was_shipped(before, after, id, shipping.to, fish, milligrams)
+    }
+    :ship_all(load) => {
+      milligrams = milligrams_loaded(load.fish, load.weight)
+      before.cohort_named(load.cohort) is some(id)
+        and ledger.was_all_shipped(before, after, id, load.to, load.fish, milligrams)
+    }
   }
 }

@@ -7,9 +7,9 @@ import time
 import ./cohort { Cohort, Losses }
 import ./proofs/group_sums { one_member_changed, share }
 import ./refusal { Refusal }
-import ./shipment { Amount, LoadWeight, Shipment }
+import ./shipment { Shipment, Truckload }
 import ./tank { Tank }
-import ./units { Count, FishWeight, Label, Milligrams, SomeCount, label_key }
+import ./units { Count, FishWeight, Label, Milligrams, SomeCount, label_key, max_number }
 
 // A cohort that's about to be stocked, or split from another as its child.
 pub data NewCohort { label: Label, count: SomeCount, weight: FishWeight, tank: Id<Tank> }
@@ -311,66 +311,48 @@ pub fn Ledger.add_found(edit self, cohort: Id<Cohort>, count: SomeCount) {
   @update(cohort, changed)
 }
 
-// `weight` is the mean for the fish that leave. Those that stay keep theirs, so no tank gains.
-pub fn Ledger.ship(edit self, cohort: Id<Cohort>, to: Label, amount: Amount, weight: FishWeight) {
+// The fish that stay keep their mean weight, whatever the truckload's is, so no tank gains.
+pub fn Ledger.ship(edit self, cohort: Id<Cohort>, to: Label, truckload: Truckload) {
   require @cohorts.has(cohort)
-  claim succeeds == (old self).can_ship(cohort, amount, weight)
+  claim succeeds == (old self).can_ship(cohort, truckload.fish)
   claim if fails {
     identical(self, old self)
   } else {
-    was_shipped(old self, self, cohort, to, amount, weight)
-  }
-
-  claim every tank: Id<Tank> { @load(tank) <= (old self).load(tank) }
-
-  @send(cohort, to, amount.count(weight), amount.mass(weight))
-}
-
-// Ships every fish, which closes the cohort. `fish` has to be the number that it has.
-pub fn Ledger.ship_all(
-  edit self,
-  cohort: Id<Cohort>,
-  to: Label,
-  fish: SomeCount,
-  weight: LoadWeight,
-) {
-  require @cohorts.has(cohort)
-  claim succeeds == (old self).can_ship_all(cohort, fish, weight)
-  claim if fails {
-    identical(self, old self)
-  } else {
-    was_all_shipped(old self, self, cohort, to, fish, weight)
-  }
-
-  claim every tank: Id<Tank> { @load(tank) <= (old self).load(tank) }
-
-  @cohort_if_open(cohort).check_is_all(fish)
-  mean = weight.mean(fish)
-  if FishWeight.of(mean) is none { fail Refusal.mean_out_of_range(fish, mean) }
-  @send(cohort, to, fish, weight.mass(fish))
-}
-
-fn Ledger.send(edit self, cohort: Id<Cohort>, to: Label, fish: Int, mass: Milligrams) {
-  require @cohorts.has(cohort)
-  claim succeeds == (old self).can_send(cohort, fish)
-  claim if fails {
-    identical(self, old self)
-  } else {
-    was_sent(old self, self, cohort, to, fish, mass)
+    was_shipped(old self, self, cohort, to, truckload.fish, truckload.mass())
   }
 
   claim every tank: Id<Tank> { @load(tank) <= (old self).load(tank) }
 
   lot = @lot_of(cohort)
   var rest = @cohort_if_open(cohort)
-  rest.ship(fish)
+  rest.ship(truckload.fish)
 
   // This can't use `update`, as the cohort and its lot's shipments have to change together.
-  @shipments.get_or_insert(lot, []).push(Shipment { to, fish, mass })
+  shipment = Shipment { to, fish: truckload.fish, mass: truckload.mass() }
+  @shipments.get_or_insert(lot, []).push(shipment)
   if not rest.is_open() { _ = @placements.remove_member(cohort) }
   @cohorts.at(cohort) = rest
   proof one_mass_changed(old @placements, old @cohorts, @placements, @cohorts, cohort)
   proof one_lot_member_changed(@lots, old @cohorts, @lots, @cohorts, cohort)
+}
+
+// Ships the truckload only if it's every fish, so that it closes the cohort.
+pub fn Ledger.ship_all(edit self, cohort: Id<Cohort>, to: Label, truckload: Truckload) {
+  require @cohorts.has(cohort) and 1 <= truckload.fish <= max_number
+  claim succeeds
+    == ((old self).has_exactly(cohort, truckload.fish) and 0.001 <= truckload.mean <= 999_999.999)
+  claim if fails {
+    identical(self, old self)
+  } else {
+    was_all_shipped(old self, self, cohort, to, truckload.fish, truckload.mass())
+  }
+
+  claim every tank: Id<Tank> { @load(tank) <= (old self).load(tank) }
+
+  Truckload { fish, mean, .. } = truckload
+  @cohort_if_open(cohort).check_is_all(fish)
+  if FishWeight.of(mean) is none { fail Refusal.mean_out_of_range(fish, mean) }
+  @ship(cohort, to, truckload)
 }
 
 // A count and a weight are facts, so they're accepted even if they put a tank over its limit.

@@ -1,3 +1,5 @@
+import ./shipment { LoadWeight }
+
 // T1 and T2 may each hold 40 kg, and T1 has A, with 1,000 fish of 10 g.
 type Hatchery { state: Ledger, t1: Id<Tank>, t2: Id<Tank>, a: Id<Cohort> }
 
@@ -67,30 +69,29 @@ test "a tank that's over its limit can be graded, if that adds no weight" {
 
 test "shipping all of a cohort closes it, and keeps the weight on the scale" {
   var site = Hatchery.new()
-  site.state.ship_all(site.a, "Elk River", 1000, :kilograms(10.123))
+  site.state.ship_all(site.a, "Elk River", LoadWeight.kilograms(10.123).truckload(1000))
   expect site.state.shipments_of(site.a)
     == [Shipment { to: "Elk River", fish: 1000, mass: 10_123_000 }]
-  expect site.state.ship_all(site.a, "Elk River", 1000, :grams_each(10)) fails Refusal.closed("A")
+  expect site.state.ship_all(site.a, "Elk River", Truckload {
+    fish: 1000,
+    mean: 10,
+  }) fails Refusal.closed("A")
+
   site.state.retire(site.t1)
 }
 
 test "all of a cohort is neither more nor fewer fish than it has" {
   var site = Hatchery.new()
-  expect site.state.ship_all(
-    site.a,
-    "Elk River",
-    each(999, 1001),
-    :grams_each(10),
-  ) fails Refusal.not_every_fish("A", 1000)
+  truckload = Truckload { fish: each(999, 1001), mean: 10 }
+  expect site.state.ship_all(site.a, "Pond", truckload) fails Refusal.not_every_fish("A", 1000)
 }
 
 test "a cohort whose counts disagree can't all be shipped, by either count" {
   var site = Hatchery.new()
   (counted, refusal) = each((980, Refusal.has_missing("A", 20)), (1001, Refusal.has_extra("A", 1)))
   site.state.count(site.a, counted)
-  site.state.ship_all(site.a, "Elk River", each(1000, counted), :grams_each(10)) catch reason {
-    expect reason == refusal
-  }
+  truckload = Truckload { fish: each(1000, counted), mean: 10 }
+  site.state.ship_all(site.a, "Elk River", truckload) catch reason { expect reason == refusal }
 
   expect site.state.shipments_of(site.a).is_empty()
 }

@@ -265,25 +265,6 @@ pub spec fn was_found(before: Ledger, after: Ledger, id: Id<Cohort>, count: Int)
       == (was.label, was.counted, was.dead, was.culled, was.passed, was.weight, was.losses_date)
 }
 
-// Kilograms make so many whole fish, and one more if at least half of one is left over.
-spec fn fish_in(amount: Amount, weight: FishWeight) -> Int {
-  match amount {
-    :fish(count) => count
-    :kilograms(kilograms) => {
-      milligrams = kilograms.units * 1000
-      milligrams / weight.units
-        + if 2 * (milligrams % weight.units) >= weight.units { 1 } else { 0 }
-    }
-  }
-}
-
-spec fn milligrams_in(amount: Amount, weight: FishWeight) -> Int {
-  match amount {
-    :fish(count) => count * weight.units
-    :kilograms(kilograms) => kilograms.units * 1000
-  }
-}
-
 spec fn fish_shipped(shipments: Map<Id<Cohort>, List<Shipment>>, lot: Id<Cohort>) -> Int {
   if shipments.get(lot) is some(made) { made.sum(shipment => shipment.fish) } else { 0 }
 }
@@ -301,11 +282,11 @@ spec fn adds_shipment(before: Ledger, after: Ledger, lot: Id<Cohort>) -> Bool {
     }
 }
 
-spec fn Ledger.can_send(self, id: Id<Cohort>, fish: Int) -> Bool {
+pub spec fn Ledger.can_ship(self, id: Id<Cohort>, fish: Int) -> Bool {
   @cohorts.get(id) is some(cohort) and 1 <= fish <= min(cohort.live, cohort.counted)
 }
 
-spec fn was_sent(
+pub spec fn was_shipped(
   before: Ledger,
   after: Ledger,
   id: Id<Cohort>,
@@ -331,35 +312,9 @@ spec fn was_sent(
     and added.mass == milligrams
 }
 
-pub spec fn Ledger.can_ship(self, id: Id<Cohort>, amount: Amount, weight: FishWeight) -> Bool {
-  @can_send(id, fish_in(amount, weight))
-}
-
-pub spec fn was_shipped(
-  before: Ledger,
-  after: Ledger,
-  id: Id<Cohort>,
-  to: Label,
-  amount: Amount,
-  weight: FishWeight,
-) -> Bool {
-  was_sent(before, after, id, to, fish_in(amount, weight), milligrams_in(amount, weight))
-}
-
-spec fn milligrams_loaded(fish: Int, weight: LoadWeight) -> Int {
-  match weight {
-    :grams_each(grams) => fish * grams.units
-    :kilograms(kilograms) => kilograms.units * 1000
-  }
-}
-
-// Both counts agree with the entry. The mean is at least half a milligram, and isn't as much as
-// half a milligram above the largest.
-pub spec fn Ledger.can_ship_all(self, id: Id<Cohort>, fish: Int, weight: LoadWeight) -> Bool {
-  @cohorts.get(id) is some(cohort)
-    and cohort.live == fish
-    and cohort.counted == fish
-    and fish <= 2 * milligrams_loaded(fish, weight) < (2 * 999_999_999 + 1) * fish
+// The books and the latest count both have this many.
+pub spec fn Ledger.has_exactly(self, id: Id<Cohort>, fish: Int) -> Bool {
+  @cohorts.get(id) is some(cohort) and cohort.live == fish and cohort.counted == fish
 }
 
 // Nothing is left of the cohort, by the books or by count, and it holds no tank.
@@ -369,9 +324,9 @@ pub spec fn was_all_shipped(
   id: Id<Cohort>,
   to: Label,
   fish: Int,
-  weight: LoadWeight,
+  milligrams: Int,
 ) -> Bool {
-  was_sent(before, after, id, to, fish, milligrams_loaded(fish, weight))
+  was_shipped(before, after, id, to, fish, milligrams)
     and not after.is_open(id)
     and after.placements.owner_of(id) is none
 }
