@@ -65,13 +65,18 @@ fn SplitForm.read(self) -> Split {
       and ((@parent.live <= leaving and @parent.counted <= leaving) or not @rest_grams.is_blank())
   }
 
+  var children = List<Batch>()
   filled_in = @rows.filter(row => not row.is_blank())
-  children = filled_in.map(row => Batch {
-    label: row.label.new_label(),
-    count: row.fish.number(least: 1),
-    grams: row.grams.weight_or(@parent.weight),
-    tank: if row.tank.is_blank() { @home } else { row.tank.label() },
-  })
+  for row in filled_in {
+    invariant @has_new_weight() or children.all(child => child.grams == @parent.weight)
+
+    children.push(Batch {
+      label: row.label.new_label(),
+      count: row.fish.number(least: 1),
+      grams: row.grams.weight_or(@parent.weight),
+      tank: if row.tank.is_blank() { @home } else { row.tank.label() },
+    })
+  }
 
   rest_grams = @rest_grams.weight_or(@parent.weight)
   if @has_new_weight() {
