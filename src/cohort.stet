@@ -1,4 +1,6 @@
 // A cohort of fish, and its counts.
+part cohort_terms
+
 import time
 import ./refusal { Refusal }
 import ./units { Count, FishWeight, Label, Milligrams, SomeCount, max_number }
@@ -30,11 +32,6 @@ pub type Cohort {
   // No fish goes unaccounted for.
   claim @start == @live + @dead + @culled + @passed + @shipped
   claim @found < @start
-
-// Claims use these two to say that the rest of a record stays as it was.
-pub spec fn Cohort.with_count(self, counted: Count) -> Cohort { Cohort { ..self, counted } }
-
-pub spec fn Cohort.with_weight(self, weight: FishWeight) -> Cohort { Cohort { ..self, weight } }
 
 pub fn Cohort.new(label: Label, count: SomeCount, weight: FishWeight) -> Cohort {
   Cohort { label, start: count, live: count, counted: count, weight }

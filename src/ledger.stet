@@ -236,10 +236,8 @@ fn Ledger.check_labels(self, children: [NewCohort]) {
 fn Ledger.split_off(edit self, parent: Id<Cohort>, child: NewCohort) {
   require @cohorts.has(parent) and @tanks.has(child.tank)
   claim identical(@tanks, old @tanks)
-  claim @cohorts.get(parent) is some(now)
-    and (old @cohorts).get(parent) is some(was)
-    and now.weight == was.weight
-    and has_passed_on(was, now, child.count)
+  claim (old @cohorts).get(parent) is some(was)
+    and @cohorts.get(parent) == was.after_passing_on(child.count)
   claim stays_put(old self, self, parent)
     and @families.owner_of(parent) == (old @families).owner_of(parent)
   claim was_born(old self, self, parent, child)

@@ -61,14 +61,6 @@ pub spec fn overfills_no_tank(before: Ledger, after: Ledger) -> Bool {
 
 spec fn total(children: [NewCohort]) -> Int { children.sum(child => child.count) }
 
-spec fn has_passed_on(was: Cohort, now: Cohort, count: Int) -> Bool {
-  now.live == was.live - count
-    and now.counted == was.counted - count
-    and now.passed == was.passed + count
-    and (now.label, now.start, now.found, now.dead, now.culled, now.shipped, now.losses_date)
-      == (was.label, was.start, was.found, was.dead, was.culled, was.shipped, was.losses_date)
-}
-
 spec fn brought(children: [NewCohort], tank: Id<Tank>) -> Int {
   children.sum(child => if child.tank == tank { child.count * child.weight.units } else { 0 })
 }
@@ -206,9 +198,8 @@ pub spec fn was_split(
 ) -> Bool {
   identical(after.tanks, before.tanks)
     and before.cohorts.get(parent) is some(was)
-    and after.cohorts.get(parent) is some(now)
-    and has_passed_on(was, now, total(children))
-    and now.weight == rest_weight
+    and after.cohorts.get(parent)
+      == was.after_weighing(rest_weight).after_passing_on(total(children))
     and stays_put(before, after, parent)
     and after.families.owner_of(parent) == before.families.owner_of(parent)
     and every child in children { was_born(before, after, parent, child) }
@@ -236,14 +227,7 @@ pub spec fn was_lost(
   changes_only(before, after, id)
     and stays_put(before, after, id)
     and before.cohorts.get(id) is some(was)
-    and after.cohorts.get(id) is some(now)
-    and now.live == was.live - losses.deaths - losses.culls - losses.written_off
-    and now.counted == was.counted - losses.deaths - losses.culls
-    and now.dead == was.dead + losses.deaths + losses.written_off
-    and now.culled == was.culled + losses.culls
-    and now.losses_date == date
-    and (now.label, now.start, now.found, now.passed, now.shipped, now.weight)
-      == (was.label, was.start, was.found, was.passed, was.shipped, was.weight)
+    and after.cohorts.get(id) == was.after_losses(losses, date)
 }
 
 pub spec fn Ledger.can_add_found(self, id: Id<Cohort>, count: Int) -> Bool {
@@ -256,13 +240,7 @@ pub spec fn was_found(before: Ledger, after: Ledger, id: Id<Cohort>, count: Int)
   changes_only(before, after, id)
     and stays_put(before, after, id)
     and before.cohorts.get(id) is some(was)
-    and after.cohorts.get(id) is some(now)
-    and now.start == was.start + count
-    and now.found == was.found + count
-    and now.live == was.live + count
-    and now.shipped == was.shipped
-    and (now.label, now.counted, now.dead, now.culled, now.passed, now.weight, now.losses_date)
-      == (was.label, was.counted, was.dead, was.culled, was.passed, was.weight, was.losses_date)
+    and after.cohorts.get(id) == was.after_finding(count)
 }
 
 spec fn fish_shipped(shipments: Map<Id<Cohort>, List<Shipment>>, lot: Id<Cohort>) -> Int {
@@ -297,13 +275,7 @@ pub spec fn was_shipped(
   changes_only(before, after, id)
     and stays_put(before, after, id)
     and before.cohorts.get(id) is some(was)
-    and after.cohorts.get(id) is some(now)
-    and now.live == was.live - fish
-    and now.counted == was.counted - fish
-    and now.shipped == was.shipped + fish
-    and (now.label, now.start, now.found, now.dead, now.culled, now.passed)
-      == (was.label, was.start, was.found, was.dead, was.culled, was.passed)
-    and (now.weight, now.losses_date) == (was.weight, was.losses_date)
+    and after.cohorts.get(id) == was.after_shipping(fish)
     and before.lots.owner_of(id) is some(lot)
     and adds_shipment(before, after, lot)
     and after.shipments_of(lot).last() is some(added)
@@ -335,14 +307,14 @@ pub spec fn was_counted(before: Ledger, after: Ledger, id: Id<Cohort>, counted: 
   changes_only(before, after, id)
     and stays_put(before, after, id)
     and before.cohorts.get(id) is some(was)
-    and after.cohorts.get(id) == was.with_count(counted)
+    and after.cohorts.get(id) == was.after_count(counted)
 }
 
 pub spec fn was_weighed(before: Ledger, after: Ledger, id: Id<Cohort>, weight: FishWeight) -> Bool {
   changes_only(before, after, id)
     and stays_put(before, after, id)
     and before.cohorts.get(id) is some(was)
-    and after.cohorts.get(id) == was.with_weight(weight)
+    and after.cohorts.get(id) == was.after_weighing(weight)
 }
 
 spec fn is_in_its_lot(
