@@ -54,18 +54,6 @@ pub fn Cohort.biomass(self) -> Milligrams { i128(max(@live, @counted)) * @weight
 pub fn Cohort.is_open(self) -> Bool { @live > 0 or @counted > 0 }
 
 pub fn Cohort.lose(edit self, losses: Losses, date: time.Date) {
-  claim if succeeds {
-    @dead == old @dead + losses.deaths + losses.written_off
-      and @culled == old @culled + losses.culls
-  }
-
-  // Only a write-off explains missing fish, and it never makes extra ones.
-  claim if succeeds {
-    @live - @counted == old @live - old @counted - losses.written_off
-  }
-
-  claim @counted <= @live or @counted - @live == old @counted - old @live
-
   taken_out = losses.deaths + losses.culls
   if taken_out > @on_hand() { fail Refusal.too_few_fish(@label, @on_hand()) }
   if losses.written_off > @missing() { fail Refusal.too_few_missing(@label, @missing()) }

@@ -7,6 +7,7 @@ pub spec fn Cohort.after_count(self, counted: Count) -> Cohort { Cohort { ..self
 
 pub spec fn Cohort.after_weighing(self, weight: FishWeight) -> Cohort { Cohort { ..self, weight } }
 
+// Deaths and culls come off both counts, so only a write-off explains missing fish.
 pub spec fn Cohort.after_losses(self, losses: Losses, date: time.Date) -> Cohort {
   Cohort {
     ..self,
