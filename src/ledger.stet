@@ -192,6 +192,7 @@ pub fn Ledger.split(edit self, parent: Id<Cohort>, children: [NewCohort], rest_w
     if child.tank != home { @check_room(child.tank, arriving(children, child.tank)) }
   }
 
+  spec whole = weighed
   @update(parent, weighed)
   for at, child in children {
     invariant keeps_records(old @cohorts, @cohorts)
@@ -202,6 +203,11 @@ pub fn Ledger.split(edit self, parent: Id<Cohort>, children: [NewCohort], rest_w
     }
 
     @split_off(parent, child)
+
+    // These steps make the proof of `was_split` quick.
+    prove total(children[..at + 1]) == total(children[..at]) + child.count
+    prove @cohorts.get(parent) == whole.after_passing_on(total(children[..at + 1]))
+    prove every done in children[..at] { was_born(old self, self, parent, done) }
   }
 
   // So each tank has ended up with the weight that was checked above.
