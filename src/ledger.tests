@@ -72,11 +72,8 @@ test "shipping all of a cohort closes it, and keeps the weight on the scale" {
   site.state.ship_all(site.a, "Elk River", LoadWeight.kilograms(10.123).truckload(1000))
   expect site.state.shipments_of(site.a)
     == [Shipment { to: "Elk River", fish: 1000, mass: 10_123_000 }]
-  expect site.state.ship_all(site.a, "Elk River", Truckload {
-    fish: 1000,
-    mean: 10,
-  }) fails Refusal.closed("A")
-
+  again = Truckload { fish: 1000, mean: 10 }
+  expect site.state.ship_all(site.a, "Elk River", again) fails Refusal.closed("A")
   site.state.retire(site.t1)
 }
 
